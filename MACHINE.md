@@ -1,0 +1,22 @@
+# The Wren machine
+Wren is the invented machine whose crashes this program examines.
+
+It's little-endian, with sixteen registers, r0 to r15. A register, an address and an instruction are each one 32-bit word, and arithmetic on addresses wraps. A page is 4,096 bytes.
+
+## Instructions
+    bits 31-24   23-20   19-16   15-0
+         opcode  a       b       n
+
+| Opcode | Written | What it does | n |
+|-|-|-|-|
+| 0x11 | `add ra, rb, n` | ra = rb + n | signed |
+| 0x12 | `high ra, n` | ra = n << 16 | unsigned |
+| 0x13 | `low ra, n` | sets the low half of ra to n | unsigned |
+| 0x20 | `load ra, [rb+n]` | reads the word at rb + n | signed |
+| 0x21 | `store ra, [rb+n]` | writes the word at rb + n | signed |
+| 0x22 | `call [rb+n]` | calls the address that's stored at rb + n | signed |
+| 0x30 | `branch ra, n` | moves n instructions on, unless ra is 0 | signed |
+| 0x31 | `jump rb` | goes to the address in rb | |
+| 0x3f | `trap n` | stops the program, because its check number n failed | unsigned |
+
+A word is illegal if it has any other opcode, or if a field that its instruction doesn't use isn't 0.

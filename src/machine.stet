@@ -1,0 +1,14 @@
+// The sizes of the Wren machine, which MACHINE.md describes.
+must not panic
+
+pub const word_bits = 32
+pub const word_bytes = 4
+pub const page_words = 1024
+pub const page_bytes = page_words * word_bytes
+pub const register_count = 16
+
+pub type Register = u8 where it < register_count
+
+pub fn hex(word: u32) -> Text { "0x{word.hex(8)}" }
+
+expect hex(0xbeef) == "0x0000beef"
