@@ -20,3 +20,16 @@ It's little-endian, with sixteen registers, r0 to r15. A register, an address an
 | 0x3f | `trap n` | stops the program, because its check number n failed | unsigned |
 
 A word is illegal if it has any other opcode, or if a field that its instruction doesn't use isn't 0.
+
+## Loading
+An *image* is the shipped code of one build. The loader copies it to a *base* address, which is a multiple of the page size and differs from run to run. An *offset* counts bytes from the image's start.
+
+Then the loader applies the image's *fixups*. Each names a word and a target offset, and puts the address base + target into that word. A word has at most one fixup.
+
+| Kind | The word becomes |
+|-|-|
+| 0, whole | the address |
+| 1, high | its own top half, followed by the top half of the address |
+| 2, low | its own top half, followed by the bottom half of the address |
+
+An image also lists *access sites*. Each says that the base register of the load, store or call at some offset should point to the start of an object of some type.

@@ -1,0 +1,62 @@
+// The shipped code of one build, and what the loader makes of it.
+must not panic
+
+import ./machine { Slot, page_words }
+
+pub type FixupKind = whole | high | low
+pub data Fixup { slot: Slot, kind: FixupKind, target: u32 }
+pub data Page { words: [u32; page_words], fixups: List<Fixup> = [] }
+
+pub type TypeId = u16  // An index into an image's `type_names`.
+
+pub data Image {
+  build: u64,
+  type_names: List<Text>,
+  pages: List<Page>,
+  expected_types: Map<u32, TypeId>,  // The access sites, by offset.
+}
+
+fn Fixup.apply(self, shipped: u32, base: u32) -> u32 {
+  // The word gets its part of the address, and an instruction keeps its opcode and registers.
+  spec exact = (Int(base) + Int(@target)) % (1 << 32)
+  claim match @kind {
+    :whole => result == exact
+    :high => result / 65_536 == shipped / 65_536 and result % 65_536 == exact / 65_536
+    :low => result / 65_536 == shipped / 65_536 and result % 65_536 == exact % 65_536
+  }
+
+  address = base +% @target
+  match @kind {
+    :whole => address
+    :high => (shipped & 0xffff_0000) | (address >> 16)
+    :low => (shipped & 0xffff_0000) | (address & 0xffff)
+  }
+}
+
+// What a healthy machine holds in one word of a page that has these fixups.
+spec fn fixed_up(shipped: u32, slot: Int, fixups: [Fixup], base: u32) -> u32 {
+  last = fixups.last() else return shipped
+  if last.slot == slot { return last.apply(shipped, base) }
+  fixed_up(shipped, slot, fixups[..fixups.size - 1], base)
+}
+
+pub spec fn Page.loaded_word(self, slot: Int, base: u32) -> u32 {
+  fixed_up(@words[slot], slot, @fixups, base)
+}
+
+// Returns the page as a healthy machine holds it, when the image is loaded at `base`. Redoing the
+// fixups, and not skipping their words, lets a flipped bit show even inside one.
+pub fn Page.load(self, base: u32) -> [u32; page_words] {
+  claim every slot in 0..page_words { result[slot] == @loaded_word(slot, base) }
+
+  var loaded = @words
+  for at, fixup in @fixups {
+    invariant every slot in 0..page_words {
+      loaded[slot] == fixed_up(@words[slot], slot, @fixups[..at], base)
+    }
+
+    loaded[fixup.slot] = fixup.apply(@words[fixup.slot], base)
+  }
+
+  loaded
+}
