@@ -33,3 +33,6 @@ Then the loader applies the image's *fixups*. Each names a word and a target off
 | 2, low | its own top half, followed by the bottom half of the address |
 
 An image also lists *access sites*. Each says that the base register of the load, store or call at some offset should point to the start of an object of some type.
+
+## The heap
+The allocator keeps a table of objects, each with an address, a size, a type, and whether it's live or has been freed. Objects aren't empty, and don't overlap. The allocator fills new and freed memory with the *poison* word 0xdeadbeef.

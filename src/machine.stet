@@ -8,6 +8,7 @@ pub const page_bytes = page_words * word_bytes
 pub const register_count = 16
 pub const address_space = 1 << 32
 pub const max_pages = address_space / page_bytes
+pub const poison = 0xdead_beef  // The allocator fills new and freed memory with this.
 
 pub type Register = u8 where it < register_count
 pub type PageNumber = Int where 0 <= it < max_pages

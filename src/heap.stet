@@ -1,0 +1,50 @@
+// The allocator's table of objects at the time of a crash.
+must not panic
+
+import ./image { TypeId }
+
+pub data Object { address: u32, size: u32, type_id: TypeId, is_live: Bool = true }
+
+pub fn Object.end(self) -> Int { Int(@address) + Int(@size) }
+pub fn Object.contains(self, address: u32) -> Bool { @address <= address < @end() }
+
+pub type Heap { pub readonly objects: List<Object> }
+  claim in_order(@objects)
+
+spec fn in_order(objects: [Object]) -> Bool {
+  every later in 0..objects.size {
+    every earlier in 0..later { objects[earlier].address < objects[later].address }
+  }
+}
+
+// Returns none if the objects are out of order, overlap, or are empty.
+pub fn Heap.of(take objects: List<Object>) -> Heap? {
+  var end = 0
+  for at, object in objects {
+    invariant in_order(objects[..at])
+    invariant every earlier in 0..at { objects[earlier].address < end }
+
+    if object.address < end or object.size == 0 { return none }
+    end = object.end()
+  }
+
+  Heap { objects }
+}
+
+pub fn Heap.has_live(self, address: u32, type_id: TypeId) -> Bool {
+  claim result == any object in @objects {
+    object.address == address and object.type_id == type_id and object.is_live
+  }
+
+  object = @last_up_to(address) else return false
+  object.address == address and object.type_id == type_id and object.is_live
+}
+
+// Returns the last object that starts at or before the address.
+pub fn Heap.last_up_to(self, address: u32) -> Object? { @objects.get(@count_up_to(address) - 1) }
+
+pub fn Heap.first_after(self, address: u32) -> Object? { @objects.get(@count_up_to(address)) }
+
+fn Heap.count_up_to(self, address: u32) -> Size {
+  @objects.partition_point(object => object.address <= address)
+}

@@ -1,0 +1,89 @@
+// Works out where a pointer leads, and whether one flipped bit could explain it.
+must not panic
+
+import ./heap { Heap, Object }
+import ./image { TypeId }
+import ./machine { address_space, page_bytes, poison, word_bits }
+import ./repair { Repair }
+
+// Where a pointer leads.
+pub type Target =
+  | valid(Object)       // the start of a live object, of the expected type if there is one
+  | wrong_type(Object)  // the start of a live object of another type
+  | inside(Object)      // the middle of a live object
+  | freed(Object)
+  | null  // within a page of 0, on either side
+  | poison
+  | near(Object)  // no object, but within a page of this one
+  | wild
+
+pub data Pointer { value: u32, expected: TypeId?, target: Target, repairs: List<Repair> }
+
+// `expected` is none if the image doesn't say what the pointer should lead to.
+pub fn examine(value: u32, expected: TypeId?, heap: Heap) -> Pointer {
+  // Each repair turns this very pointer into a live object of the expected type.
+  claim every repair in result.repairs {
+    repair.dumped == value and expected is some(id) and heap.has_live(repair.repaired, id)
+  }
+
+  // A good pointer is left alone, and no repair of a bad one is missed.
+  claim if expected is some(id) {
+    if heap.has_live(value, id) {
+      result.repairs.is_empty()
+    } else {
+      has_every_repair(result.repairs, value, id, heap, word_bits)
+    }
+  }
+
+  target = locate(value, expected, heap)
+  var repairs = List<Repair>()
+  if expected is some(id) and not heap.has_live(value, id) {
+    repairs = find_repairs(value, id, heap)
+  }
+
+  Pointer { value, expected, target, repairs }
+}
+
+fn locate(value: u32, expected: TypeId?, heap: Heap) -> Target {
+  before = heap.last_up_to(value)
+  if before is some(object) and object.contains(value) {
+    if not object.is_live { return :freed(object) }
+    if object.address != value { return :inside(object) }
+    if expected is some(id) and id != object.type_id { return :wrong_type(object) }
+    return :valid(object)
+  }
+
+  if value < page_bytes or value >= address_space - page_bytes { return :null }
+  if value == poison { return :poison }
+  if before is some(object) and Int(value) - object.end() < page_bytes { return :near(object) }
+  if heap.first_after(value) is some(object) and Int(object.address) - value <= page_bytes {
+    return :near(object)
+  }
+
+  :wild
+}
+
+fn find_repairs(value: u32, expected: TypeId, heap: Heap) -> List<Repair> {
+  claim every repair in result {
+    repair.dumped == value and heap.has_live(repair.repaired, expected)
+  }
+
+  claim has_every_repair(result, value, expected, heap, word_bits)
+
+  var repairs = List<Repair>()
+  for bit in 0..word_bits {
+    repair = Repair.flipping(value, u8(bit))
+    if heap.has_live(repair.repaired, expected) { repairs.push(repair) }
+  }
+
+  repairs
+}
+
+// Whether each of the lowest `bits` bits is among the repairs, if flipping it mends the pointer.
+spec fn has_every_repair(repairs: [Repair], value: u32, id: TypeId, heap: Heap, bits: Int) -> Bool {
+  every bit in 0..bits {
+    if heap.has_live(value ^ (u32(1) << bit), id) {
+      any repair in repairs { repair.bit == bit }
+    }
+  }
+}
