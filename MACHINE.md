@@ -36,3 +36,10 @@ An image also lists *access sites*. Each says that the base register of the load
 
 ## The heap
 The allocator keeps a table of objects, each with an address, a size, a type, and whether it's live or has been freed. Objects aren't empty, and don't overlap. The allocator fills new and freed memory with the *poison* word 0xdeadbeef.
+
+## Faults
+| Kind | Raised when |
+|-|-|
+| 0, bad access | A load, store or call names a word that's misaligned, or isn't within a live object or the image. At an access site it's also raised unless the base register points to the start of a live object of the site's type. The fault records the word's address. If the program counter isn't at a word of the image, it records that. |
+| 1, illegal instruction | The word at the program counter is illegal. |
+| 2, trap | The instruction is a `trap`. |

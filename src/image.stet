@@ -1,7 +1,7 @@
 // The shipped code of one build, and what the loader makes of it.
 must not panic
 
-import ./machine { Slot, page_words }
+import ./machine { Slot, max_pages, page_bytes, page_words, word_bytes }
 
 pub type FixupKind = whole | high | low
 pub data Fixup { slot: Slot, kind: FixupKind, target: u32 }
@@ -14,6 +14,14 @@ pub data Image {
   type_names: List<Text>,
   pages: List<Page>,
   expected_types: Map<u32, TypeId>,  // The access sites, by offset.
+} where pages.size <= max_pages
+
+pub fn Image.size(self) -> Int { @pages.size * page_bytes }
+
+// Returns the word that a healthy machine has at an offset, or none if no word starts there.
+pub fn Image.loaded_word_at(self, offset: u32, base: u32) -> u32? {
+  if offset % word_bytes != 0 or offset >= @size() { return none }
+  @pages[offset / page_bytes].load(base)[offset % page_bytes / word_bytes]
 }
 
 fn Fixup.apply(self, shipped: u32, base: u32) -> u32 {

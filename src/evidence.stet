@@ -1,0 +1,118 @@
+// Gathers the facts from one dump. Weighing them is left to verdict.stet.
+must not panic
+
+import ./code_check { Change }
+import ./dump { Crash, Dump, Fault, MachineId }
+import ./image { Image, TypeId }
+import ./instruction { Operand }
+import ./machine { Register, address_space, page_bytes, word_bytes }
+import ./pointer_check { Pointer }
+
+pub data Evidence {
+  machine: MachineId,
+  fault: Fault,
+  pc: u32,
+  site: Site?,  // This is none if the program counter wasn't at a word of the image.
+  pages_compared: Size,
+  changes: List<Change>,
+}
+
+// The faulting instruction. If its page wasn't dumped, the word comes from the image.
+pub data Site { offset: u32, word: u32, was_dumped: Bool, trigger: Trigger }
+
+// Why an instruction faulted.
+pub type Trigger =
+  | changed(Change)            // it isn't the instruction that was shipped
+  | access(Register, Pointer)  // it used this pointer
+  | trap
+  | shipped_illegal
+  | impossible  // it can't raise the fault that was recorded
+
+// Why a dump can't be examined against an image.
+pub table Mismatch | message: Str {
+  other_build      | "it's from another build"
+  bad_base         | "the image can't be loaded at its base address"
+  unknown_page     | "it has a code page that the image doesn't"
+  unknown_type     | "it has an object of a type that the image doesn't"
+}
+
+pub fn gather(dump: Dump, image: Image) -> Evidence {
+  crash = dump.crash
+  check_belongs(crash, image)
+  changes = compare_code(dump, image)
+  Evidence {
+    machine: crash.machine,
+    fault: crash.fault,
+    pc: crash.pc,
+    site: find_site(dump, image, changes),
+    pages_compared: dump.pages.size,
+    changes,
+  }
+}
+
+fn check_belongs(crash: Crash, image: Image) {
+  if crash.build != image.build { fail Mismatch.other_build }
+  if crash.base % page_bytes != 0 or crash.base + image.size() > address_space {
+    fail Mismatch.bad_base
+  }
+
+  if crash.heap.objects.any(object => object.type_id >= image.type_names.size) {
+    fail Mismatch.unknown_type
+  }
+}
+
+fn compare_code(dump: Dump, image: Image) -> List<Change> {
+  var changes = List<Change>()
+  for page in dump.pages {
+    shipped = image.pages.get(page.number) else fail Mismatch.unknown_page
+    changes.append(code_check.compare_page(page, shipped, dump.crash.base))
+  }
+
+  changes
+}
+
+fn find_site(dump: Dump, image: Image, changes: [Change]) -> Site? {
+  crash = dump.crash
+  offset = try crash.pc.checked_sub(crash.base)
+
+  // The site's type says nothing about an instruction that has changed, so no pointer is examined.
+  if changes.first_where(change => change.offset == offset) is some(change) {
+    return Site { offset, word: change.dumped, was_dumped: true, trigger: :changed(change) }
+  }
+
+  word = try image.loaded_word_at(offset, crash.base)
+  Site {
+    offset,
+    word,
+    was_dumped: dump.pages.any(page => page.number == offset / page_bytes),
+    trigger: find_trigger(word, image.expected_types.get(offset), crash, image),
+  }
+}
+
+fn find_trigger(word: u32, expected: TypeId?, crash: Crash, image: Image) -> Trigger {
+  decoded = instruction.decode(word)
+  match crash.fault {
+    :illegal_instruction => if decoded is none { :shipped_illegal } else { :impossible }
+    :trap => if decoded is some(:trap(_)) { :trap } else { :impossible }
+    :bad_access(address) => {
+      operand = decoded?.operand() else return :impossible
+      if address != address_of(operand, crash) { return :impossible }
+
+      pointer = pointer_check.examine(crash.registers[operand.base], expected, crash.heap)
+      passes_type_check = expected is none or pointer.target is :valid(_)
+      if passes_type_check and is_accessible(address, crash, image) { return :impossible }
+      :access(operand.base, pointer)
+    }
+  }
+}
+
+fn address_of(operand: Operand, crash: Crash) -> u32 {
+  crash.registers[operand.base] +% u32.wrap(operand.displacement)
+}
+
+fn is_accessible(address: u32, crash: Crash, image: Image) -> Bool {
+  if address % word_bytes != 0 { return false }
+  if crash.base <= address < crash.base + image.size() { return true }
+  object = crash.heap.last_up_to(address) else return false
+  object.is_live and Int(address) + word_bytes <= object.end()
+}

@@ -1,0 +1,75 @@
+import ./fixtures {
+  Case, at_add, at_far_load, at_fixup, at_illegal, at_load, at_untyped, live_font, live_tab,
+  load_through,
+}
+
+fn trigger_of(case: Case) -> Trigger? { case.evidence().site?.trigger }
+
+test "a healthy machine's code has no changes, wherever it's loaded" (page: u16) {
+  expect Case { base: u32(page) * 4096 }.evidence().changes == []
+}
+
+test "changes are gathered from the pages that were dumped" {
+  case = Case { damage: [(100, 1), (at_fixup, 0x30)] }
+  expect case.evidence().changes.map(change => change.offset) == [100, at_fixup]
+  expect Case { ..case, pages: [1] }.evidence().changes
+    == [Change { offset: at_fixup, dumped: 0x1330_1020, expected: 0x1330_1010 }]
+}
+
+test "the pointer is the base register, and not the address that faulted" {
+  some(:access(2, pointer)) = trigger_of(load_through(0x4100_0000)) else panic("expected an access")
+  expect pointer.value == 0x4100_0000 and pointer.expected == 0
+  expect pointer.repairs.map(repair => repair.repaired) == [live_tab]
+}
+
+test "other accesses that really fault" {
+  expect trigger_of(load_through(live_font))
+    is some(:access(2, Pointer { target: :wrong_type(_), .. }))
+  expect trigger_of(Case { at: at_far_load, fault: :bad_access(live_tab + 1024), r2: live_tab })
+    is some(:access(2, Pointer { target: :valid(_), .. }))
+  expect trigger_of(Case { at: at_untyped, fault: :bad_access(0xffff_fffc), r2: 0 })
+    is some(:access(2, Pointer { target: :null, expected: none, .. }))
+}
+
+test "faults that don't touch memory" {
+  expect trigger_of(Case {}) == :trap
+  expect trigger_of(Case { at: at_illegal, fault: :illegal_instruction }) == :shipped_illegal
+}
+
+test "an instruction that has changed is the trigger" {
+  expect trigger_of(Case { ..load_through(0), damage: [(at_load, 1 << 16)] })
+    == :changed(Change { offset: at_load, dumped: 0x2013_0008, expected: 0x2012_0008 })
+}
+
+test "faults that the instruction can't have raised" {
+  cases = [
+    Case { at: at_add, fault: :illegal_instruction },
+    Case { at: at_add, fault: :trap },
+    Case { at: at_add, fault: :bad_access(0) },
+    Case { ..load_through(0), fault: :bad_access(9) },
+    load_through(live_tab),
+    Case { at: at_untyped, fault: :bad_access(live_font), r2: live_font + 4 },
+    Case { at: at_untyped, fault: :bad_access(0x0040_1000), r2: 0x0040_1004 },
+  ]
+
+  for case in cases { expect trigger_of(case) == :impossible }
+}
+
+test "a program counter that's outside the image, or misaligned, has no site" {
+  expect Case { at: each(0xffff_fffc, 8192, 2) }.evidence().site is none
+}
+
+test "an instruction that wasn't dumped comes from the image, with its fixup" {
+  site = try Case { at: at_fixup, pages: [0] }.evidence().site
+  expect site.word == 0x1330_1010 and not site.was_dumped
+}
+
+test "a dump that doesn't fit the image is refused" {
+  expect Case { base: each(0x0040_0004, 0xffff_f000) }.evidence() fails :bad_base
+  expect Case { base: 0xffff_e000 }.evidence().changes == []
+  expect Case { pages: [2] }.evidence() fails :unknown_page
+
+  dump = Dump { crash: Case {}.crash(), pages: [] }
+  expect gather(dump, Image { ..fixtures.program(), build: 8 }) fails :other_build
+  expect gather(dump, Image { ..fixtures.program(), type_names: ["Tab"] }) fails :unknown_type
+}
