@@ -19,6 +19,15 @@ pub type Target =
 
 pub data Pointer { value: u32, expected: TypeId?, target: Target, repairs: List<Repair> }
 
+// In a crowded heap, a pointer that an ordinary bug left is often one bit from an object by chance.
+// So a repair suggests a flip only if the pointer doesn't bear the mark of such a bug.
+pub fn Pointer.looks_flipped(self) -> Bool {
+  match @target {
+    :wild | :near(_) | :inside(_) => not @repairs.is_empty()
+    :valid(_) | :wrong_type(_) | :freed(_) | :null | :poison => false
+  }
+}
+
 // `expected` is none if the image doesn't say what the pointer should lead to.
 pub fn examine(value: u32, expected: TypeId?, heap: Heap) -> Pointer {
   // Each repair turns this very pointer into a live object of the expected type.

@@ -1,0 +1,86 @@
+import ./fixtures { Case, at_add, at_far_load, at_fixup, at_load, live_tab, load_through }
+
+// Returns what's widespread in the first case.
+fn widespread(cases: [Case], many: Threshold = 3) -> List<Widespread> {
+  dumps = cases.map(case => case.evidence())
+  Fleet.of(dumps, many).widespread_in(dumps[0])
+}
+
+fn on_machines(case: Case, machines: [u64]) -> List<Case> {
+  machines.map(machine => Case { ..case, machine })
+}
+
+// Each machine has its heap in a different place.
+fn flipped_pointer(machine: Int, bit: Int) -> Case {
+  heap_shift = u32(machine) * 0x1000
+  Case {
+    ..load_through((live_tab + heap_shift) ^ (u32(1) << bit)),
+    machine: u64(machine),
+    heap_shift,
+  }
+}
+
+test "machines are counted, and not dumps" {
+  case = load_through(0x1234_5678)
+  expect widespread(on_machines(case, [1, 2, 1, 2, 1])) == []
+  expect widespread(on_machines(case, [1, 2, 1, 3, 1]))
+    == [Widespread { symptom: :pointer(0x1234_5678), machines: 3 }]
+  expect widespread(on_machines(case, [1, 2, 3]), many: 4) == []
+}
+
+test "stray jumps and impossible faults are counted, and good pointers aren't" {
+  expect widespread(on_machines(Case { at: 8192 }, [1, 2, 3]))[0].symptom == :pointer(0x0040_3000)
+  expect widespread(on_machines(Case { at: at_add }, [1, 2, 3]))[0].symptom
+    == :impossible_fault(at_add)
+
+  overrun = Case { at: at_far_load, fault: :bad_access(live_tab + 1024), r2: live_tab }
+  expect widespread(on_machines(overrun, [1, 2, 3])) == []
+}
+
+test "the same wrong bit in a fixup is widespread, though each machine has its own base" {
+  cases =
+    List.filled_by(3, i => Case { machine: u64(i), base: u32(i) * 4096, damage: [(at_fixup, 4)] })
+  expect widespread(cases) == [Widespread { symptom: :code_bit(at_fixup, 2), machines: 3 }]
+}
+
+test "the same wrong bit in different pointers is widespread, unless chance explains it" {
+  var cases = List.filled_by(3, machine => flipped_pointer(machine, 31))
+  for machine in 3..12 { cases.push(flipped_pointer(machine, 16 + machine)) }
+  expect widespread(cases) == [Widespread { symptom: :pointer_bit(at_load, 31), machines: 3 }]
+
+  cases.push(flipped_pointer(12, 28))
+  expect widespread(cases) == []
+}
+
+type Few = u8 where it < 4
+data Draw { machine: Few, pointer: Few, patch: Few }
+
+test "the counts match a plain model" (draws: List<Draw>, extra: Few) {
+  many = 2 + Int(extra)
+  dumps = draws.map(
+    draw => Case {
+      ..load_through(u32(draw.pointer)),
+      machine: draw.machine,
+      damage: [(100, u32(draw.patch) * 0x110)],
+    }.evidence()
+  )
+
+  fleet = Fleet.of(dumps, many)
+  for at, draw in draws {
+    same_pointer =
+      Set.of(draws.filter(other => other.pointer == draw.pointer).map(other => other.machine))
+    same_patch =
+      Set.of(draws.filter(other => other.patch == draw.patch).map(other => other.machine))
+    var expected = List<Widespread>()
+    if same_pointer.size >= many {
+      expected.push(Widespread { symptom: :pointer(draw.pointer), machines: same_pointer.size })
+    }
+
+    if draw.patch != 0 and same_patch.size >= many {
+      patched = 0x1111_0001 + u32(draw.patch) * 0x110
+      expected.push(Widespread { symptom: :code_word(100, patched), machines: same_patch.size })
+    }
+
+    expect fleet.widespread_in(dumps[at]) == expected
+  }
+}
