@@ -9,6 +9,8 @@ import ./repair { Repair }
 // A word of code that isn't what the loader put there.
 pub data Change { offset: u32, dumped: u32, expected: u32 }
 
+pub fn Change.is_flip(self) -> Bool { @repair() is not none }
+
 // Returns none if more than one bit changed.
 pub fn Change.repair(self) -> Repair? { Repair.between(@dumped, @expected) }
 

@@ -8,14 +8,15 @@ import ./instruction { Operand }
 import ./machine { Register, address_space, page_bytes, word_bytes }
 import ./pointer_check { Pointer }
 
-pub data Evidence {
-  machine: MachineId,
-  fault: Fault,
-  pc: u32,
-  site: Site?,  // This is none if the program counter wasn't at a word of the image.
-  pages_compared: Size,
-  changes: List<Change>,
+pub type Evidence {
+  pub readonly machine: MachineId,
+  pub readonly fault: Fault,
+  pub readonly pc: u32,
+  pub readonly site: Site?,  // This is none if the program counter wasn't at a word of the image.
+  pub readonly pages_compared: Size,
+  pub readonly changes: List<Change>,
 }
+  claim if @site?.trigger is some(:changed(change)) { @changes.has(change) }
 
 // The faulting instruction. If its page wasn't dumped, the word comes from the image.
 pub data Site { offset: u32, word: u32, was_dumped: Bool, trigger: Trigger }

@@ -1,0 +1,146 @@
+// Weighs a dump's evidence. Every explanation that fits is listed, and the likeliest gives the
+// verdict.
+must not panic
+
+import ./evidence { Evidence, Trigger }
+import ./pointer_check { Pointer }
+
+pub table Verdict   | label: Str {
+  probable_hardware | "probable hardware"
+  possible_hardware | "possible hardware"
+  inconclusive      | "inconclusive"
+  probable_software | "probable software"
+}
+
+pub type Culprit = hardware | software
+
+// The rows go from the likeliest to the least. Those after `corrupted_pointer` only ever compete.
+pub table Cause       | culprit: Culprit | verdict: Verdict {
+  widespread_value    | :software        | :probable_software
+  patched_code        | :software        | :probable_software
+  flipped_instruction | :hardware        | :probable_hardware
+  flipped_pointer     | :hardware        | :probable_hardware
+  flipped_other_code  | :hardware        | :possible_hardware
+  flipped_within_heap | :hardware        | :possible_hardware
+  passing_glitch      | :hardware        | :possible_hardware
+  null_pointer        | :software        | :probable_software
+  poisoned_pointer    | :software        | :probable_software
+  use_after_free      | :software        | :probable_software
+  type_confusion      | :software        | :probable_software
+  bad_arithmetic      | :software        | :probable_software
+  failed_check        | :software        | :probable_software
+  ran_data            | :software        | :probable_software
+  corrupted_pointer   | :software        | :inconclusive
+  stray_write         | :software        | :inconclusive
+  misleading_dump     | :software        | :inconclusive
+  disguised_flip      | :hardware        | :inconclusive
+  burst_of_errors     | :hardware        | :inconclusive
+  unseen_fault        | :hardware        | :inconclusive
+}
+
+pub data Judgment { likeliest: Cause, competing: List<Cause> }
+
+pub fn Judgment.verdict(self) -> Verdict { @likeliest.verdict }
+
+pub fn judge(evidence: Evidence, is_widespread: Bool) -> Judgment {
+  claim if is_widespread { result.verdict() == :probable_software }
+
+  // No crash is set aside without a one-bit repair for the very thing that faulted.
+  claim if result.verdict() == :probable_hardware { has_repair_at_fault(evidence) }
+
+  // With intact code, an everyday bug is never blamed on hardware, even if it has a repair.
+  claim if evidence.changes.is_empty() and is_everyday_bug(evidence) {
+    result.verdict() == :probable_software
+  }
+
+  // A clear flip is never missed.
+  claim if not is_widespread and is_clear_flip(evidence) { result.verdict() == :probable_hardware }
+
+  // The other side is always heard.
+  claim any cause in result.competing { cause.culprit != result.likeliest.culprit }
+
+  facts = Facts.of(evidence, is_widespread)
+  causes = Cause.all.filter(cause => cause.fits(facts))
+  Judgment { likeliest: causes[0], competing: copy causes[1..] }
+}
+
+// What the evidence comes down to.
+data Facts {
+  is_widespread: Bool,
+  flipped_words: Size,    // Words of code with one wrong bit.
+  rewritten_words: Size,  // Those with more.
+  trigger: Trigger?,
+}
+
+fn Facts.of(evidence: Evidence, is_widespread: Bool) -> Facts {
+  changes = evidence.changes
+  Facts {
+    is_widespread,
+    flipped_words: changes.count(change => change.is_flip()),
+    rewritten_words: changes.count(change => not change.is_flip()),
+    trigger: evidence.site?.trigger,
+  }
+}
+
+fn Cause.fits(self, facts: Facts) -> Bool {
+  trigger = facts.trigger
+  pointer: Pointer? = if trigger is some(:access(_, used)) { used } else { none }
+  target = pointer?.target
+  has_repair = pointer is some(bad) and not bad.repairs.is_empty()
+  looks_flipped = pointer?.looks_flipped() else false
+  has_changed_code = facts.flipped_words + facts.rewritten_words > 0
+  faulted_on_flip = trigger is some(:changed(change)) and change.is_flip()
+
+  // A patch can leave a word one bit off by chance, and a failing chip can spoil two bits of a
+  // word, so go by which kind there's more of.
+  looks_patched = facts.rewritten_words > 0 and facts.rewritten_words >= facts.flipped_words
+
+  match self {
+    :widespread_value => facts.is_widespread
+    :patched_code => looks_patched
+    :flipped_instruction => faulted_on_flip
+    :flipped_pointer => looks_flipped and target == :wild
+    :flipped_other_code => facts.flipped_words > Int(faulted_on_flip)
+    :flipped_within_heap => looks_flipped and target != :wild
+    :passing_glitch | :misleading_dump => trigger == :impossible
+    :null_pointer => target == :null
+    :poisoned_pointer => target == :poison
+    :use_after_free => target is some(:freed(_))
+    :type_confusion => target is some(:wrong_type(_))
+    :bad_arithmetic => target is some(:valid(_) | :inside(_) | :near(_))
+    :failed_check => trigger == :trap
+    :ran_data => trigger == :shipped_illegal
+    :corrupted_pointer => target == :wild or trigger is none
+    :stray_write => has_changed_code and not looks_patched
+    :disguised_flip => has_repair and not looks_flipped
+    :burst_of_errors =>
+      facts.rewritten_words > 0 or (trigger is some(:changed(change)) and not change.is_flip())
+    :unseen_fault => not has_repair and not has_changed_code and trigger != :impossible
+  }
+}
+
+spec fn has_repair_at_fault(evidence: Evidence) -> Bool {
+  match evidence.site?.trigger {
+    some(:changed(change)) => (change.dumped ^ change.expected).count_ones() == 1
+    some(:access(_, pointer)) => pointer.repairs.size > 0
+    else => false
+  }
+}
+
+spec fn is_everyday_bug(evidence: Evidence) -> Bool {
+  match evidence.site?.trigger {
+    some(:access(_, pointer)) => pointer.target is :null | :poison | :freed(_) | :wrong_type(_)
+    some(:trap) => true
+    else => false
+  }
+}
+
+spec fn is_clear_flip(evidence: Evidence) -> Bool {
+  has_repair_at_fault(evidence)
+    and evidence.changes.all(change => change.is_flip())
+    and if evidence.site?.trigger is some(:access(_, pointer)) {
+      pointer.target == :wild
+    } else {
+      true
+    }
+}
