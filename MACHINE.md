@@ -43,3 +43,18 @@ The allocator keeps a table of objects, each with an address, a size, a type, an
 | 0, bad access | A load, store or call names a word that's misaligned, or isn't within a live object or the image. At an access site it's also raised unless the base register points to the start of a live object of the site's type. The fault records the word's address. If the program counter isn't at a word of the image, it records that. |
 | 1, illegal instruction | The word at the program counter is illegal. |
 | 2, trap | The instruction is a `trap`. |
+
+## Files
+A file is four letters that say its kind, then its fields, and then the CRC-32 (as in gzip) of all that came before. A field is a u32 unless it says otherwise. A list is a count and then that many entries. Lists other than the type names are in strictly rising order of each entry's first field.
+
+An image starts with `WIMG`:
+
+| Field | Holds |
+|-|-|
+| build | a u64 that identifies the build |
+| type names | a list of: size, and that many bytes of UTF-8. A type's id is its position, from 0 |
+| pages | a list of: 4,096 bytes |
+| fixups | a list of: offset, kind, target |
+| access sites | a list of: offset, type id (u16) |
+
+The offset of a fixup or a site is that of a word in the image.

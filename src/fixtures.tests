@@ -1,5 +1,6 @@
 // A two-page program and its crashes, for the tests of other modules.
 import ./dump { CodePage, Crash, Dump, Fault, MachineId }
+import ./envelope
 import ./evidence { Evidence }
 import ./heap { Heap, Object }
 import ./image { Fixup, Image, Page }
@@ -86,3 +87,11 @@ pub fn Case.with_dump<T: Owned, E>(self, use: fn(Dump) -> T fails E) -> T {
 }
 
 pub fn Case.evidence(self) -> Evidence { @with_dump(dump => evidence.gather(dump, program())) }
+
+// Edits a file and then mends its checksum, as if a faulty writer had made it.
+pub fn miswritten(file: [u8], change: fn(edit List<u8>)) -> List<u8> {
+  var bytes = copy file[..file.size - 4]
+  change(edit bytes)
+  envelope.add_checksum(edit bytes)
+  bytes
+}

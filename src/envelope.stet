@@ -1,0 +1,35 @@
+// What image files and dump files share: four letters in front, and a checksum behind. Without the
+// checksum, a bit that flipped in transit would look like one that flipped in the machine's memory.
+must not panic
+
+import crc
+import cursor { Cursor }
+
+const checksum_bytes = 4
+
+pub table Damage | message: Str {
+  wrong_kind     | "it's the wrong kind of file"
+  bad_checksum   | "its checksum is wrong, so it was damaged or cut short after it was written"
+  truncated      | "it ends in the middle of a field"
+  trailing_bytes | "it goes on after its last field"
+  bad_type_name  | "a type's name isn't UTF-8"
+  too_many_pages | "it has more pages than the machine does"
+  bad_offset     | "an offset is out of order, or isn't at a word of the code"
+  bad_fixup_kind | "a fixup is of an unknown kind"
+  bad_site_type  | "an access site has an unknown type"
+}
+
+pub fn add_checksum(edit file: List<u8>) { file.put_le32(crc.crc32(0, file)) }
+
+// Returns a cursor over the file's fields.
+pub fn open(file: [u8], magic: Str) -> Cursor {
+  from file
+
+  if not file.starts_with(magic) { fail Damage.wrong_kind }
+  end = file.size - checksum_bytes
+  if end < magic.size or crc.crc32(0, file[..end]) != file.load_le32(end) {
+    fail Damage.bad_checksum
+  }
+
+  cursor.new(file[magic.size..end])
+}
