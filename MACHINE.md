@@ -58,3 +58,16 @@ An image starts with `WIMG`:
 | access sites | a list of: offset, type id (u16) |
 
 The offset of a fixup or a site is that of a word in the image.
+
+A dump starts with `WDMP`:
+
+| Field | Holds |
+|-|-|
+| build | the image's u64 |
+| machine | a u64 that identifies the machine |
+| base | where the image was loaded |
+| fault | its kind, and then an address if it's a bad access |
+| pc | the address of the faulting instruction |
+| registers | r0 to r15, as they were before that instruction |
+| objects | a list of: address, size, type id (u16), state (u16: 0 freed, 1 live) |
+| code pages | a list of: the page's number in the image, and its 4,096 bytes from memory. Any page may be left out |

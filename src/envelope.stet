@@ -7,16 +7,20 @@ import cursor { Cursor }
 
 const checksum_bytes = 4
 
-pub table Damage | message: Str {
-  wrong_kind     | "it's the wrong kind of file"
-  bad_checksum   | "its checksum is wrong, so it was damaged or cut short after it was written"
-  truncated      | "it ends in the middle of a field"
-  trailing_bytes | "it goes on after its last field"
-  bad_type_name  | "a type's name isn't UTF-8"
-  too_many_pages | "it has more pages than the machine does"
-  bad_offset     | "an offset is out of order, or isn't at a word of the code"
-  bad_fixup_kind | "a fixup is of an unknown kind"
-  bad_site_type  | "an access site has an unknown type"
+pub table Damage   | message: Str {
+  wrong_kind       | "it's the wrong kind of file"
+  bad_checksum     | "its checksum is wrong, so it was damaged or cut short after it was written"
+  truncated        | "it ends in the middle of a field"
+  trailing_bytes   | "it goes on after its last field"
+  bad_type_name    | "a type's name isn't UTF-8"
+  too_many_pages   | "it has more pages than the machine does"
+  bad_offset       | "an offset is out of order, or isn't at a word of the code"
+  bad_fixup_kind   | "a fixup is of an unknown kind"
+  bad_site_type    | "an access site has an unknown type"
+  bad_fault_kind   | "its fault is of an unknown kind"
+  bad_object_state | "an object is neither live nor freed"
+  bad_heap         | "an object is empty, is out of order or overlaps another"
+  bad_page_number  | "a code page is out of order or out of range"
 }
 
 pub fn add_checksum(edit file: List<u8>) { file.put_le32(crc.crc32(0, file)) }
