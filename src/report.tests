@@ -1,0 +1,57 @@
+import ./fixtures { Case, at_add, at_load, at_untyped, freed_tab, load_through }
+
+fn details_of(
+  case: Case,
+  widespread: [Widespread] = [],
+  type_names: [Text] = ["Tab", "Font"],
+) -> Text {
+  found = case.evidence()
+  details(found, widespread, verdict.judge(found, not widespread.is_empty()), type_names)
+}
+
+test "a flipped pointer" {
+  expect details_of(load_through(0x4100_0000)).lines() == [
+    "  machine    0000000000000001",
+    "  fault      bad access to 0x41000008, at pc 0x00401000",
+    "  decoded    load r1, [r2+8], at offset 0x00000000",
+    "  pointer    r2 = 0x41000000 is far from any object (expected: Tab)",
+    "  repair     flip bit 24 to get 0x40000000 (a live Tab)",
+    "  code       0 words changed in 2 pages, allowing for fixups",
+    "  likeliest  hardware: a bit flipped in the pointer",
+    "  competing  software: a bug overwrote the pointer",
+  ]
+}
+
+test "a changed word gets a repair only if it's one bit off" {
+  expect details_of(Case { damage: [(at_load, 1 << 16), (100, 3)] }).lines()[3..7] == [
+    "  code       2 words changed in 2 pages, allowing for fixups",
+    "  changed    offset 0x00000000 holds 0x20130008 (load r1, [r3+8])",
+    "  repair     flip bit 16 to get 0x20120008 (load r1, [r2+8])",
+    "  changed    offset 0x00000064 holds 0x11110002 (add r1, r1, 2), not 0x11110001 (add r1, r1, 1)",
+  ]
+}
+
+test "a long list of changes is cut short, but keeps the faulting instruction" {
+  text = details_of(Case { at: 76, damage: List.filled_by(20, i => (u32(i * 4), u32(0xff))) })
+  expect text.count("changed    offset") == 9
+  expect text.contains("offset 0x0000004c holds") and text.contains("changed    and 11 more")
+}
+
+test "it says what it couldn't check" {
+  text = details_of(Case { at: at_add, pages: [] })
+  expect text.contains("since its page wasn't dumped") and text.contains("no pages were dumped")
+  expect text.contains("can't raise that fault")
+  expect details_of(Case { at: 8192 }).contains("decoded    nothing")
+  expect details_of(Case { at: at_untyped, fault: :bad_access(0), r2: 4 })
+    .contains("is nearly null (its type isn't known)")
+}
+
+test "it says how many machines share a value" {
+  expect details_of(load_through(0), [Widespread { symptom: :pointer(0), machines: 12 }])
+    .contains("  widespread 12 machines have the bad pointer 0x00000000\n")
+}
+
+test "a type's name can't forge a line" {
+  expect details_of(load_through(freed_tab), type_names: ["A\nB"])
+    .contains("is in a freed A\u{fffd}B at 0x40000040")
+}
