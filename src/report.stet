@@ -10,7 +10,7 @@ import ./instruction { disassemble }
 import ./machine { Register, hex }
 import ./pointer_check { Pointer }
 import ./repair { Repair }
-import ./verdict { Cause, Judgment }
+import ./verdict { Cause, Judgment, Verdict }
 
 // A spoiled page has a thousand changed words, which would bury the rest of a report.
 const max_listed = 8
@@ -35,6 +35,12 @@ pub fn details(
   report.add_cause("likeliest", judgment.likeliest)
   for cause in judgment.competing { report.add_cause("competing", cause) }
   report.text
+}
+
+pub fn summary(verdicts: [Verdict], refused: Size) -> Text {
+  counts = Verdict.all.map(kind => "{verdicts.count(given => given == kind)} {kind.label}")
+  line = "{verdicts.size.with_noun("dump", "dumps")}: {counts.join(", ")}"
+  if refused == 0 { line } else { "{line}; {refused} more refused" }
 }
 
 type Report { type_names: [Text], text: Text = "" }
