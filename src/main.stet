@@ -1,14 +1,19 @@
 // flipscreen scan IMAGE DUMP... [--many N] [--brief]
+// flipscreen sample --out FOLDER [--dumps N] [--pages N] [--seed N]
 //
 // Exits with 1 if a dump was refused, and with 2 if the command couldn't be carried out at all.
 import cli
 import io
+import random
 import ./fleet { Threshold }
+import ./image_file
+import ./sample
 import ./screening { Batch, Refusal }
 
 // Screens crash dumps for signs of faulty memory.
 type Command =
   | scan(image: cli.File, dumps: Dumps, ScanOptions)  // judge each dump, or each .dump in a folder
+  | sample(SampleOptions)                             // make up an image and dumps to try it on
 
 type Dumps = List<cli.File> where it.size > 0
 
@@ -17,8 +22,16 @@ data ScanOptions {
   brief: Bool,          // print only the verdicts
 }
 
+data SampleOptions {
+  out: cli.File,                    // a new or empty folder
+  dumps: Size = sample.cycle.size,  // how many dumps to make
+  pages: sample.PageCount = 16,     // how many pages of code the image has
+  seed: u64 = 1,                    // the same seed gives the same files
+}
+
 Command is cli.Cli
 ScanOptions is cli.Cli { many as "--many N" }
+SampleOptions is cli.Cli { out as "--out FOLDER" }
 
 fn scan(image_path: Path, dump_paths: [Path], options: ScanOptions) -> u8 {
   claim never uses files except [files.read]
@@ -38,9 +51,27 @@ fn print_refusal(refusal: Refusal) {
   io.print_error("flipscreen: {refusal.name}: {refusal.reason}")
 }
 
+fn write_sample(folder: Path, options: SampleOptions) {
+  io.make_folders(folder)
+  if not io.list_names(folder).is_empty() { fail io.error(folder, :not_empty) }
+
+  image = sample.make_image(options.seed, options.pages)
+  io.save("{folder}/app.image", image_file.encode(image), durable: false)
+  for index in 0..options.dumps {
+    story = sample.cycle[index % sample.cycle.size]
+    name = "{(index + 1).zero_pad("{options.dumps}".size)}-{story.name}.dump"
+    file = sample.make_dump(image, story, random.stream(options.seed, index))
+    io.save("{folder}/{name}", file, durable: false)
+  }
+}
+
 fn main() -> u8 {
   command = cli.read<Command>("flipscreen") catch e { return cli.report(e) }
   match command {
     :scan(image, dumps, options) => scan(image.path(), dumps.map(dump => dump.path()), options)
+    :sample(options) => {
+      write_sample(options.out.path(), options) catch e { return io.report(2, "flipscreen: {e}") }
+      0
+    }
   }
 }

@@ -79,3 +79,13 @@ test "a bad image or command line exits with 2" with scenarios {
     }
   })
 }
+
+test "a sample can be scanned, and never overwrites anything" with scenarios {
+  with_three_dumps(() => {
+    expect run_command("sample --out demo --pages 1") == CommandResult {}
+    expect run_command("scan demo/app.image demo").stdout
+      .ends_with("2 probable hardware, 1 possible hardware, 1 inconclusive, 9 probable software\n")
+    expect run_command("sample --out in").exit_code == 2
+    expect scenarios.read_file_bytes("in/app.image") is none
+  })
+}
