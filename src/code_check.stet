@@ -19,11 +19,7 @@ pub fn compare_page(page: CodePage, shipped: Page, base: u32) -> List<Change> {
   claim every change in result { is_real(change, page, shipped, base) }
 
   // Every word that differs is reported.
-  claim every slot in 0..page_words {
-    if word_at(page.bytes, slot) != shipped.loaded_word(slot, base) {
-      is_reported(result, page, slot)
-    }
-  }
+  claim has_every_change(result, page, shipped, base)
 
   loaded = shipped.load(base)
   var changes = List<Change>()
@@ -58,7 +54,7 @@ fn word_at(bytes: [u8], slot: Int) -> u32 {
   bytes.load_le32(slot * word_bytes)
 }
 
-spec fn is_real(change: Change, page: CodePage, shipped: Page, base: u32) -> Bool {
+pub spec fn is_real(change: Change, page: CodePage, shipped: Page, base: u32) -> Bool {
   slot = change.offset % page_bytes / word_bytes
   change.offset == page.number * page_bytes + slot * word_bytes
     and change.dumped == word_at(page.bytes, slot)
@@ -66,8 +62,12 @@ spec fn is_real(change: Change, page: CodePage, shipped: Page, base: u32) -> Boo
     and change.dumped != change.expected
 }
 
-spec fn is_reported(changes: [Change], page: CodePage, slot: Int) -> Bool {
-  any change in changes {
-    change.offset == page.number * page_bytes + slot * word_bytes
+pub spec fn has_every_change(changes: [Change], page: CodePage, shipped: Page, base: u32) -> Bool {
+  every slot in 0..page_words {
+    if word_at(page.bytes, slot) != shipped.loaded_word(slot, base) {
+      any change in changes {
+        change.offset == page.number * page_bytes + slot * word_bytes
+      }
+    }
   }
 }

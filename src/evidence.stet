@@ -63,6 +63,21 @@ fn check_belongs(crash: Crash, image: Image) {
 }
 
 fn compare_code(dump: Dump, image: Image) -> List<Change> {
+  // Each page is held against its own page of the image, fixed up for this dump's base.
+  claim if succeeds {
+    every change in result {
+      any page in dump.pages {
+        code_check.is_real(change, page, image.pages[page.number], dump.crash.base)
+      }
+    }
+  }
+
+  claim if succeeds {
+    every page in dump.pages {
+      code_check.has_every_change(result, page, image.pages[page.number], dump.crash.base)
+    }
+  }
+
   var changes = List<Change>()
   for page in dump.pages {
     shipped = image.pages.get(page.number) else fail Mismatch.unknown_page
@@ -91,6 +106,12 @@ fn find_site(dump: Dump, image: Image, changes: [Change]) -> Site? {
 }
 
 fn find_trigger(word: u32, expected: TypeId?, crash: Crash, image: Image) -> Trigger {
+  // The pointer that's examined is the dumped value of the instruction's base register.
+  claim if result is :access(register, pointer) {
+    instruction.decode(word)?.operand()?.base == register
+      and pointer == pointer_check.examine(crash.registers[register], expected, crash.heap)
+  }
+
   decoded = instruction.decode(word)
   match crash.fault {
     :illegal_instruction => if decoded is none { :shipped_illegal } else { :impossible }
