@@ -38,7 +38,11 @@ pub fn details(
 }
 
 pub fn summary(verdicts: [Verdict], refused: Size) -> Text {
-  counts = Verdict.all.map(kind => "{verdicts.count(given => given == kind)} {kind.label}")
+  counts = Verdict.all.map(kind => {
+    count = verdicts.count(given => given == kind)
+    "{count.with_commas()} {kind.label}"
+  })
+
   line = "{verdicts.size.with_noun("dump", "dumps")}: {counts.join(", ")}"
   if refused == 0 { line } else { "{line}; {refused} more refused" }
 }

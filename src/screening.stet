@@ -65,7 +65,10 @@ fn examine(path: Path, image: Image) -> Outcome {
 
 fn refusal(path: Path, reason: Str) -> Refusal { Refusal { name: name_of(path), reason } }
 
-fn name_of(path: Path) -> Text { printf.replace_control_chars(path.display()) }
+// A folder that was typed with a slash at its end would otherwise show two.
+fn name_of(path: Path) -> Text {
+  printf.replace_control_chars(path.display().replace("//", "/"))
+}
 
 pub fn Batch.print(self, image: Image, many: Threshold, is_brief: Bool) {
   machines = Fleet.of(@dumps, many)

@@ -18,6 +18,24 @@ expect_text() {
   grep -qF -- "$2" "$1" || { echo "expected '$2' in $1, but got: $(cat "$1")"; exit 1; }
 }
 
+expect_exit 0 "$PROGRAM" sample --out demo
+expect_exit 0 "$PROGRAM" scan demo/app.image demo/
+expect_text out 'demo/01-flipped_pointer.dump: probable hardware'
+expect_text out 'flip bit 26 to get 0x4a2fd230 (a live Timer)'
+expect_text out '13 dumps: 2 probable hardware, 1 possible hardware, 1 inconclusive, 9 probable software'
+
+head -c 5000 demo/01-flipped_pointer.dump > demo/cut.dump
+expect_exit 1 "$PROGRAM" scan demo/app.image demo
+expect_text err 'demo/cut.dump: its checksum is wrong'
+expect_text out '9 probable software; 1 more refused'
+
+# In a large batch, every planted flip is found, and no software bug is blamed on hardware.
+expect_exit 0 "$PROGRAM" sample --out large --dumps 1300 --pages 64
+expect_exit 0 "$PROGRAM" scan large/app.image large --brief
+test "$(grep -c 'flipped_.*dump: p.* hardware$' out)" = 300
+test "$(grep -c 'dump: p.* hardware$' out)" = 300
+expect_text out '1,300 dumps: 200 probable hardware'
+
 expect_exit 2 "$PROGRAM" scan missing dumps
 expect_text err 'no such file or folder'
 
