@@ -1,7 +1,7 @@
 # Notes
 
 ## Open questions
-- **How many machines are "many"?** SPEC.md doesn't say. It's 3 unless `--many` says otherwise, and only the dumps of one run are counted.
+- **How many machines are "many"?** SPEC.md doesn't say. It's 3 unless `--many` says otherwise, and only the dumps of one run are counted. It doesn't grow with the batch, so among many thousands of dumps a few real flips may coincide and be called software, unless it's raised.
 - **What if a dump has both a widespread bad value and a flipped bit of its own?** It's called probable software, and the flip is listed as a competing explanation. Setting a real bug aside costs more than looking at one crash too many. So a patch that many machines carry makes all of their crashes probable software.
 
 ## Rules that must always hold
@@ -12,3 +12,14 @@
 5. No crash is set aside as probable hardware without a flipped bit to show for it, in the faulting instruction or its pointer.
 6. Every dump that can be read gets a verdict, its evidence and a competing explanation.
 7. A file that was damaged on its way here is refused. It isn't blamed on the machine's memory, and it doesn't stop the other dumps from being examined.
+
+## Other rules
+- A scan is for one build. A dump from another build is refused.
+- A refused dump doesn't count toward any bad value's machines.
+- A bad pointer is the same bad value at any instruction. A changed word of code is the same only at the same offset. Impossible faults at one instruction count as the same too.
+- The same wrong bit in one instruction's pointer is widespread only if it also accounts for a quarter of the machines whose pointer looks flipped there.
+- A pointer is null if it's within a page of 0, and near an object if it's within a page of it.
+- A pointer gets repairs only at an access site whose instruction is unchanged. A stray program counter gets none.
+- A report lists a dump's first 8 changed words, the faulting one, and its first 8 widespread values, and counts the rest.
+- Subfolders aren't searched. A folder with no .dump files gives 0 dumps, and isn't an error.
+- `sample` only writes to a new or empty folder, and names each dump after its real cause.
