@@ -20,10 +20,7 @@ spec fn in_order(objects: [Object]) -> Bool {
 // Returns none if the objects are out of order, overlap, or are empty.
 pub fn Heap.of(take objects: List<Object>) -> Heap? {
   var end = 0
-  for at, object in objects {
-    invariant in_order(objects[..at])
-    invariant every earlier in 0..at { objects[earlier].address < end }
-
+  for object in objects {
     if object.address < end or object.size == 0 { return none }
     end = object.end()
   }

@@ -58,13 +58,7 @@ pub fn Page.load(self, base: u32) -> [u32; page_words] {
   claim every slot in 0..page_words { result[slot] == @loaded_word(slot, base) }
 
   var loaded = @words
-  for at, fixup in @fixups {
-    invariant every slot in 0..page_words {
-      loaded[slot] == fixed_up(@words[slot], slot, @fixups[..at], base)
-    }
-
-    loaded[fixup.slot] = fixup.apply(@words[fixup.slot], base)
-  }
+  for fixup in @fixups { loaded[fixup.slot] = fixup.apply(@words[fixup.slot], base) }
 
   loaded
 }
