@@ -113,8 +113,7 @@ fn Cause.fits(self, facts: Facts) -> Bool {
     :corrupted_pointer => target == :wild or trigger is none
     :stray_write => has_changed_code and not looks_patched
     :disguised_flip => has_repair and not looks_flipped
-    :burst_of_errors =>
-      facts.rewritten_words > 0 or (trigger is some(:changed(change)) and not change.is_flip())
+    :burst_of_errors => facts.rewritten_words > 0
     :unseen_fault => not has_repair and not has_changed_code and trigger != :impossible
   }
 }
