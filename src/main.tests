@@ -1,8 +1,10 @@
 // These tests run the real main on a simulated machine.
 import server/scenarios { CommandResult, run_command, write_file }
+import ./batches
 import ./dump_file
 import ./fixtures { Case, load_through }
 import ./image_file
+import ./model { Outcome, Reading, Row }
 
 fn file_of(case: Case) -> List<u8> { case.with_dump(dump => dump_file.encode(dump)) }
 
@@ -87,5 +89,59 @@ test "a sample can be scanned, and never overwrites anything" with scenarios {
       .ends_with("2 probable hardware, 1 possible hardware, 1 inconclusive, 9 probable software\n")
     expect run_command("sample --out in").exit_code == 2
     expect scenarios.read_file_bytes("in/app.image") is none
+  })
+}
+
+// Keeps the lines of a scan that the model knows, and drops their remarks.
+fn modeled_lines(output: Str) -> List<Text> {
+  var kept = List<Text>()
+  for line in output.lines() {
+    label = line.words().first() else continue
+    if not line.starts_with(" ") or label is "repair" | "code" | "changed" | "widespread" {
+      kept.push(line.cut_text(" (").0.trim())
+    }
+  }
+
+  kept
+}
+
+// Scans a drawn batch from its files, and returns what the model made of it.
+fn scan_like_the_model(seed: u64) -> List<Outcome> {
+  image = batches.program()
+  batch = batches.draw(seed)
+  outcomes = model.scan(batch.crashes.map(drawn => Reading.of(drawn.dump(), image)), batch.many)
+
+  var brief = List<Text>(), full = List<Text>()
+  write_file("app", image_file.encode(image))
+  for at, outcome in outcomes {
+    name = "{seed}/{at.zero_pad(2)}.dump"
+    write_file(name, dump_file.encode(batch.crashes[at].dump()))
+    brief.push("{name}: {outcome.row.verdict}")
+    full.push("{name}: {outcome.row.verdict}")
+    full.extend(outcome.lines)
+  }
+
+  counts = ["probable hardware", "possible hardware", "inconclusive", "probable software"].map(
+    verdict => "{outcomes.count(outcome => outcome.row.verdict == verdict)} {verdict}"
+  )
+  summary = "{outcomes.size.with_noun("dump", "dumps")}: {counts.join(", ")}"
+  expect run_command("scan app {seed} --many {batch.many} --brief")
+    == CommandResult { stdout: "{brief.join("\n")}\n{summary}\n" }
+  expect modeled_lines(run_command("scan app {seed} --many {batch.many}").stdout)
+    == full + [summary]
+  outcomes
+}
+
+test "a scan matches the plain model" (seed: u64) with scenarios {
+  scenarios.run(main, autostart: false, () => { _ = scan_like_the_model(seed) })
+}
+
+test "drawn batches reach every row of the table, and the quarter rule" with scenarios {
+  set_time_limit(120s)
+  scenarios.run(main, autostart: false, () => {
+    var outcomes = List<Outcome>()
+    for seed in 0..100 { outcomes.append(scan_like_the_model(u64(seed))) }
+    for row in Row.all { expect outcomes.count(outcome => outcome.row == row) >= 10 }
+    expect outcomes.count(outcome => outcome.was_put_down_to_chance) >= 10
   })
 }

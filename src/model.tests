@@ -1,0 +1,243 @@
+// A slow, plain scan, written from MACHINE.md, README.md and NOTES.md. It reads the records of the
+// program, but calls none of its functions, or one slip would be in both.
+import ./dump { Crash, Dump }
+import ./image { Image }
+
+// The rows of README.md's table.
+pub table Row         | verdict: Str {
+  shared_value        | "probable software"
+  patched_code        | "probable software"
+  flip_in_instruction | "probable hardware"
+  flip_in_far_pointer | "probable hardware"
+  flip_elsewhere      | "possible hardware"
+  flip_near_object    | "possible hardware"
+  impossible_fault    | "possible hardware"
+  ordinary_bug        | "probable software"
+  anything_else       | "inconclusive"
+}
+
+// `lines` are the report's lines on repairs, changed words and widespread values, without their
+// remarks in parentheses.
+pub data Outcome { row: Row, lines: List<Text>, was_put_down_to_chance: Bool }
+
+type Place = good | mistyped | middle | freed | null | poison | near | far
+type Stop = strayed | changed | used(Place) | trapped | ran_data | impossible
+data Word { offset: Int, dumped: Int, healthy: Int }
+data BadValue { text: Text, offset: Int? = none, is_pointer_bit: Bool = false }
+
+// What one dump shows by itself.
+pub type Reading {
+  machine: u64,
+  offset: Int,
+  page_count: Int,
+  changed: List<Word>,
+  stop: Stop = :strayed,
+  pointer: Int,
+  repair_bits: List<Int> = [],
+}
+
+const memory_size = 1 << 32
+
+pub fn healthy_word(image: Image, base: u32, offset: Int) -> Int {
+  page = image.pages[offset / 4096]
+  slot = offset % 4096 / 4
+  shipped = Int(page.words[slot])
+  fixup = page.fixups.first_where(each => each.slot == slot) else return shipped
+  address = (Int(base) + fixup.target) % memory_size
+  match fixup.kind {
+    :whole => address
+    :high => shipped - shipped % 65_536 + address / 65_536
+    :low => shipped - shipped % 65_536 + address % 65_536
+  }
+}
+
+// Returns the bit, if there's just one.
+fn Word.wrong_bit(self) -> Int? {
+  for bit in 0..32 {
+    if (@dumped ^ (1 << bit)) == @healthy { return bit }
+  }
+
+  none
+}
+
+fn is_legal(word: Int) -> Bool {
+  match word >> 24 {
+    0x11 | 0x20 | 0x21 => true
+    0x12 | 0x13 | 0x30 => (word & 0x0f_0000) == 0
+    0x22 => (word & 0xf0_0000) == 0
+    0x31 => (word & 0xf0_ffff) == 0
+    0x3f => (word & 0xff_0000) == 0
+    else => false
+  }
+}
+
+fn place_of(pointer: Int, expected: u16?, crash: Crash) -> Place {
+  var distance = memory_size
+  for object in crash.heap.objects {
+    last = Int(object.address) + object.size - 1
+    if object.address <= pointer <= last {
+      if not object.is_live { return :freed }
+      if pointer != object.address { return :middle }
+      return if expected is none or expected == object.type_id { :good } else { :mistyped }
+    }
+
+    distance = min(distance, min((pointer - object.address).abs(), (pointer - last).abs()))
+  }
+
+  if pointer < 4096 or memory_size - pointer <= 4096 { return :null }
+  if pointer == 0xdead_beef { :poison } else if distance <= 4096 { :near } else { :far }
+}
+
+fn can_access(address: Int, crash: Crash, image: Image) -> Bool {
+  is_in_image = 0 <= address - crash.base < image.pages.size * 4096
+  is_in_object = crash.heap.objects.any(
+    each => each.is_live and 0 <= address - each.address <= Int(each.size) - 4
+  )
+  address % 4 == 0 and (is_in_image or is_in_object)
+}
+
+pub fn Reading.of(dump: Dump, image: Image) -> Reading {
+  crash = dump.crash
+  var changed = List<Word>()
+  for page in dump.pages {
+    for at in 0..4096 by 4 {
+      offset = page.number * 4096 + at
+      dumped = Int(page.bytes.load_le32(at))
+      healthy = healthy_word(image, crash.base, offset)
+      if dumped != healthy { changed.push(Word { offset, dumped, healthy }) }
+    }
+  }
+
+  var reading = Reading {
+    machine: u64(crash.machine),
+    offset: Int(crash.pc) - crash.base,
+    page_count: dump.pages.size,
+    changed,
+    pointer: crash.pc,
+  }
+
+  if reading.offset % 4 == 0 and 0 <= reading.offset < image.pages.size * 4096 {
+    reading.replay(crash, image)
+  }
+
+  reading
+}
+
+fn Reading.replay(edit self, crash: Crash, image: Image) {
+  word = healthy_word(image, crash.base, @offset)
+  opcode = if is_legal(word) { word >> 24 } else { 0 }
+  @stop = :impossible
+  if @changed.any(each => each.offset == @offset) {
+    @stop = :changed
+  } else if opcode == 0x3f and crash.fault == :trap {
+    @stop = :trapped
+  } else if opcode == 0 and crash.fault == :illegal_instruction {
+    @stop = :ran_data
+  } else if 0x20 <= opcode <= 0x22 {
+    pointer = Int(crash.registers[(word >> 16) & 15])
+    address = (pointer + (word & 0x7fff) - (word & 0x8000)).floor_mod(memory_size)
+    expected = image.expected_types.get(u32(@offset))
+    place = place_of(pointer, expected, crash)
+    if crash.fault != :bad_access(u32(address)) { return }
+    if can_access(address, crash, image) and (expected is none or place == :good) { return }
+
+    @stop = :used(place)
+    @pointer = pointer
+    if expected is none or place == :good { return }
+    for bit in 0..32 {
+      if place_of(pointer ^ (1 << bit), expected, crash) == :good { @repair_bits.push(bit) }
+    }
+  }
+}
+
+fn hex(word: Int) -> Text { "0x{word.hex(8)}" }
+
+fn Reading.bad_values(self) -> List<BadValue> {
+  var values = List<BadValue>()
+  if @stop is :strayed | :used(_) and @stop != :used(:good) {
+    values.push(BadValue { text: "the bad pointer {hex(@pointer)}" })
+  }
+
+  if @stop is :used(:far | :near | :middle) {
+    for bit in @repair_bits {
+      text = "bit {bit} wrong in this instruction's pointer"
+      values.push(BadValue { text, offset: @offset, is_pointer_bit: true })
+    }
+  }
+
+  if @stop == :impossible {
+    values.push(BadValue { text: "an impossible fault at this instruction", offset: @offset })
+  }
+
+  for word in @changed {
+    values.push(BadValue { text: "{hex(word.dumped)} at offset {hex(word.offset)}" })
+    if word.wrong_bit() is some(bit) {
+      values.push(BadValue { text: "bit {bit} wrong at offset {hex(word.offset)}" })
+    }
+  }
+
+  values
+}
+
+fn Reading.row(self, is_shared: Bool) -> Row {
+  flips = @changed.filter(word => word.wrong_bit() is not none)
+  can_repair = not @repair_bits.is_empty()
+  if is_shared { return :shared_value }
+  if not @changed.is_empty() and flips.size * 2 <= @changed.size { return :patched_code }
+  if flips.any(word => word.offset == @offset) { return :flip_in_instruction }
+  if can_repair and @stop == :used(:far) { return :flip_in_far_pointer }
+  if not flips.is_empty() { return :flip_elsewhere }
+  if can_repair and @stop is :used(:near | :middle) { return :flip_near_object }
+  if @stop == :impossible { return :impossible_fault }
+  if @stop is :used(:far) | :strayed { :anything_else } else { :ordinary_bug }
+}
+
+fn Reading.lines(self) -> List<Text> {
+  var lines =
+    @repair_bits.map(bit => "repair     flip bit {bit} to get {hex(@pointer ^ (1 << bit))}")
+  words = @changed.size.with_noun("word", "words")
+  pages = @page_count.with_noun("page", "pages")
+  lines.push(
+    if @page_count == 0 {
+      "code       no pages were dumped"
+    } else {
+      "code       {words} changed in {pages}, allowing for fixups"
+    }
+  )
+
+  for word in @changed {
+    lines.push("changed    offset {hex(word.offset)} holds {hex(word.dumped)}")
+    if word.wrong_bit() is some(bit) {
+      lines.push("repair     flip bit {bit} to get {hex(word.healthy)}")
+    }
+  }
+
+  lines
+}
+
+// No dump may have more than 8 changed words, since a report would leave some out.
+pub fn scan(readings: [Reading], many: Int) -> List<Outcome> {
+  sightings = readings.flat_map(each => each.bad_values().map(value => (each.machine, value)))
+  readings.map(reading => {
+    var shared = List<Text>(), was_put_down_to_chance = false
+    for value in reading.bad_values() {
+      machines = machines_where(sightings, other => other == value)
+      flips_here =
+        machines_where(sightings, other => other.is_pointer_bit and other.offset == value.offset)
+      if machines < many { continue }
+      if value.is_pointer_bit and machines < flips_here.ceil_div(4) {
+        was_put_down_to_chance = true
+      } else {
+        shared.push("widespread {machines} machines have {value.text}")
+      }
+    }
+
+    var lines = reading.lines() + shared.first_items(8)
+    if shared.size > 8 { lines.push("widespread and {shared.size - 8} more") }
+    Outcome { row: reading.row(not shared.is_empty()), lines, was_put_down_to_chance }
+  })
+}
+
+fn machines_where(sightings: [(u64, BadValue)], matches: fn(BadValue) -> Bool) -> Int {
+  Set.of(sightings.filter(each => matches(each.1)).map(each => each.0)).size
+}
