@@ -9,16 +9,22 @@ pub fn Object.end(self) -> Int { Int(@address) + Int(@size) }
 pub fn Object.contains(self, address: u32) -> Bool { @address <= address < @end() }
 
 pub type Heap { pub readonly objects: List<Object> }
-  claim in_order(@objects)
+  claim is_laid_out(@objects)
 
-spec fn in_order(objects: [Object]) -> Bool {
+// No object is empty, and each ends before any later one starts.
+pub spec fn is_laid_out(objects: [Object]) -> Bool {
   every later in 0..objects.size {
-    every earlier in 0..later { objects[earlier].address < objects[later].address }
+    objects[later].size > 0 and every earlier in 0..later {
+      objects[earlier].address + objects[earlier].size <= objects[later].address
+    }
   }
 }
 
 // Returns none if the objects are out of order, overlap, or are empty.
 pub fn Heap.of(take objects: List<Object>) -> Heap? {
+  claim (result is not none) == is_laid_out(old objects)
+  claim if result is some(heap) { heap.objects == old objects }
+
   var end = 0
   for object in objects {
     if object.address < end or object.size == 0 { return none }
@@ -38,9 +44,25 @@ pub fn Heap.has_live(self, address: u32, type_id: TypeId) -> Bool {
 }
 
 // Returns the last object that starts at or before the address.
-pub fn Heap.last_up_to(self, address: u32) -> Object? { @objects.get(@count_up_to(address) - 1) }
+pub fn Heap.last_up_to(self, address: u32) -> Object? {
+  claim if result is some(found) { @objects.has(found) and found.address <= address }
+  claim every object in @objects {
+    if object.address <= address {
+      result is some(found) and (object == found or object.end() <= found.address)
+    }
+  }
 
-pub fn Heap.first_after(self, address: u32) -> Object? { @objects.get(@count_up_to(address)) }
+  @objects.get(@count_up_to(address) - 1)
+}
+
+pub fn Heap.first_after(self, address: u32) -> Object? {
+  claim if result is some(found) { @objects.has(found) and found.address > address }
+  claim every object in @objects {
+    if object.address > address { result is some(found) and found.address <= object.address }
+  }
+
+  @objects.get(@count_up_to(address))
+}
 
 fn Heap.count_up_to(self, address: u32) -> Size {
   @objects.partition_point(object => object.address <= address)

@@ -30,6 +30,9 @@ pub fn Pointer.looks_flipped(self) -> Bool {
 
 // `expected` is none if the image doesn't say what the pointer should lead to.
 pub fn examine(value: u32, expected: TypeId?, heap: Heap) -> Pointer {
+  claim result.value == value and result.expected == expected
+  claim leads_to(value, expected, heap, result.target)
+
   // Each repair turns this very pointer into a live object of the expected type.
   claim every repair in result.repairs {
     repair.dumped == value and expected is some(id) and heap.has_live(repair.repaired, id)
@@ -54,6 +57,11 @@ pub fn examine(value: u32, expected: TypeId?, heap: Heap) -> Pointer {
 }
 
 fn locate(value: u32, expected: TypeId?, heap: Heap) -> Target {
+  claim leads_to(value, expected, heap, result)
+
+  // A freed or mistyped object is never taken for a good one, and nor is the reverse.
+  claim if expected is some(id) { (result is :valid(_)) == heap.has_live(value, id) }
+
   before = heap.last_up_to(value)
   if before is some(object) and object.contains(value) {
     if not object.is_live { return :freed(object) }
@@ -70,6 +78,39 @@ fn locate(value: u32, expected: TypeId?, heap: Heap) -> Target {
   }
 
   :wild
+}
+
+// What each target means, in terms of all the heap's objects. No pointer fits two of the cases.
+pub spec fn leads_to(value: u32, expected: TypeId?, heap: Heap, target: Target) -> Bool {
+  is_null = value < 4096 or value >= (1 << 32) - 4096
+  is_loose = every object in heap.objects { not is_within(value, object, 0) }
+  is_unmarked = is_loose and not is_null and value != 0xdead_beef
+  match target {
+    :valid(object) | :wrong_type(object) => heap.objects.has(object)
+      and object.is_live
+      and object.address == value
+      and (target is :valid(_)) == (expected is none or expected == object.type_id)
+    :inside(object) => heap.objects.has(object)
+      and object.is_live
+      and is_within(value, object, 0)
+      and object.address != value
+    :freed(object) =>
+      heap.objects.has(object) and not object.is_live and is_within(value, object, 0)
+    :null => is_loose and is_null
+    :poison => is_loose and value == 0xdead_beef
+    :near(object) => is_unmarked and heap.objects.has(object) and is_within(value, object, 4096)
+    :wild => is_unmarked and every object in heap.objects { not is_within(value, object, 4096) }
+  }
+}
+
+spec fn is_within(value: u32, object: Object, margin: Int) -> Bool {
+  object.address - margin <= value < object.address + object.size + margin
+}
+
+// So the claims on `locate` leave it no choice, except of which object a pointer is near.
+pub proof fn one_target_fits(value: u32, expected: TypeId?, heap: Heap, a: Target, b: Target) {
+  require leads_to(value, expected, heap, a), leads_to(value, expected, heap, b)
+  claim a == b or (a is :near(_) and b is :near(_))
 }
 
 fn find_repairs(value: u32, expected: TypeId, heap: Heap) -> List<Repair> {

@@ -54,3 +54,14 @@ test "every repair is listed when there are several" {
 test "an empty heap has nothing to repair to" (value: u32) {
   expect examine(value, tab, try Heap.of([])).repairs == []
 }
+
+test "an object counts for more than null or poison, and doesn't wrap around" {
+  low = Object { address: 0x10, size: 8, type_id: tab }
+  poisoned = Object { address: 0xdead_bee0, size: 0x20, type_id: tab }
+  high = Object { address: 0xffff_fff0, size: 0x18, type_id: tab }
+  heap = try Heap.of([low, poisoned, high])
+  expect examine(0x10, tab, heap).target == :valid(low)
+  expect examine(0xdead_beef, tab, heap).target == :inside(poisoned)
+  expect examine(0xffff_ffff, tab, heap).target == :inside(high)
+  expect examine(each(0, 0x18), tab, heap).target == :null
+}
