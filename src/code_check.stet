@@ -20,6 +20,7 @@ pub fn compare_page(page: CodePage, shipped: Page, base: u32) -> List<Change> {
 
   // Every word that differs is reported.
   claim has_every_change(result, page, shipped, base)
+  claim has_each_once(result)
 
   loaded = shipped.load(base)
   var changes = List<Change>()
@@ -69,5 +70,12 @@ pub spec fn has_every_change(changes: [Change], page: CodePage, shipped: Page, b
         change.offset == page.number * page_bytes + slot * word_bytes
       }
     }
+  }
+}
+
+// The offsets rise, so no word is listed twice.
+pub spec fn has_each_once(changes: [Change]) -> Bool {
+  every later in 0..changes.size {
+    every earlier in 0..later { changes[earlier].offset < changes[later].offset }
   }
 }

@@ -20,5 +20,7 @@ pub data Crash {
 // One page of code as it was in memory. The bytes are borrowed from the dump's file.
 pub data CodePage { number: PageNumber, bytes: [u8] } where bytes.size == page_bytes
 
-// A dump may have any of the image's pages, or none.
+// A dump may have any of the image's pages, or none. A page that it had twice would count each of
+// its changed words twice.
 pub data Dump { crash: Crash, pages: List<CodePage> }
+  where every i in 1..pages.size { pages[i - 1].number < pages[i].number }

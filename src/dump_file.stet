@@ -61,9 +61,14 @@ fn decode_object(entry: [u8]) -> Object {
 
 fn read_pages(edit input: Cursor) -> List<CodePage> {
   from input
+  claim if succeeds {
+    every i in 1..result.size { result[i - 1].number < result[i].number }
+  }
 
   var pages = List<CodePage>(), previous = -1
   for _ in 0..input.le32() {
+    invariant every page in pages { page.number <= previous }
+
     number = Int(input.le32())
     if number <= previous or number >= max_pages { fail Damage.bad_page_number }
     pages.push(CodePage { number, bytes: input.bytes(page_bytes) })
@@ -73,7 +78,6 @@ fn read_pages(edit input: Cursor) -> List<CodePage> {
   pages
 }
 
-// The pages have to be in order already.
 pub fn encode(dump: Dump) -> List<u8> {
   var out = copy magic.bytes
   write_crash(dump.crash, edit out)

@@ -17,6 +17,7 @@ pub type Evidence {
   pub readonly changes: List<Change>,
 }
   claim if @site?.trigger is some(:changed(change)) { @changes.has(change) }
+  claim code_check.has_each_once(@changes)
 
 // The faulting instruction. If its page wasn't dumped, the word comes from the image.
 pub data Site { offset: u32, word: u32, was_dumped: Bool, trigger: Trigger }
@@ -38,6 +39,16 @@ pub table Mismatch | message: Str {
 }
 
 pub fn gather(dump: Dump, image: Image) -> Evidence {
+  // A dump is refused only if it doesn't fit the image.
+  claim succeeds == belongs(dump, image)
+  claim if succeeds { are_the_changes(result.changes, dump, image) }
+  claim if succeeds {
+    result.machine == dump.crash.machine
+      and result.fault == dump.crash.fault
+      and result.pc == dump.crash.pc
+      and result.pages_compared == dump.pages.size
+  }
+
   crash = dump.crash
   check_belongs(crash, image)
   changes = compare_code(dump, image)
@@ -49,6 +60,36 @@ pub fn gather(dump: Dump, image: Image) -> Evidence {
     pages_compared: dump.pages.size,
     changes,
   }
+}
+
+pub spec fn belongs(dump: Dump, image: Image) -> Bool {
+  crash = dump.crash
+  crash.build == image.build
+    and crash.base % 4096 == 0
+    and crash.base + image.pages.size * 4096 <= 1 << 32
+    and crash.heap.objects.all(object => object.type_id < image.type_names.size)
+    and has_known_pages(dump, image)
+}
+
+spec fn has_known_pages(dump: Dump, image: Image) -> Bool {
+  every page in dump.pages { page.number < image.pages.size }
+}
+
+// Whether the list has every dumped word that differs from what the loader wrote, once, and nothing
+// else. Each page is held against its own page of the image, fixed up for this dump's base.
+pub spec fn are_the_changes(changes: [Change], dump: Dump, image: Image) -> Bool {
+  if not has_known_pages(dump, image) { return false }
+  are_real = every change in changes {
+    any page in dump.pages {
+      code_check.is_real(change, page, image.pages[page.number], dump.crash.base)
+    }
+  }
+
+  are_all = every page in dump.pages {
+    code_check.has_every_change(changes, page, image.pages[page.number], dump.crash.base)
+  }
+
+  are_real and are_all and code_check.has_each_once(changes)
 }
 
 fn check_belongs(crash: Crash, image: Image) {
@@ -63,20 +104,8 @@ fn check_belongs(crash: Crash, image: Image) {
 }
 
 fn compare_code(dump: Dump, image: Image) -> List<Change> {
-  // Each page is held against its own page of the image, fixed up for this dump's base.
-  claim if succeeds {
-    every change in result {
-      any page in dump.pages {
-        code_check.is_real(change, page, image.pages[page.number], dump.crash.base)
-      }
-    }
-  }
-
-  claim if succeeds {
-    every page in dump.pages {
-      code_check.has_every_change(result, page, image.pages[page.number], dump.crash.base)
-    }
-  }
+  claim succeeds == has_known_pages(dump, image)
+  claim if succeeds { are_the_changes(result, dump, image) }
 
   var changes = List<Change>()
   for page in dump.pages {
