@@ -42,6 +42,7 @@ pub fn gather(dump: Dump, image: Image) -> Evidence {
   // A dump is refused only if it doesn't fit the image.
   claim succeeds == belongs(dump, image)
   claim if succeeds { are_the_changes(result.changes, dump, image) }
+  claim if succeeds { is_the_site(result.site, dump, image) }
   claim if succeeds {
     result.machine == dump.crash.machine
       and result.fault == dump.crash.fault
@@ -116,7 +117,79 @@ fn compare_code(dump: Dump, image: Image) -> List<Change> {
   changes
 }
 
+// Whether this is the word at the program counter, as it was dumped or else as it was loaded, and
+// is judged by the type that the image expects at that offset.
+pub spec fn is_the_site(found: Site?, dump: Dump, image: Image) -> Bool {
+  crash = dump.crash
+  offset = Int(crash.pc) - crash.base
+  if offset % 4 != 0 or offset < 0 or offset >= image.pages.size * 4096 { return found is none }
+  site = found else return false
+  if site.offset != offset { return false }
+
+  number = offset / 4096
+  loaded = image.pages[number].loaded_word(offset % 4096 / 4, crash.base)
+  was_dumped = any page in dump.pages { page.number == number }
+  is_as_dumped = every page in dump.pages {
+    if page.number == number { site.word == page.bytes.load_le32(offset % 4096) }
+  }
+
+  site.was_dumped == was_dumped
+    and (if was_dumped { is_as_dumped } else { site.word == loaded })
+    and if site.word == loaded {
+      is_the_trigger(site.trigger, loaded, image.expected_types.get(site.offset), crash, image)
+    } else {
+      site.trigger == :changed(Change { offset: site.offset, dumped: site.word, expected: loaded })
+    }
+}
+
+spec fn is_the_trigger(
+  trigger: Trigger,
+  word: u32,
+  expected: TypeId?,
+  crash: Crash,
+  image: Image,
+) -> Bool {
+  if not can_raise(word, expected, crash, image) { return trigger is :impossible }
+  match crash.fault {
+    :illegal_instruction => trigger is :shipped_illegal
+    :trap => trigger is :trap
+
+    // The pointer that's examined is the dumped value of the instruction's base register.
+    :bad_access(_) => trigger is :access(register, pointer)
+      and register == instruction.base_register(word)
+      and pointer_check.is_examined(pointer, crash.registers[register], expected, crash.heap)
+  }
+}
+
+// MACHINE.md's table of faults.
+spec fn can_raise(word: u32, expected: TypeId?, crash: Crash, image: Image) -> Bool {
+  match crash.fault {
+    :illegal_instruction => not instruction.is_legal(word)
+    :trap => instruction.is_trap(word)
+    :bad_access(address) => {
+      pointer = crash.registers[instruction.base_register(word)]
+      fails_type_check = expected is some(id) and not crash.heap.has_live(pointer, id)
+      instruction.is_access(word)
+        and address == (pointer + instruction.displacement(word)).floor_mod(1 << 32)
+        and (fails_type_check or not is_usable_word(address, crash, image))
+    }
+  }
+}
+
+spec fn is_usable_word(address: u32, crash: Crash, image: Image) -> Bool {
+  is_in_image = crash.base <= address < crash.base + image.pages.size * 4096
+  is_in_object = any object in crash.heap.objects {
+    object.is_live and object.address <= address and address + 4 <= object.address + object.size
+  }
+
+  address % 4 == 0 and (is_in_image or is_in_object)
+}
+
 fn find_site(dump: Dump, image: Image, changes: [Change]) -> Site? {
+  proved require are_the_changes(changes, dump, image)
+  claim is_the_site(result, dump, image)
+  claim if result?.trigger is some(:changed(change)) { changes.has(change) }
+
   crash = dump.crash
   offset = try crash.pc.checked_sub(crash.base)
 
@@ -135,11 +208,7 @@ fn find_site(dump: Dump, image: Image, changes: [Change]) -> Site? {
 }
 
 fn find_trigger(word: u32, expected: TypeId?, crash: Crash, image: Image) -> Trigger {
-  // The pointer that's examined is the dumped value of the instruction's base register.
-  claim if result is :access(register, pointer) {
-    instruction.decode(word)?.operand()?.base == register
-      and pointer == pointer_check.examine(crash.registers[register], expected, crash.heap)
-  }
+  claim is_the_trigger(result, word, expected, crash, image)
 
   decoded = instruction.decode(word)
   match crash.fault {
@@ -162,6 +231,8 @@ fn address_of(operand: Operand, crash: Crash) -> u32 {
 }
 
 fn is_accessible(address: u32, crash: Crash, image: Image) -> Bool {
+  claim result == is_usable_word(address, crash, image)
+
   if address % word_bytes != 0 { return false }
   if crash.base <= address < crash.base + image.size() { return true }
   object = crash.heap.last_up_to(address) else return false

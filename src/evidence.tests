@@ -2,6 +2,7 @@ import ./fixtures {
   Case, at_add, at_far_load, at_fixup, at_illegal, at_load, at_untyped, live_font, live_tab,
   load_through,
 }
+import ./heap { Heap, Object }
 
 fn trigger_of(case: Case) -> Trigger? { case.evidence().site?.trigger }
 
@@ -72,4 +73,11 @@ test "a dump that doesn't fit the image is refused" {
   dump = Dump { crash: Case {}.crash(), pages: [] }
   expect gather(dump, Image { ..fixtures.program(), build: 8 }) fails :other_build
   expect gather(dump, Image { ..fixtures.program(), type_names: ["Tab"] }) fails :unknown_type
+}
+
+test "a word that's only partly in its object can't be read" {
+  heap = try Heap.of([Object { address: live_tab, size: 6, type_id: 0 }])
+  crash = Crash { ..Case {}.crash(), heap }
+  expect is_accessible(live_tab, crash, fixtures.program())
+  expect not is_accessible(live_tab + 4, crash, fixtures.program())
 }

@@ -20,6 +20,12 @@ pub fn Image.size(self) -> Int { @pages.size * page_bytes }
 
 // Returns the word that a healthy machine has at an offset, or none if no word starts there.
 pub fn Image.loaded_word_at(self, offset: u32, base: u32) -> u32? {
+  claim if offset % 4 == 0 and offset < @pages.size * 4096 {
+    result == @pages[offset / 4096].loaded_word(offset % 4096 / 4, base)
+  } else {
+    result is none
+  }
+
   if offset % word_bytes != 0 or offset >= @size() { return none }
   @pages[offset / page_bytes].load(base)[offset % page_bytes / word_bytes]
 }

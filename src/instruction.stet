@@ -22,6 +22,16 @@ pub fn decode(word: u32) -> Instruction? {
   // Every bit matters, so a flipped bit never leaves an instruction looking the same.
   claim if result is some(decoded) { decoded.encode() == word }
 
+  // The words that can fault are just those that MACHINE.md says.
+  claim (result is not none) == is_legal(word)
+  claim (result is some(:trap(_))) == is_trap(word)
+  claim match result?.operand() {
+    some(used) => is_access(word)
+      and used.base == base_register(word)
+      and used.displacement == displacement(word)
+    none => not is_access(word)
+  }
+
   a = u8((word >> 20) & 0xf)
   b = u8((word >> 16) & 0xf)
   n = u16.wrap(word)
@@ -38,6 +48,26 @@ pub fn decode(word: u32) -> Instruction? {
     0x3f if a == 0 and b == 0 => :trap(n)
     else => none
   }
+}
+
+pub spec fn is_legal(word: u32) -> Bool {
+  match word >> 24 {
+    0x11 | 0x20 | 0x21 => true
+    0x12 | 0x13 | 0x30 => (word & 0x0f_0000) == 0
+    0x22 => (word & 0xf0_0000) == 0
+    0x31 => (word & 0xf0_ffff) == 0
+    0x3f => (word & 0xff_0000) == 0
+    else => false
+  }
+}
+
+pub spec fn is_trap(word: u32) -> Bool { is_legal(word) and (word >> 24) == 0x3f }
+pub spec fn is_access(word: u32) -> Bool { is_legal(word) and 0x20 <= (word >> 24) <= 0x22 }
+pub spec fn base_register(word: u32) -> Int { word / 65_536 % 16 }
+
+pub spec fn displacement(word: u32) -> Int {
+  n = Int(word) % 65_536
+  if n < 32_768 { n } else { n - 65_536 }
 }
 
 pub fn Instruction.encode(self) -> u32 {

@@ -30,22 +30,7 @@ pub fn Pointer.looks_flipped(self) -> Bool {
 
 // `expected` is none if the image doesn't say what the pointer should lead to.
 pub fn examine(value: u32, expected: TypeId?, heap: Heap) -> Pointer {
-  claim result.value == value and result.expected == expected
-  claim leads_to(value, expected, heap, result.target)
-
-  // Each repair turns this very pointer into a live object of the expected type.
-  claim every repair in result.repairs {
-    repair.dumped == value and expected is some(id) and heap.has_live(repair.repaired, id)
-  }
-
-  // A good pointer is left alone, and no repair of a bad one is missed.
-  claim if expected is some(id) {
-    if heap.has_live(value, id) {
-      result.repairs.is_empty()
-    } else {
-      has_every_repair(result.repairs, value, id, heap, word_bits)
-    }
-  }
+  claim is_examined(result, value, expected, heap)
 
   target = locate(value, expected, heap)
   var repairs = List<Repair>()
@@ -54,6 +39,26 @@ pub fn examine(value: u32, expected: TypeId?, heap: Heap) -> Pointer {
   }
 
   Pointer { value, expected, target, repairs }
+}
+
+pub spec fn is_examined(pointer: Pointer, value: u32, expected: TypeId?, heap: Heap) -> Bool {
+  // Each repair turns this very pointer into a live object of the expected type.
+  are_repairs_real = every repair in pointer.repairs {
+    repair.dumped == value and expected is some(id) and heap.has_live(repair.repaired, id)
+  }
+
+  // A good pointer is left alone, and no repair of a bad one is missed.
+  are_repairs_all = if expected is some(id) and not heap.has_live(value, id) {
+    has_every_repair(pointer.repairs, value, id, heap, word_bits)
+  } else {
+    pointer.repairs.is_empty()
+  }
+
+  pointer.value == value
+    and pointer.expected == expected
+    and leads_to(value, expected, heap, pointer.target)
+    and are_repairs_real
+    and are_repairs_all
 }
 
 fn locate(value: u32, expected: TypeId?, heap: Heap) -> Target {
