@@ -2,8 +2,9 @@
 // verdict.
 must not panic
 
+import ./code_check { Change }
 import ./evidence { Evidence, Trigger }
-import ./pointer_check { Pointer }
+import ./pointer_check { Pointer, Target }
 
 pub table Verdict   | label: Str {
   probable_hardware | "probable hardware"
@@ -43,10 +44,18 @@ pub data Judgment { likeliest: Cause, competing: List<Cause> }
 pub fn Judgment.verdict(self) -> Verdict { @likeliest.verdict }
 
 pub fn judge(evidence: Evidence, is_widespread: Bool) -> Judgment {
+  claim result.verdict() == verdict_by_table(evidence, is_widespread)
   claim if is_widespread { result.verdict() == :probable_software }
 
   // No crash is set aside without a one-bit repair for the very thing that faulted.
   claim if result.verdict() == :probable_hardware { has_repair_at_fault(evidence) }
+
+  // Nor is hardware suspected at all, unless some one bit or an impossible fault points to it.
+  claim if result.verdict() == :possible_hardware {
+    has_repair_at_fault(evidence)
+      or evidence.changes.any(change => has_one_wrong_bit(change))
+      or evidence.site?.trigger == :impossible
+  }
 
   // With intact code, an everyday bug is never blamed on hardware, even if it has a repair.
   claim if evidence.changes.is_empty() and is_everyday_bug(evidence) {
@@ -73,6 +82,9 @@ data Facts {
 }
 
 fn Facts.of(evidence: Evidence, is_widespread: Bool) -> Facts {
+  claim result.flipped_words == evidence.changes.count(change => has_one_wrong_bit(change))
+  claim result.flipped_words + result.rewritten_words == evidence.changes.size
+
   changes = evidence.changes
   Facts {
     is_widespread,
@@ -118,9 +130,34 @@ fn Cause.fits(self, facts: Facts) -> Bool {
   }
 }
 
+// README.md's table, a row at a time.
+pub spec fn verdict_by_table(evidence: Evidence, is_widespread: Bool) -> Verdict {
+  changed = evidence.changes.size
+  flipped = evidence.changes.count(change => has_one_wrong_bit(change))
+  trigger = evidence.site?.trigger
+  target: Target? = if trigger is some(:access(_, pointer)) { pointer.target } else { none }
+  can_repair = has_repair_at_fault(evidence)
+
+  if is_widespread { return :probable_software }
+  if changed > 0 and (changed - flipped) * 2 >= changed { return :probable_software }
+  if trigger is some(:changed(_)) and can_repair { return :probable_hardware }
+  if target is some(:wild) and can_repair { return :probable_hardware }
+  if flipped > 0 { return :possible_hardware }
+  if target is some(:near(_) | :inside(_)) and can_repair { return :possible_hardware }
+  if trigger is some(:impossible) { return :possible_hardware }
+  if target is some(:null | :poison | :freed(_) | :wrong_type(_)) { return :probable_software }
+  if target is some(:valid(_) | :near(_) | :inside(_)) { return :probable_software }
+  if trigger is some(:trap | :shipped_illegal) { return :probable_software }
+  :inconclusive
+}
+
+spec fn has_one_wrong_bit(change: Change) -> Bool {
+  (change.dumped ^ change.expected).count_ones() == 1
+}
+
 spec fn has_repair_at_fault(evidence: Evidence) -> Bool {
   match evidence.site?.trigger {
-    some(:changed(change)) => (change.dumped ^ change.expected).count_ones() == 1
+    some(:changed(change)) => has_one_wrong_bit(change)
     some(:access(_, pointer)) => pointer.repairs.size > 0
     else => false
   }
