@@ -2,6 +2,7 @@
 // many machines go wrong in just the same way, the software that they share is the likely cause.
 import ./dump { MachineId }
 import ./evidence { Evidence }
+import ./machine_counts { MachineCounts }
 import ./repair { Bit }
 
 // How many machines count as many.
@@ -18,33 +19,150 @@ pub type Symptom =
 
 pub data Widespread { symptom: Symptom, machines: Int }
 
-pub type Fleet {
-  many: Threshold,
-  symptoms: MachineCounts<Symptom> = MachineCounts {},
-  flipped_pointers: MachineCounts<u32> = MachineCounts {},  // By the instruction's offset.
+// What it means for a dump to have each symptom.
+pub spec fn shows(dump: Evidence, symptom: Symptom) -> Bool {
+  opaque
+
+  trigger = dump.site?.trigger
+  match symptom {
+    :pointer(value) => match trigger {
+      none => dump.pc == value
+      some(:access(_, pointer)) => pointer.value == value and pointer.target is not :valid(_)
+      else => false
+    }
+    :pointer_bit(offset, bit) => dump.site?.offset == offset
+      and trigger is some(:access(_, pointer))
+      and pointer.target is :wild | :near(_) | :inside(_)
+      and any repair in pointer.repairs { repair.bit == bit }
+    :code_word(offset, value) => any change in dump.changes {
+      change.offset == offset and change.dumped == value
+    }
+    :code_bit(offset, bit) => any change in dump.changes {
+      change.offset == offset and (change.dumped ^ change.expected) == (u32(1) << bit)
+    }
+    :impossible_fault(offset) => dump.site?.offset == offset and trigger is some(:impossible)
+  }
 }
 
-pub fn Fleet.of(dumps: [Evidence], many: Threshold) -> Fleet {
-  var fleet = Fleet { many }
-  for index in List.filled_by(dumps.size, i => i).sorted_by(i => u64(dumps[i].machine)) {
-    dump = dumps[index]
-    for symptom in symptoms_of(dump) {
-      fleet.symptoms.add(symptom, dump.machine)
-      if symptom is :pointer_bit(offset, _) { fleet.flipped_pointers.add(offset, dump.machine) }
+spec fn has_flipped_pointer(dump: Evidence, offset: u32) -> Bool {
+  opaque
+
+  any bit: Bit { shows(dump, :pointer_bit(offset, bit)) }
+}
+
+// These are sets, so a machine is in one once, however often it crashed and in whatever order.
+pub spec fn machines_with(dumps: [Evidence], symptom: Symptom) -> SpecSet<MachineId> {
+  claim every machine: MachineId {
+    result.has(machine) == any dump in dumps { dump.machine == machine and shows(dump, symptom) }
+  }
+
+  SpecSet.of(dumps.filter(dump => shows(dump, symptom)).map(dump => dump.machine))
+}
+
+spec fn machines_flipped_at(dumps: [Evidence], offset: u32) -> SpecSet<MachineId> {
+  claim every machine: MachineId {
+    result.has(machine) == any dump in dumps {
+      dump.machine == machine and has_flipped_pointer(dump, offset)
     }
   }
 
-  fleet
+  SpecSet.of(dumps.filter(dump => has_flipped_pointer(dump, offset)).map(dump => dump.machine))
+}
+
+pub spec fn is_shared(symptom: Symptom, dumps: [Evidence], many: Int) -> Bool {
+  machines = machines_with(dumps, symptom).size()
+  machines >= many and match symptom {
+    :pointer_bit(offset, _) => 4 * machines >= machines_flipped_at(dumps, offset).size()
+    else => true
+  }
+}
+
+pub type Fleet {
+  pub readonly many: Threshold,
+  pub readonly dumps: ProofOnly<List<Evidence>>,
+  symptoms: MachineCounts<Symptom>,
+  flipped_pointers: MachineCounts<u32>,  // By the instruction's offset.
+}
+  claim every symptom: Symptom {
+    @symptoms.count(symptom) == machines_with(@dumps, symptom).size()
+  }
+  claim every offset: u32 {
+    @flipped_pointers.count(offset) == machines_flipped_at(@dumps, offset).size()
+  }
+
+pub fn Fleet.of(dumps: [Evidence], many: Threshold) -> Fleet {
+  claim result.many == many and identical(result.dumps, dumps)
+
+  var symptoms = MachineCounts<Symptom>(), flipped_pointers = MachineCounts<u32>()
+  order = List.filled_by(dumps.size, i => i).sorted_by(i => u64(dumps[i].machine))
+  for done, index in order {
+    invariant every symptom: Symptom {
+      every machine: MachineId {
+        symptoms.machines(symptom).has(machine) == any at in 0..done {
+          dumps[order[at]].machine == machine and shows(dumps[order[at]], symptom)
+        }
+      }
+    }
+
+    invariant every offset: u32 {
+      every machine: MachineId {
+        flipped_pointers.machines(offset).has(machine) == any at in 0..done {
+          dumps[order[at]].machine == machine and has_flipped_pointer(dumps[order[at]], offset)
+        }
+      }
+    }
+
+    dump = dumps[index]
+    symptoms.add_all(symptoms_of(dump), dump.machine)
+    if flipped_pointer_offset(dump) is some(offset) { flipped_pointers.add(offset, dump.machine) }
+  }
+
+  // The order left no dump out, so the machines that were counted are all of them.
+  prove every index in 0..dumps.size { order.has(index) }
+  prove every symptom: Symptom {
+    symptoms.count(symptom) == machines_with(dumps, symptom).size()
+  } by {
+    same_size(symptoms.machines(symptom), machines_with(dumps, symptom))
+  }
+
+  prove every offset: u32 {
+    flipped_pointers.count(offset) == machines_flipped_at(dumps, offset).size()
+  } by {
+    same_size(flipped_pointers.machines(offset), machines_flipped_at(dumps, offset))
+  }
+
+  Fleet { many, dumps: proof_only(dumps), symptoms, flipped_pointers }
+}
+
+proof fn same_size(a: SpecSet<MachineId>, b: SpecSet<MachineId>) {
+  require every machine: MachineId { a.has(machine) == b.has(machine) }
+  claim a.size() == b.size()
+
+  prove a == b
 }
 
 // Returns those of a dump's symptoms that many machines have.
 pub fn Fleet.widespread_in(self, dump: Evidence) -> List<Widespread> {
+  claim every each in result {
+    shows(dump, each.symptom)
+      and is_shared(each.symptom, @dumps, @many)
+      and each.machines == machines_with(@dumps, each.symptom).size()
+  }
+
+  claim every symptom: Symptom {
+    if shows(dump, symptom) and is_shared(symptom, @dumps, @many) {
+      any each in result { each.symptom == symptom }
+    }
+  }
+
   symptoms_of(dump)
     .filter(symptom => @is_widespread(symptom))
     .map(symptom => Widespread { symptom, machines: @symptoms.count(symptom) })
 }
 
 fn Fleet.is_widespread(self, symptom: Symptom) -> Bool {
+  claim result == is_shared(symptom, @dumps, @many)
+
   machines = @symptoms.count(symptom)
 
   // A pointer has only 32 bits, so at a busy instruction real flips will repeat a bit by chance.
@@ -56,9 +174,20 @@ fn Fleet.is_widespread(self, symptom: Symptom) -> Bool {
   machines >= @many
 }
 
+fn flipped_pointer_offset(dump: Evidence) -> u32? {
+  claim every offset: u32 { (result == offset) == has_flipped_pointer(dump, offset) }
+
+  site = try dump.site
+  if site.trigger is :access(_, pointer) and pointer.looks_flipped() { site.offset } else { none }
+}
+
 fn symptoms_of(dump: Evidence) -> List<Symptom> {
+  claim every symptom: Symptom { result.has(symptom) == shows(dump, symptom) }
+
   var symptoms = symptoms_of_fault(dump)
   for change in dump.changes {
+    invariant every symptom in symptoms { shows(dump, symptom) }
+
     symptoms.push(:code_word(change.offset, change.dumped))
     if change.repair() is some(repair) { symptoms.push(:code_bit(change.offset, repair.bit)) }
   }
@@ -67,6 +196,11 @@ fn symptoms_of(dump: Evidence) -> List<Symptom> {
 }
 
 fn symptoms_of_fault(dump: Evidence) -> List<Symptom> {
+  claim every symptom: Symptom {
+    result.has(symptom)
+      == (shows(dump, symptom) and symptom is not :code_word(_, _) | :code_bit(_, _))
+  }
+
   site = dump.site else return [:pointer(dump.pc)]
   match site.trigger {
     :access(_, pointer) => {
@@ -82,17 +216,3 @@ fn symptoms_of_fault(dump: Evidence) -> List<Symptom> {
     :changed(_) | :trap | :shipped_illegal => []
   }
 }
-
-// Counts distinct machines without keeping a set for each key. That relies on everything from one
-// machine being added together.
-type MachineCounts<K: Key + Copy> { tallies: Map<K, Tally> = Map() }
-type Tally { machines: Int, latest: MachineId }
-
-fn MachineCounts.add(edit self, take key: K, machine: MachineId) {
-  edit tally = @tallies.get_or_insert(key, Tally { machines: 1, latest: machine })
-  if tally.latest != machine {
-    tally = Tally { machines: tally.machines + 1, latest: machine }
-  }
-}
-
-fn MachineCounts.count(self, key: K) -> Int { @tallies.get(key)?.machines else 0 }

@@ -1,3 +1,5 @@
+import random
+import ./batches
 import ./fixtures { Case, at_add, at_far_load, at_fixup, at_load, live_tab, load_through }
 
 // Returns what's widespread in the first case.
@@ -83,4 +85,16 @@ test "the counts match a plain model" (draws: List<Draw>, extra: Few) {
 
     expect fleet.widespread_in(dumps[at]) == expected
   }
+}
+
+test "the order of the dumps doesn't matter, and nor does repeating them" (seed: u64) {
+  batch = batches.draw(seed)
+  image = batches.program()
+  dumps = batch.crashes.map(drawn => evidence.gather(drawn.dump(), image))
+  var mixed = dumps + dumps, rng = random.new(seed)
+  rng.shuffle(edit mixed)
+
+  once = Fleet.of(dumps, batch.many)
+  twice = Fleet.of(mixed, batch.many)
+  for dump in dumps { expect once.widespread_in(dump) == twice.widespread_in(dump) }
 }

@@ -136,12 +136,25 @@ test "a scan matches the plain model" (seed: u64) with scenarios {
   scenarios.run(main, autostart: false, () => { _ = scan_like_the_model(seed) })
 }
 
-test "drawn batches reach every row of the table, and the quarter rule" with scenarios {
+test "drawn batches reach every row of the table, each kind of shared value and the quarter rule"
+    with scenarios {
   set_time_limit(120s)
   scenarios.run(main, autostart: false, () => {
     var outcomes = List<Outcome>()
-    for seed in 0..100 { outcomes.append(scan_like_the_model(u64(seed))) }
+    for seed in 0..200 { outcomes.append(scan_like_the_model(u64(seed))) }
     for row in Row.all { expect outcomes.count(outcome => outcome.row == row) >= 10 }
     expect outcomes.count(outcome => outcome.was_put_down_to_chance) >= 10
+
+    shared =
+      outcomes.flat_map(outcome => outcome.lines).filter(line => line.starts_with("widespread"))
+    for kind in [
+      "bad pointer",
+      "instruction's pointer",
+      "have 0x",
+      "wrong at offset",
+      "impossible",
+    ] {
+      expect shared.count(line => line.contains(kind)) >= 10
+    }
   })
 }

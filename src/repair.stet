@@ -17,6 +17,9 @@ pub fn Repair.flipping(dumped: u32, bit: Bit) -> Repair {
 pub fn Repair.between(dumped: u32, repaired: u32) -> Repair? {
   claim (result is not none) == ((dumped ^ repaired).count_ones() == 1)
   claim if result is some(repair) { repair.dumped == dumped and repair.repaired == repaired }
+  claim every bit: Bit {
+    (result?.bit == bit) == ((dumped ^ repaired) == (u32(1) << bit))
+  }
 
   difference = dumped ^ repaired
   if difference.count_ones() != 1 { return none }
