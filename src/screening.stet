@@ -4,7 +4,7 @@ import io
 import printf
 import ./dump_file
 import ./evidence { Evidence, Mismatch }
-import ./fleet { Fleet, Threshold }
+import ./fleet { Fleet, Symptom, Threshold }
 import ./image { Image }
 import ./image_file
 import ./report
@@ -71,17 +71,64 @@ fn name_of(path: Path) -> Text {
 }
 
 pub fn Batch.print(self, image: Image, many: Threshold, is_brief: Bool) {
+  // Each dump's name is printed once, in order, with the verdict that the whole batch calls for.
+  claim print_verdict.calls.size == @dumps.size
+  claim before print_verdict(name, given) {
+    @names.get(print_verdict.calls.size) == name
+      and @dumps.get(print_verdict.calls.size) is some(dump)
+      and given == verdict_among(@dumps, dump, many)
+  }
+
   machines = Fleet.of(@dumps, many)
   var verdicts = List<Verdict>()
   for at, dump in @dumps {
     widespread = machines.widespread_in(dump)
     judgment = verdict.judge(dump, not widespread.is_empty())
     verdicts.push(judgment.verdict())
-    Console.print("{@names[at]}: {judgment.verdict().label}")
+    print_verdict(@names[at], judgment.verdict())
     if not is_brief {
       Console.print(report.details(dump, widespread, judgment, image.type_names))
     }
   }
 
   Console.print(report.summary(verdicts, @refusals.size))
+}
+
+fn print_verdict(name: Str, given: Verdict) { Console.print("{name}: {given.label}") }
+
+pub spec fn verdict_among(dumps: [Evidence], dump: Evidence, many: Int) -> Verdict {
+  is_widespread = any symptom: Symptom {
+    fleet.shows(dump, symptom) and fleet.is_shared(symptom, dumps, many)
+  }
+
+  verdict.verdict_by_table(dump, is_widespread)
+}
+
+// Whatever else is in the batch, a bad value that many machines share is never set aside as
+// hardware. A wrong bit in different pointers is left out, since the quarter rule applies to it.
+pub proof fn a_shared_bug_is_never_set_aside(
+  dumps: [Evidence],
+  alike: [Evidence],
+  symptom: Symptom,
+  many: Threshold,
+) {
+  require symptom is not :pointer_bit(_, _), alike.size >= many
+  require every dump in alike { dumps.has(dump) and fleet.shows(dump, symptom) }
+  require every j in 0..alike.size {
+    every i in 0..j { alike[i].machine != alike[j].machine }
+  }
+
+  claim every dump in alike { verdict_among(dumps, dump, many) == :probable_software }
+
+  pigeonhole(alike, dump => dump.machine, fleet.machines_with(dumps, symptom).keys())
+}
+
+// However often one failing machine crashes, its dumps can't make each other look like a bug.
+pub proof fn one_machine_is_never_many(dumps: [Evidence], dump: Evidence, many: Threshold) {
+  require every other in dumps { other.machine == dump.machine }
+  claim verdict_among(dumps, dump, many) == verdict.verdict_by_table(dump, false)
+
+  prove every symptom: Symptom { fleet.machines_with(dumps, symptom).size() <= 1 } by {
+    pigeonhole(fleet.machines_with(dumps, symptom).keys(), machine => machine, [dump.machine])
+  }
 }
