@@ -10,6 +10,7 @@ const object_bytes = 12
 
 pub fn decode(file: [u8]) -> Dump fails Damage {
   claim never panics
+  claim if succeeds { envelope.is_sealed(file, "WDMP") }
 
   var input = envelope.open(file, magic)
   crash = read_crash(edit input) catch cursor.Error(_) { fail Damage.truncated }

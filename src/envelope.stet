@@ -25,9 +25,17 @@ pub table Damage   | message: Str {
 
 pub fn add_checksum(edit file: List<u8>) { file.put_le32(crc.crc32(0, file)) }
 
+// Whether the file starts with those letters, and ends with the checksum of all that comes before.
+pub spec fn is_sealed(file: [u8], magic: [u8]) -> Bool {
+  file.size >= magic.size + 4
+    and magic.is_prefix_of(file)
+    and file.load_le32(file.size - 4) == crc.crc32(0, file[..file.size - 4])
+}
+
 // Returns a cursor over the file's fields.
 pub fn open(file: [u8], magic: Str) -> Cursor {
   from file
+  claim succeeds == is_sealed(file, magic)
 
   if not file.starts_with(magic) { fail Damage.wrong_kind }
   end = file.size - checksum_bytes

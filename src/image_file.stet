@@ -8,6 +8,7 @@ const magic = "WIMG"
 
 pub fn decode(file: [u8]) -> Image fails Damage {
   claim never panics
+  claim if succeeds { envelope.is_sealed(file, "WIMG") }
 
   var input = envelope.open(file, magic)
   image = read_image(edit input) catch cursor.Error(_) { fail Damage.truncated }

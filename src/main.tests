@@ -2,7 +2,7 @@
 import server/scenarios { CommandResult, run_command, write_file }
 import ./batches
 import ./dump_file
-import ./fixtures { Case, load_through }
+import ./fixtures { Case, load_through, miswritten }
 import ./image_file
 import ./model { Outcome, Reading, Row }
 
@@ -66,6 +66,30 @@ test "a refused dump isn't counted, and doesn't stop the others" with scenarios 
       "flipscreen: in/4.dump: it has a code page that the image doesn't",
       "flipscreen: app: it's the wrong kind of file",
     ]
+  })
+}
+
+// Damage from before the checksum was added gets past it, and reaches the evidence and the report.
+test "a miswritten dump is judged or refused, and the others are still judged" (at: u8, byte: u8)
+    with scenarios {
+  with_three_dumps(() => {
+    file = file_of(Case { ..load_through(0x4000_0041), machine: 4 })
+    write_file("in/0.dump", miswritten(file, (edit bytes) => bytes[at] = byte))
+    run = run_command("scan app in")
+    was_judged = run.stdout.starts_with("in/0.dump: ")
+    expect run.exit_code == if was_judged { 0 } else { 1 }
+    expect run.stderr.starts_with("flipscreen: in/0.dump: ") == not was_judged
+    expect run.stdout.count("  likeliest  ") == 3 + Int(was_judged)
+    for machine in 1..=3 {
+      expect run.stdout.contains("in/{machine}.dump: probable software\n")
+    }
+  })
+}
+
+test "subfolders aren't searched, and a folder with no dumps isn't an error" with scenarios {
+  with_three_dumps(() => {
+    write_file("outer/inner/1.dump", file_of(Case {}))
+    expect run_command("scan app outer") == CommandResult { stdout: "0 dumps: {totals(0, 0)}\n" }
   })
 }
 

@@ -51,6 +51,14 @@ test "it says how many machines share a value" {
     .contains("  widespread 12 machines have the bad pointer 0x00000000\n")
 }
 
+test "a long list of widespread values is cut short" {
+  values = List.filled_by(11, i => Widespread { symptom: :pointer(u32(i)), machines: 3 })
+  text = details_of(load_through(0), values)
+  expect text.count("machines have") == 8
+  expect text.contains("the bad pointer 0x00000007\n  widespread and 3 more\n")
+  expect not details_of(load_through(0), values[..8]).contains("more")
+}
+
 test "a type's name can't forge a line" {
   expect details_of(load_through(freed_tab), type_names: ["A\nB"])
     .contains("is in a freed A\u{fffd}B at 0x40000040")
