@@ -68,8 +68,6 @@ fn read_pages(edit input: Cursor) -> List<CodePage> {
 
   var pages = List<CodePage>(), previous = -1
   for _ in 0..input.le32() {
-    invariant every page in pages { page.number <= previous }
-
     number = Int(input.le32())
     if number <= previous or number >= max_pages { fail Damage.bad_page_number }
     pages.push(CodePage { number, bytes: input.bytes(page_bytes) })

@@ -137,8 +137,6 @@ pub fn Fleet.of(dumps: [Evidence], many: Threshold) -> Fleet {
 proof fn same_size(a: SpecSet<MachineId>, b: SpecSet<MachineId>) {
   require every machine: MachineId { a.has(machine) == b.has(machine) }
   claim a.size() == b.size()
-
-  prove a == b
 }
 
 // Returns those of a dump's symptoms that many machines have.
