@@ -36,19 +36,36 @@ The first row that fits gives the verdict.
 | Any other bad pointer, or a jump out of the code | inconclusive |
 
 ## What's proved
-- A dumped word of code is counted as changed exactly when it differs from the shipped word with its fixup applied, at any load address.
+For any dump and image, once they've been read from their files:
+- A dumped word of code is counted as changed exactly when it differs from the shipped word with its fixup applied, at any load address. The evidence has each such word once.
+- The faulting instruction is the word at the program counter, as it was dumped, or from the image with its fixup if its page wasn't. If it's unchanged, its fault is called impossible exactly when MACHINE.md rules that fault out.
+- The pointer that's examined is that instruction's base register, and its expected type is the one that the image gives for that offset.
+- A pointer is called good, mistyped, inside an object, freed, null, poisoned, near or far exactly when it is, going by every object in the heap. A heap is accepted exactly when its objects are in order, aren't empty and don't overlap.
 - Every repair differs from its dumped value by exactly one bit, which is the one that it names.
-- Given the expected type, each repair of a pointer leads to the start of a live object of that type, and no such repair of a bad pointer is missed.
-- A dump that's been found to have a widespread value is probable software. Counting the machines is only tested.
-- Probable hardware always comes with a repair of the faulting instruction or its pointer.
-- With intact code, a pointer that's been found to be null, poisoned, freed or mistyped is probable software. Telling which it is, is only tested.
+- Each repair of a pointer leads to the start of a live object of the expected type, and no such repair of a bad pointer is missed.
+- Its evidence is gathered unless the dump has another build, a base where the image can't be loaded, or a page or a type that the image doesn't.
+
+For any batch of that evidence:
+- The count for each bad value is the number of different machines that have it, whatever the order of the dumps. It's widespread exactly when that's at least `--many` and, for a wrong bit in different pointers, a quarter of the machines whose pointer looks flipped at that instruction.
+- Each dump is given one verdict to print, which is that of the first row that fits in the table above.
+- So a bad value that many machines share is always probable software, apart from that quarter rule, and a batch from just one machine never has a widespread value.
+- Probable hardware always comes with a repair of the faulting instruction or its pointer. Possible hardware always comes with a one-bit repair or an impossible fault.
+- With intact code, a null, poisoned, freed or mistyped pointer is probable software.
 - Every verdict has a competing explanation from the other side, hardware or software.
-- Decoding and encoding an instruction undo each other.
-- No file can make the decoders, the gathering of evidence or its weighing panic, short of running out of memory.
+
+And:
+- No file is accepted unless it starts with the right letters and ends with a matching checksum. That damage spoils the checksum is only tested.
+- Decoding and encoding an instruction undo each other, and a word is illegal exactly when MACHINE.md says so.
+- No file can make the decoders, the gathering of evidence or the choice of a verdict panic, short of running out of memory. That doesn't cover counting the machines or writing the reports.
+- A scan changes no file.
 
 ## What's only tested
-- The file formats, and that a file with a flipped bit or a missing end is refused.
-- Finding the faulting instruction and its expected type, and whether it could have raised the fault.
-- The reports and the command line, and that the causes which `sample` plants are found from its files.
+- That each field of a file is read as MACHINE.md lays it out, that a good file is accepted, and that one with a flipped bit or a missing end is refused.
+- Finding a batch's files, keeping each one's name with its evidence, and going on past one that's refused.
+- Which explanations are listed, beyond what's proved above.
+- The text that's printed, including the names of the verdicts, the disassembly and the totals, and the command line and its exit codes.
+- That the causes which `sample` plants are found from its files.
+
+Whole scans of drawn batches are also compared with a plain model, src/model.tests, from their files to the verdicts, repairs, changed words, widespread values and totals that they print. The draws reach every row of the table, each kind of bad value, and the quarter rule.
 
 On four cores, with the files cached, a scan of 10,000 dumps (2.6 GB) took 0.11 s and 13 MB of memory. It holds the image, one dump for each core, and every changed word that it finds.
