@@ -176,7 +176,7 @@ spec fn can_raise(word: u32, expected: TypeId?, crash: Crash, image: Image) -> B
   }
 }
 
-spec fn is_usable_word(address: u32, crash: Crash, image: Image) -> Bool {
+pub spec fn is_usable_word(address: Int, crash: Crash, image: Image) -> Bool {
   is_in_image = crash.base <= address < crash.base + image.pages.size * 4096
   is_in_object = any object in crash.heap.objects {
     object.is_live and object.address <= address and address + 4 <= object.address + object.size

@@ -2,11 +2,13 @@
 import cores
 import io
 import printf
+import ./dump { Crash, Dump }
 import ./dump_file
 import ./evidence { Evidence, Mismatch }
 import ./fleet { Fleet, Symptom, Threshold }
 import ./image { Image }
 import ./image_file
+import ./instruction
 import ./report
 import ./verdict { Verdict }
 
@@ -121,6 +123,32 @@ pub proof fn a_shared_bug_is_never_set_aside(
   claim every dump in alike { verdict_among(dumps, dump, many) == :probable_software }
 
   pigeonhole(alike, dump => dump.machine, fleet.machines_with(dumps, symptom).keys())
+}
+
+// A pointer that the shipped instruction can't use is counted as a bad value of its machine,
+// whatever has happened to the code and whichever fault was recorded.
+pub proof fn a_bad_pointer_is_never_hidden(dump: Dump, image: Image, found: Evidence, offset: u32) {
+  require evidence.is_the_site(found.site, dump, image)
+  require offset % 4 == 0, offset < image.pages.size * 4096
+  require dump.crash.pc == dump.crash.base + offset
+
+  claim if bad_pointer_at(offset, dump.crash, image) is some(value) {
+    fleet.shows(found, :pointer(value))
+  }
+}
+
+spec fn bad_pointer_at(offset: u32, crash: Crash, image: Image) -> u32? {
+  page = try image.pages.get(offset / 4096)
+  word = page.loaded_word(offset % 4096 / 4, crash.base)
+  value = crash.registers[instruction.base_register(word)]
+  address = (value + instruction.displacement(word)).floor_mod(1 << 32)
+  is_bad = match image.expected_types.get(offset) {
+    some(id) => not crash.heap.has_live(value, id)
+    none => not evidence.is_usable_word(address, crash, image)
+      and every object in crash.heap.objects { not object.is_live or object.address != value }
+  }
+
+  if instruction.is_access(word) and is_bad { value } else { none }
 }
 
 // However often one failing machine crashes, its dumps can't make each other look like a bug.
