@@ -21,7 +21,8 @@
 - A pointer that's in no object is null if it's within a page of 0 on either side. Failing that it's poisoned if it's the poison word, and then near an object if it's within a page of it.
 - A pointer is miscalculated if it's near an object, in the middle of a live one, or good but used to reach a word that can't be accessed. It looks flipped if one bit repairs it, and it's far from any object, near one or in the middle of a live one.
 - An object that runs past the end of memory is accepted, and doesn't wrap around to address 0.
-- A pointer gets repairs only at an access site whose instruction is unchanged. A stray program counter gets none.
+- A pointer is examined and counted whenever the shipped instruction at the program counter would fault on it, even if that instruction has changed or another fault was recorded. A register that only the changed instruction names is left alone.
+- A pointer gets repairs only at an access site. A stray program counter gets none.
 - A report lists a dump's first 8 changed words, the faulting one, and its first 8 widespread values, and counts the rest.
 - Subfolders aren't searched. A folder with no .dump files gives 0 dumps, and isn't an error.
 - `sample` only writes to a new or empty folder, and names each dump after its real cause.

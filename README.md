@@ -39,7 +39,7 @@ The first row that fits gives the verdict.
 For any dump and image, once they've been read from their files:
 - A dumped word of code is counted as changed exactly when it differs from the shipped word with its fixup applied, at any load address. The evidence has each such word once.
 - The faulting instruction is the word at the program counter, as it was dumped, or from the image with its fixup if its page wasn't. If it's unchanged, its fault is called impossible exactly when MACHINE.md rules that fault out.
-- The pointer that's examined is that instruction's base register, and its expected type is the one that the image gives for that offset.
+- A pointer is examined exactly when the instruction that was shipped there would fault on it, whatever has happened to the code and whichever fault was recorded. It's that instruction's base register, and its expected type is the one that the image gives for that offset. Unless it's good, it's counted as a bad value.
 - A pointer is called good, mistyped, inside an object, freed, null, poisoned, near or far exactly when it is, going by every object in the heap. A heap is accepted exactly when its objects are in order, aren't empty and don't overlap.
 - Every repair differs from its dumped value by exactly one bit, which is the one that it names.
 - Each repair of a pointer leads to the start of a live object of the expected type, and no such repair of a bad pointer is missed.
@@ -50,7 +50,7 @@ For any batch of that evidence:
 - Each dump is given one verdict to print, which is that of the first row that fits in the table above.
 - So a bad value that many machines share is always probable software, apart from that quarter rule, and a batch from just one machine never has a widespread value.
 - Probable hardware always comes with a repair of the faulting instruction or its pointer. Possible hardware always comes with a one-bit repair or an impossible fault.
-- With intact code, a null, poisoned, freed or mistyped pointer is probable software.
+- With intact code and a fault that isn't impossible, a null, poisoned, freed or mistyped pointer is probable software.
 - Every verdict has a competing explanation from the other side, hardware or software.
 
 And:

@@ -17,15 +17,21 @@ pub type Evidence {
   pub readonly changes: List<Change>,
 }
   claim if @site?.trigger is some(:changed(change)) { @changes.has(change) }
+  claim if @site is some(site) and site.trigger == :bad_access { site.access is not none }
+  claim if @site is some(site) and site.trigger is :trap | :shipped_illegal { site.access is none }
   claim code_check.has_each_once(@changes)
 
 // The faulting instruction. If its page wasn't dumped, the word comes from the image.
-pub data Site { offset: u32, word: u32, was_dumped: Bool, trigger: Trigger }
+pub data Site { offset: u32, word: u32, was_dumped: Bool, trigger: Trigger, access: Access? }
+
+// A pointer that the shipped instruction would fault on. It's kept even if something else raised
+// the fault, since other machines may share it.
+pub data Access { register: Register, pointer: Pointer }
 
 // Why an instruction faulted.
 pub type Trigger =
-  | changed(Change)            // it isn't the instruction that was shipped
-  | access(Register, Pointer)  // it used this pointer
+  | changed(Change)  // it isn't the instruction that was shipped
+  | bad_access       // it used the site's pointer
   | trap
   | shipped_illegal
   | impossible  // it can't raise the fault that was recorded
@@ -133,10 +139,12 @@ pub spec fn is_the_site(found: Site?, dump: Dump, image: Image) -> Bool {
     if page.number == number { site.word == page.bytes.load_le32(offset % 4096) }
   }
 
+  expected = image.expected_types.get(site.offset)
   site.was_dumped == was_dumped
+    and is_the_access(site.access, loaded, expected, crash, image)
     and (if was_dumped { is_as_dumped } else { site.word == loaded })
     and if site.word == loaded {
-      is_the_trigger(site.trigger, loaded, image.expected_types.get(site.offset), crash, image)
+      is_the_trigger(site.trigger, loaded, expected, crash, image)
     } else {
       site.trigger == :changed(Change { offset: site.offset, dumped: site.word, expected: loaded })
     }
@@ -153,12 +161,22 @@ spec fn is_the_trigger(
   match crash.fault {
     :illegal_instruction => trigger is :shipped_illegal
     :trap => trigger is :trap
-
-    // The pointer that's examined is the dumped value of the instruction's base register.
-    :bad_access(_) => trigger is :access(register, pointer)
-      and register == instruction.base_register(word)
-      and pointer_check.is_examined(pointer, crash.registers[register], expected, crash.heap)
+    :bad_access(_) => trigger is :bad_access
   }
+}
+
+// The pointer that's examined is the dumped value of the instruction's base register.
+spec fn is_the_access(
+  found: Access?,
+  word: u32,
+  expected: TypeId?,
+  crash: Crash,
+  image: Image,
+) -> Bool {
+  if not is_bad_access(word, expected, crash, image) { return found is none }
+  found is some(Access { register, pointer })
+    and register == instruction.base_register(word)
+    and pointer_check.is_examined(pointer, crash.registers[register], expected, crash.heap)
 }
 
 // MACHINE.md's table of faults.
@@ -166,14 +184,21 @@ spec fn can_raise(word: u32, expected: TypeId?, crash: Crash, image: Image) -> B
   match crash.fault {
     :illegal_instruction => not instruction.is_legal(word)
     :trap => instruction.is_trap(word)
-    :bad_access(address) => {
-      pointer = crash.registers[instruction.base_register(word)]
-      fails_type_check = expected is some(id) and not crash.heap.has_live(pointer, id)
-      instruction.is_access(word)
-        and address == (pointer + instruction.displacement(word)).floor_mod(1 << 32)
-        and (fails_type_check or not is_usable_word(address, crash, image))
-    }
+    :bad_access(address) =>
+      is_bad_access(word, expected, crash, image) and address == named_address(word, crash)
   }
+}
+
+spec fn is_bad_access(word: u32, expected: TypeId?, crash: Crash, image: Image) -> Bool {
+  pointer = crash.registers[instruction.base_register(word)]
+  fails_type_check = expected is some(id) and not crash.heap.has_live(pointer, id)
+  instruction.is_access(word)
+    and (fails_type_check or not is_usable_word(named_address(word, crash), crash, image))
+}
+
+spec fn named_address(word: u32, crash: Crash) -> Int {
+  pointer = crash.registers[instruction.base_register(word)]
+  (pointer + instruction.displacement(word)).floor_mod(1 << 32)
 }
 
 pub spec fn is_usable_word(address: Int, crash: Crash, image: Image) -> Bool {
@@ -192,36 +217,44 @@ fn find_site(dump: Dump, image: Image, changes: [Change]) -> Site? {
 
   crash = dump.crash
   offset = try crash.pc.checked_sub(crash.base)
-
-  // The site's type says nothing about an instruction that has changed, so no pointer is examined.
+  loaded = try image.loaded_word_at(offset, crash.base)
+  expected = image.expected_types.get(offset)
+  access = find_access(loaded, expected, crash, image)
   if changes.first_where(change => change.offset == offset) is some(change) {
-    return Site { offset, word: change.dumped, was_dumped: true, trigger: :changed(change) }
+    return Site { offset, word: change.dumped, was_dumped: true, trigger: :changed(change), access }
   }
 
-  word = try image.loaded_word_at(offset, crash.base)
   Site {
     offset,
-    word,
+    word: loaded,
     was_dumped: dump.pages.any(page => page.number == offset / page_bytes),
-    trigger: find_trigger(word, image.expected_types.get(offset), crash, image),
+    trigger: find_trigger(loaded, crash, access is not none),
+    access,
   }
 }
 
-fn find_trigger(word: u32, expected: TypeId?, crash: Crash, image: Image) -> Trigger {
-  claim is_the_trigger(result, word, expected, crash, image)
+fn find_access(word: u32, expected: TypeId?, crash: Crash, image: Image) -> Access? {
+  claim is_the_access(result, word, expected, crash, image)
 
+  operand = try instruction.decode(word)?.operand()
+  pointer = pointer_check.examine(crash.registers[operand.base], expected, crash.heap)
+  passes_type_check = expected is none or pointer.target is :valid(_)
+  if passes_type_check and is_accessible(address_of(operand, crash), crash, image) { return none }
+  Access { register: operand.base, pointer }
+}
+
+fn find_trigger(word: u32, crash: Crash, has_bad_access: Bool) -> Trigger {
   decoded = instruction.decode(word)
   match crash.fault {
     :illegal_instruction => if decoded is none { :shipped_illegal } else { :impossible }
     :trap => if decoded is some(:trap(_)) { :trap } else { :impossible }
     :bad_access(address) => {
       operand = decoded?.operand() else return :impossible
-      if address != address_of(operand, crash) { return :impossible }
-
-      pointer = pointer_check.examine(crash.registers[operand.base], expected, crash.heap)
-      passes_type_check = expected is none or pointer.target is :valid(_)
-      if passes_type_check and is_accessible(address, crash, image) { return :impossible }
-      :access(operand.base, pointer)
+      if has_bad_access and address == address_of(operand, crash) {
+        :bad_access
+      } else {
+        :impossible
+      }
     }
   }
 }

@@ -5,6 +5,7 @@ import ./fixtures {
 import ./heap { Heap, Object }
 
 fn trigger_of(case: Case) -> Trigger? { case.evidence().site?.trigger }
+fn access_of(case: Case) -> Access? { case.evidence().site?.access }
 
 test "a healthy machine's code has no changes, wherever it's loaded" (page: u16) {
   expect Case { base: u32(page) * 4096 }.evidence().changes == []
@@ -18,18 +19,33 @@ test "changes are gathered from the pages that were dumped" {
 }
 
 test "the pointer is the base register, and not the address that faulted" {
-  some(:access(2, pointer)) = trigger_of(load_through(0x4100_0000)) else panic("expected an access")
+  Access { register, pointer } = try access_of(load_through(0x4100_0000))
+  expect register == 2 and trigger_of(load_through(0x4100_0000)) == :bad_access
   expect pointer.value == 0x4100_0000 and pointer.expected == 0
   expect pointer.repairs.map(repair => repair.repaired) == [live_tab]
 }
 
 test "other accesses that really fault" {
-  expect trigger_of(load_through(live_font))
-    is some(:access(2, Pointer { target: :wrong_type(_), .. }))
-  expect trigger_of(Case { at: at_far_load, fault: :bad_access(live_tab + 1024), r2: live_tab })
-    is some(:access(2, Pointer { target: :valid(_), .. }))
-  expect trigger_of(Case { at: at_untyped, fault: :bad_access(0xffff_fffc), r2: 0 })
-    is some(:access(2, Pointer { target: :null, expected: none, .. }))
+  mistyped = load_through(live_font)
+  overrun = Case { at: at_far_load, fault: :bad_access(live_tab + 1024), r2: live_tab }
+  untyped = Case { at: at_untyped, fault: :bad_access(0xffff_fffc), r2: 0 }
+  for case in [mistyped, overrun, untyped] {
+    expect trigger_of(case) == :bad_access and access_of(case)?.register == 2
+  }
+
+  expect access_of(mistyped)?.pointer.target is some(:wrong_type(_))
+  expect access_of(overrun)?.pointer.target is some(:valid(_))
+  expect access_of(untyped)?.pointer is some(Pointer { target: :null, expected: none, .. })
+}
+
+test "a register that only a changed instruction names isn't taken for a bad pointer" {
+  through_r3 = Case {
+    ..load_through(live_tab),
+    fault: :bad_access(8),
+    damage: [(at_load, 1 << 16)],
+  }
+
+  expect access_of(through_r3) is none
 }
 
 test "faults that don't touch memory" {

@@ -23,15 +23,15 @@ pub data Widespread { symptom: Symptom, machines: Int }
 pub spec fn shows(dump: Evidence, symptom: Symptom) -> Bool {
   opaque
 
-  trigger = dump.site?.trigger
   match symptom {
-    :pointer(value) => match trigger {
+    :pointer(value) => match dump.site {
       none => dump.pc == value
-      some(:access(_, pointer)) => pointer.value == value and pointer.target is not :valid(_)
-      else => false
+      some(site) => site.access?.pointer is some(pointer)
+        and pointer.value == value
+        and pointer.target is not :valid(_)
     }
     :pointer_bit(offset, bit) => dump.site?.offset == offset
-      and trigger is some(:access(_, pointer))
+      and dump.site?.access?.pointer is some(pointer)
       and pointer.target is :wild | :near(_) | :inside(_)
       and any repair in pointer.repairs { repair.bit == bit }
     :code_word(offset, value) => any change in dump.changes {
@@ -40,7 +40,7 @@ pub spec fn shows(dump: Evidence, symptom: Symptom) -> Bool {
     :code_bit(offset, bit) => any change in dump.changes {
       change.offset == offset and (change.dumped ^ change.expected) == (u32(1) << bit)
     }
-    :impossible_fault(offset) => dump.site?.offset == offset and trigger is some(:impossible)
+    :impossible_fault(offset) => dump.site?.offset == offset and dump.site?.trigger == :impossible
   }
 }
 
@@ -176,7 +176,7 @@ fn flipped_pointer_offset(dump: Evidence) -> u32? {
   claim every offset: u32 { (result == offset) == has_flipped_pointer(dump, offset) }
 
   site = try dump.site
-  if site.trigger is :access(_, pointer) and pointer.looks_flipped() { site.offset } else { none }
+  if site.access?.pointer is some(pointer) and pointer.looks_flipped() { site.offset } else { none }
 }
 
 fn symptoms_of(dump: Evidence) -> List<Symptom> {
@@ -200,17 +200,14 @@ fn symptoms_of_fault(dump: Evidence) -> List<Symptom> {
   }
 
   site = dump.site else return [:pointer(dump.pc)]
-  match site.trigger {
-    :access(_, pointer) => {
-      if pointer.target is :valid(_) { return [] }
-      var symptoms: List<Symptom> = [:pointer(pointer.value)]
-      if pointer.looks_flipped() {
-        for repair in pointer.repairs { symptoms.push(:pointer_bit(site.offset, repair.bit)) }
-      }
-
-      symptoms
+  var symptoms = List<Symptom>()
+  if site.access?.pointer is some(pointer) and pointer.target is not :valid(_) {
+    symptoms.push(:pointer(pointer.value))
+    if pointer.looks_flipped() {
+      for repair in pointer.repairs { symptoms.push(:pointer_bit(site.offset, repair.bit)) }
     }
-    :impossible => [:impossible_fault(site.offset)]
-    :changed(_) | :trap | :shipped_illegal => []
   }
+
+  if site.trigger == :impossible { symptoms.push(:impossible_fault(site.offset)) }
+  symptoms
 }

@@ -21,7 +21,7 @@ pub table Row         | verdict: Str {
 pub data Outcome { row: Row, lines: List<Text>, was_put_down_to_chance: Bool }
 
 type Place = good | mistyped | middle | freed | null | poison | near | far
-type Stop = strayed | changed | used(Place) | trapped | ran_data | impossible
+type Stop = strayed | changed | used | trapped | ran_data | impossible
 data Word { offset: Int, dumped: Int, healthy: Int }
 data BadValue { text: Text, offset: Int? = none, is_pointer_bit: Bool = false }
 
@@ -33,6 +33,7 @@ pub type Reading {
   changed: List<Word>,
   stop: Stop = :strayed,
   pointer: Int,
+  place: Place? = none,
   repair_bits: List<Int> = [],
 }
 
@@ -133,15 +134,17 @@ fn Reading.replay(edit self, crash: Crash, image: Image) {
     @stop = :trapped
   } else if opcode == 0 and crash.fault == :illegal_instruction {
     @stop = :ran_data
-  } else if 0x20 <= opcode <= 0x22 {
+  }
+
+  if 0x20 <= opcode <= 0x22 {
     pointer = Int(crash.registers[(word >> 16) & 15])
     address = (pointer + (word & 0x7fff) - (word & 0x8000)).floor_mod(memory_size)
     expected = image.expected_types.get(u32(@offset))
     place = place_of(pointer, expected, crash)
-    if crash.fault != :bad_access(u32(address)) { return }
     if can_access(address, crash, image) and (expected is none or place == :good) { return }
 
-    @stop = :used(place)
+    if @stop != :changed and crash.fault == :bad_access(u32(address)) { @stop = :used }
+    @place = place
     @pointer = pointer
     if expected is none or place == :good { return }
     for bit in 0..32 {
@@ -154,11 +157,11 @@ fn hex(word: Int) -> Text { "0x{word.hex(8)}" }
 
 fn Reading.bad_values(self) -> List<BadValue> {
   var values = List<BadValue>()
-  if @stop is :strayed | :used(_) and @stop != :used(:good) {
+  if @stop == :strayed or (@place is some(place) and place != :good) {
     values.push(BadValue { text: "the bad pointer {hex(@pointer)}" })
   }
 
-  if @stop is :used(:far | :near | :middle) {
+  if @place is some(:far | :near | :middle) {
     for bit in @repair_bits {
       text = "bit {bit} wrong in this instruction's pointer"
       values.push(BadValue { text, offset: @offset, is_pointer_bit: true })
@@ -185,11 +188,11 @@ fn Reading.row(self, is_shared: Bool) -> Row {
   if is_shared { return :shared_value }
   if not @changed.is_empty() and flips.size * 2 <= @changed.size { return :patched_code }
   if flips.any(word => word.offset == @offset) { return :flip_in_instruction }
-  if can_repair and @stop == :used(:far) { return :flip_in_far_pointer }
+  if can_repair and @place == :far { return :flip_in_far_pointer }
   if not flips.is_empty() { return :flip_elsewhere }
-  if can_repair and @stop is :used(:near | :middle) { return :flip_near_object }
+  if can_repair and @place is some(:near | :middle) { return :flip_near_object }
   if @stop == :impossible { return :impossible_fault }
-  if @stop is :used(:far) | :strayed { :anything_else } else { :ordinary_bug }
+  if @place == :far or @stop == :strayed { :anything_else } else { :ordinary_bug }
 }
 
 fn Reading.lines(self) -> List<Text> {

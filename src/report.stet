@@ -54,11 +54,16 @@ fn Report.add(edit self, label: Str, line: Str) { @text.add("  {label.pad_end(10
 fn Report.add_site(edit self, site: Site) {
   source = if site.was_dumped { "" } else { " (from the image, since its page wasn't dumped)" }
   @add("decoded", "{disassemble(site.word)}, at offset {hex(site.offset)}{source}")
-  match site.trigger {
-    :access(register, pointer) => @add_pointer(register, pointer)
-    :impossible => @add("conflict", "that instruction can't raise that fault with these registers")
-    :changed(_) | :trap | :shipped_illegal => {}
+  if site.trigger == :impossible {
+    @add("conflict", "that instruction can't raise that fault with these registers")
   }
+
+  access = site.access else return
+  if site.trigger != :bad_access {
+    @add("shipped", "the instruction that was shipped would fault on this pointer")
+  }
+
+  @add_pointer(access.register, access.pointer)
 }
 
 fn Report.add_pointer(edit self, register: Register, pointer: Pointer) {

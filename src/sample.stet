@@ -142,6 +142,7 @@ fn Process.play(edit self, story: Story, image: Image) {
     }
     :flipped_instruction => {
       @flip(load, 26 + @rng.below(2))
+      @crash.registers[pointer_register] = @any_object(expected, is_live: true)
       @stop(load, :illegal_instruction)
     }
     :flipped_fixup => {
@@ -153,6 +154,7 @@ fn Process.play(edit self, story: Story, image: Image) {
     :scribbled_pointer => @load_through(load, u32(0x8000_0000 + @rng.below(1 << 30)))
     :hooked_code => {
       @code.store_le32(load, Instruction.trap(0xcc).encode())
+      @crash.registers[pointer_register] = @any_object(expected, is_live: true)
       @stop(load, :trap)
     }
     :wrong_constant => @load_through(first_load, fixed_object + 0x10_0000)

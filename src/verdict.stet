@@ -4,7 +4,7 @@ must not panic
 
 import ./code_check { Change }
 import ./evidence { Evidence, Trigger }
-import ./pointer_check { Pointer, Target }
+import ./pointer_check { Pointer }
 
 pub table Verdict   | label: Str {
   probable_hardware | "probable hardware"
@@ -79,6 +79,7 @@ data Facts {
   flipped_words: Size,    // Words of code with one wrong bit.
   rewritten_words: Size,  // Those with more.
   trigger: Trigger?,
+  pointer: Pointer?,
 }
 
 fn Facts.of(evidence: Evidence, is_widespread: Bool) -> Facts {
@@ -91,12 +92,13 @@ fn Facts.of(evidence: Evidence, is_widespread: Bool) -> Facts {
     flipped_words: changes.count(change => change.is_flip()),
     rewritten_words: changes.count(change => not change.is_flip()),
     trigger: evidence.site?.trigger,
+    pointer: evidence.site?.access?.pointer,
   }
 }
 
 fn Cause.fits(self, facts: Facts) -> Bool {
   trigger = facts.trigger
-  pointer: Pointer? = if trigger is some(:access(_, used)) { used } else { none }
+  pointer = facts.pointer
   target = pointer?.target
   has_repair = pointer is some(bad) and not bad.repairs.is_empty()
   looks_flipped = pointer?.looks_flipped() else false
@@ -135,12 +137,12 @@ pub spec fn verdict_by_table(evidence: Evidence, is_widespread: Bool) -> Verdict
   changed = evidence.changes.size
   flipped = evidence.changes.count(change => has_one_wrong_bit(change))
   trigger = evidence.site?.trigger
-  target: Target? = if trigger is some(:access(_, pointer)) { pointer.target } else { none }
-  can_repair = has_repair_at_fault(evidence)
+  target = evidence.site?.access?.pointer.target
+  can_repair = has_pointer_repair(evidence)
 
   if is_widespread { return :probable_software }
   if changed > 0 and (changed - flipped) * 2 >= changed { return :probable_software }
-  if trigger is some(:changed(_)) and can_repair { return :probable_hardware }
+  if has_flipped_instruction(evidence) { return :probable_hardware }
   if target is some(:wild) and can_repair { return :probable_hardware }
   if flipped > 0 { return :possible_hardware }
   if target is some(:near(_) | :inside(_)) and can_repair { return :possible_hardware }
@@ -156,27 +158,28 @@ spec fn has_one_wrong_bit(change: Change) -> Bool {
 }
 
 spec fn has_repair_at_fault(evidence: Evidence) -> Bool {
-  match evidence.site?.trigger {
-    some(:changed(change)) => has_one_wrong_bit(change)
-    some(:access(_, pointer)) => pointer.repairs.size > 0
-    else => false
-  }
+  has_flipped_instruction(evidence) or has_pointer_repair(evidence)
+}
+
+spec fn has_flipped_instruction(evidence: Evidence) -> Bool {
+  evidence.site?.trigger is some(:changed(change)) and has_one_wrong_bit(change)
+}
+
+spec fn has_pointer_repair(evidence: Evidence) -> Bool {
+  evidence.site?.access is some(access) and access.pointer.repairs.size > 0
 }
 
 spec fn is_everyday_bug(evidence: Evidence) -> Bool {
+  target = evidence.site?.access?.pointer.target
   match evidence.site?.trigger {
-    some(:access(_, pointer)) => pointer.target is :null | :poison | :freed(_) | :wrong_type(_)
+    some(:bad_access) => target is some(:null | :poison | :freed(_) | :wrong_type(_))
     some(:trap) => true
     else => false
   }
 }
 
 spec fn is_clear_flip(evidence: Evidence) -> Bool {
-  has_repair_at_fault(evidence)
+  is_wild = evidence.site?.access?.pointer.target == :wild
+  (has_flipped_instruction(evidence) or (is_wild and has_pointer_repair(evidence)))
     and evidence.changes.all(change => change.is_flip())
-    and if evidence.site?.trigger is some(:access(_, pointer)) {
-      pointer.target == :wild
-    } else {
-      true
-    }
 }

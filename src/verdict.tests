@@ -39,16 +39,16 @@ test "crashes with no sign of a flip" {
 test "a flip in the code counts for more if it's in the faulting instruction" {
   null = load_through(3)
   expect causes_of(Case { ..null, damage: [(at_load, 1 << 16)] })
-    == [:flipped_instruction, :stray_write]
+    == [:flipped_instruction, :null_pointer, :stray_write]
   expect causes_of(Case { ..null, damage: [(at_fixup, 1)] })
     == [:flipped_other_code, :null_pointer, :stray_write]
 }
 
 test "code is patched unless most of its changes are single bits" {
   tie = Case { ..load_through(3), damage: [(at_load, 1 << 16), (100, 0xff)] }
-  expect causes_of(tie) == [:patched_code, :flipped_instruction, :burst_of_errors]
+  expect causes_of(tie) == [:patched_code, :flipped_instruction, :null_pointer, :burst_of_errors]
   expect causes_of(Case { ..tie, damage: tie.damage + [(200, 1)] })
-    == [:flipped_instruction, :flipped_other_code, :stray_write, :burst_of_errors]
+    == [:flipped_instruction, :flipped_other_code, :null_pointer, :stray_write, :burst_of_errors]
 }
 
 test "a widespread value outranks a clear flip" {
