@@ -54,6 +54,13 @@ test "the same wrong bit in different pointers is widespread, unless chance expl
   expect widespread(cases) == []
 }
 
+test "a commoner bug at the same instruction doesn't make a shared bit look like chance" {
+  tagged = List.filled_by(10, machine => flipped_pointer(machine, 31))
+  constant = on_machines(load_through(0x4100_0000), List.filled_by(31, i => u64(100 + i)))
+  expect widespread(tagged + constant)
+    == [Widespread { symptom: :pointer_bit(at_load, 31), machines: 10 }]
+}
+
 type Few = u8 where it < 4
 data Draw { machine: Few, pointer: Few, patch: Few }
 
