@@ -3,7 +3,7 @@
 import ./dump { MachineId }
 import ./evidence { Evidence }
 import ./machine_counts { MachineCounts }
-import ./repair { Bit }
+import ./repair { Bit, all_bits }
 
 // How many machines count as many.
 pub type Threshold = Int where it >= 2
@@ -75,6 +75,20 @@ pub spec fn is_shared(symptom: Symptom, dumps: [Evidence], many: Int) -> Bool {
     :pointer_bit(offset, _) => 4 * machines >= machines_flipped_at(dumps, offset).size()
     else => true
   }
+}
+
+// Real flips scatter over a pointer's bits. Where only a few bits are ever wrong, one that many
+// machines share isn't put down to chance, however many machines have the others.
+pub proof fn a_few_bugs_never_hide_each_other(
+  dumps: [Evidence],
+  offset: u32,
+  bit: Bit,
+  many: Threshold,
+) {
+  require machines_with(dumps, :pointer_bit(offset, bit)).size() >= many
+  require all_bits.count(each => machines_with(dumps, :pointer_bit(offset, each)).size() > 0) <= 4
+
+  claim is_shared(:pointer_bit(offset, bit), dumps, many)
 }
 
 pub type Fleet {
