@@ -17,7 +17,7 @@
 - A scan is for one build. A dump from another build is refused.
 - A refused dump doesn't count toward any bad value's machines.
 - A bad pointer is the same bad value at any instruction, and a stray program counter counts as one. A changed word of code is the same only at the same offset. Impossible faults at one instruction count as the same too.
-- The same wrong bit in one instruction's pointer is widespread only if it also accounts for a quarter of the machines whose pointer looks flipped there.
+- The same wrong bit in one instruction's pointer is widespread only if it also accounts for a quarter of the machines whose pointer looks flipped there. It's also enough to account for a quarter of the wrong bits there, when no bit is counted for more machines than this one. That's *the quarter rule*.
 - A pointer that's in no object is null if it's within a page of 0 on either side. Failing that it's poisoned if it's the poison word, and then near an object if it's within a page of it.
 - A pointer is miscalculated if it's near an object, in the middle of a live one, or good but used to reach a word that can't be accessed. It looks flipped if one bit repairs it, and it's far from any object, near one or in the middle of a live one.
 - An object that runs past the end of memory is accepted, and doesn't wrap around to address 0.

@@ -46,9 +46,10 @@ For any dump and image, once they've been read from their files:
 - Its evidence is gathered unless the dump has another build, a base where the image can't be loaded, or a page or a type that the image doesn't.
 
 For any batch of that evidence:
-- The count for each bad value is the number of different machines that have it, whatever the order of the dumps. It's widespread exactly when that's at least `--many` and, for a wrong bit in different pointers, a quarter of the machines whose pointer looks flipped at that instruction.
+- The count for each bad value is the number of different machines that have it, whatever the order of the dumps. It's widespread exactly when that's at least `--many` and, for a wrong bit in different pointers, meets the quarter rule in [NOTES.md](NOTES.md).
 - Each dump is given one verdict to print, which is that of the first row that fits in the table above.
 - So a bad value that many machines share is always probable software, apart from that quarter rule, and a batch from just one machine never has a widespread value.
+- The quarter rule holds nothing back at an instruction whose pointers have at most four different wrong bits, however common each is.
 - Probable hardware always comes with a repair of the faulting instruction or its pointer. Possible hardware always comes with a one-bit repair or an impossible fault.
 - With intact code and a fault that isn't impossible, a null, poisoned, freed or mistyped pointer is probable software.
 - Every verdict has a competing explanation from the other side, hardware or software.

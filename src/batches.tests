@@ -42,12 +42,12 @@ pub fn Drawn.dump(self) -> Dump {
 pub data Batch { many: Int, crashes: List<Drawn> }
 
 // Only a crowd of flipped pointers at a few instructions brings the quarter rule into play.
-type Mix = varied | flipped_pointers
+type Mix = varied | flipped_pointers | mostly_one_bit
 
 pub fn draw(seed: u64) -> Batch {
   var rng = random.new(seed)
   image = program()
-  mix: Mix = if rng.below(3) == 0 { :flipped_pointers } else { :varied }
+  mix = pick([Mix.varied, :varied, :varied, :flipped_pointers, :mostly_one_bit], edit rng)
   size = if mix == :varied { 1 + rng.below(20) } else { 12 + rng.below(20) }
   machines = List.filled_by(size, _ => rng.next())
   crashes = List.filled_by(size, _ => draw_crash(image, pick(machines, edit rng), mix, edit rng))
@@ -62,10 +62,12 @@ fn draw_crash(image: Image, machine: u64, mix: Mix, edit rng: Rng) -> Drawn {
   var offset = pick(busy_words, edit rng).0
   if rng.below(2) == 0 { offset = pick(busy_words[..2], edit rng).0 }
   var pointer = draw_pointer(heap, base, edit rng)
-  if mix == :flipped_pointers {
+  if mix != :varied {
     site = Int(rng.below(6) == 0)
     offset = busy_words[site].0
-    pointer = heap.objects[site * 2].address ^ (u32(1) << (8 + rng.below(24)))
+    var bit = 8 + rng.below(24)
+    if mix == :mostly_one_bit and not 20 <= bit < 28 { bit = 31 }
+    pointer = heap.objects[site * 2].address ^ (u32(1) << bit)
   }
 
   word = model.healthy_word(image, base, offset)

@@ -69,10 +69,15 @@ spec fn machines_flipped_at(dumps: [Evidence], offset: u32) -> SpecSet<MachineId
   SpecSet.of(dumps.filter(dump => has_flipped_pointer(dump, offset)).map(dump => dump.machine))
 }
 
+spec fn count_with_bit(dumps: [Evidence], offset: u32, bit: Bit) -> Int {
+  machines_with(dumps, :pointer_bit(offset, bit)).size()
+}
+
 pub spec fn is_shared(symptom: Symptom, dumps: [Evidence], many: Int) -> Bool {
   machines = machines_with(dumps, symptom).size()
   machines >= many and match symptom {
     :pointer_bit(offset, _) => 4 * machines >= machines_flipped_at(dumps, offset).size()
+      or 4 * machines >= all_bits.sum(bit => min(count_with_bit(dumps, offset, bit), machines))
     else => true
   }
 }
@@ -85,10 +90,20 @@ pub proof fn a_few_bugs_never_hide_each_other(
   bit: Bit,
   many: Threshold,
 ) {
-  require machines_with(dumps, :pointer_bit(offset, bit)).size() >= many
-  require all_bits.count(each => machines_with(dumps, :pointer_bit(offset, each)).size() > 0) <= 4
+  require count_with_bit(dumps, offset, bit) >= many
+  require all_bits.count(each => count_with_bit(dumps, offset, each) > 0) <= 4
 
   claim is_shared(:pointer_bit(offset, bit), dumps, many)
+
+  capped_sum(
+    all_bits,
+    each => count_with_bit(dumps, offset, each),
+    count_with_bit(dumps, offset, bit),
+  )
+}
+
+proof fn capped_sum(bits: [Bit], count: fn(Bit) -> Int, cap: Int) {
+  claim bits.sum(bit => min(count(bit), cap)) <= cap * bits.count(bit => count(bit) > 0)
 }
 
 pub type Fleet {
@@ -176,14 +191,20 @@ fn Fleet.is_widespread(self, symptom: Symptom) -> Bool {
   claim result == is_shared(symptom, @dumps, @many)
 
   machines = @symptoms.count(symptom)
+  if machines < @many { return false }
+  :pointer_bit(offset, _) = symptom else return true
+  proof sum_same(
+    all_bits,
+    bit => min(@symptoms.count(:pointer_bit(offset, bit)), machines),
+    bit => min(count_with_bit(@dumps, offset, bit), machines),
+  )
 
   // A pointer has only 32 bits, so at a busy instruction real flips will repeat a bit by chance.
-  // The bit has to account for a quarter of the machines that have a flip there.
-  if symptom is :pointer_bit(offset, _) and machines * 4 < @flipped_pointers.count(offset) {
-    return false
-  }
-
-  machines >= @many
+  // The bit has to account for a quarter of the flips there. A commoner bit may be another bug,
+  // which says nothing about chance, so it's enough if it does once those are cut down to its size.
+  machines * 4 >= @flipped_pointers.count(offset)
+    or machines * 4
+      >= all_bits.sum(bit => min(@symptoms.count(:pointer_bit(offset, bit)), machines))
 }
 
 fn flipped_pointer_offset(dump: Evidence) -> u32? {

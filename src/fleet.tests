@@ -61,6 +61,16 @@ test "a commoner bug at the same instruction doesn't make a shared bit look like
     == [Widespread { symptom: :pointer_bit(at_load, 31), machines: 10 }]
 }
 
+test "it takes four other common bits to make a shared one look like chance" {
+  var cases = List.filled_by(3, machine => flipped_pointer(machine, 31))
+  for bit in 20..24 {
+    expect widespread(cases) == [Widespread { symptom: :pointer_bit(at_load, 31), machines: 3 }]
+    for _ in 0..20 { cases.push(flipped_pointer(cases.size, bit)) }
+  }
+
+  expect widespread(cases) == []
+}
+
 type Few = u8 where it < 4
 data Draw { machine: Few, pointer: Few, patch: Few }
 

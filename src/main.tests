@@ -187,6 +187,7 @@ test "drawn batches reach every row of the table, each kind of shared value and 
     for seed in 0..200 { outcomes.append(scan_like_the_model(u64(seed))) }
     for row in Row.all { expect outcomes.count(outcome => outcome.row == row) >= 10 }
     expect outcomes.count(outcome => outcome.was_put_down_to_chance) >= 10
+    expect outcomes.count(outcome => outcome.was_shared_though_rare) >= 10
 
     shared =
       outcomes.flat_map(outcome => outcome.lines).filter(line => line.starts_with("widespread"))

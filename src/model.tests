@@ -18,7 +18,12 @@ pub table Row         | verdict: Str {
 
 // `lines` are the report's lines on repairs, changed words and widespread values, without their
 // remarks in parentheses.
-pub data Outcome { row: Row, lines: List<Text>, was_put_down_to_chance: Bool }
+pub data Outcome {
+  row: Row,
+  lines: List<Text>,
+  was_put_down_to_chance: Bool,
+  was_shared_though_rare: Bool,
+}
 
 type Place = good | mistyped | middle | freed | null | poison | near | far
 type Stop = strayed | changed | used | trapped | ran_data | impossible
@@ -222,23 +227,44 @@ fn Reading.lines(self) -> List<Text> {
 pub fn scan(readings: [Reading], many: Int) -> List<Outcome> {
   sightings = readings.flat_map(each => each.bad_values().map(value => (each.machine, value)))
   readings.map(reading => {
-    var shared = List<Text>(), was_put_down_to_chance = false
+    var shared = List<Text>(), was_put_down_to_chance = false, was_shared_though_rare = false
     for value in reading.bad_values() {
       machines = machines_where(sightings, other => other == value)
       flips_here =
         machines_where(sightings, other => other.is_pointer_bit and other.offset == value.offset)
       if machines < many { continue }
-      if value.is_pointer_bit and machines < flips_here.ceil_div(4) {
+      is_rare = value.is_pointer_bit and machines < flips_here.ceil_div(4)
+      if is_rare and machines < capped_flips(sightings, value.offset, machines).ceil_div(4) {
         was_put_down_to_chance = true
       } else {
+        if is_rare { was_shared_though_rare = true }
         shared.push("widespread {machines} machines have {value.text}")
       }
     }
 
     var lines = reading.lines() + shared.first_items(8)
     if shared.size > 8 { lines.push("widespread and {shared.size - 8} more") }
-    Outcome { row: reading.row(not shared.is_empty()), lines, was_put_down_to_chance }
+    Outcome {
+      row: reading.row(not shared.is_empty()),
+      lines,
+      was_put_down_to_chance,
+      was_shared_though_rare,
+    }
   })
+}
+
+// Counts each wrong bit at an instruction for its first `cap` machines.
+fn capped_flips(sightings: [(u64, BadValue)], offset: Int?, cap: Int) -> Int {
+  var kept = List<(u64, BadValue)>()
+  for (machine, value) in sightings {
+    if value.is_pointer_bit
+        and value.offset == offset
+        and kept.count(each => each.1 == value) < cap {
+      kept.push_unique((machine, value))
+    }
+  }
+
+  kept.size
 }
 
 fn machines_where(sightings: [(u64, BadValue)], matches: fn(BadValue) -> Bool) -> Int {
