@@ -29,6 +29,13 @@ expect_exit 1 "$PROGRAM" scan demo/app.image demo
 expect_text err 'demo/cut.dump: its checksum is wrong'
 expect_text out '9 probable software; 1 more refused'
 
+# A file that's larger than the memory is refused like any other. It's sparse, so it takes no disk.
+truncate -s 200G demo/huge.dump
+expect_exit 1 "$PROGRAM" scan demo/app.image demo
+expect_text err "demo/huge.dump: it's the wrong kind of file"
+expect_text out '9 probable software; 2 more refused'
+rm demo/huge.dump
+
 # In a large batch, every planted flip is found, and no software bug is blamed on hardware.
 expect_exit 0 "$PROGRAM" sample --out large --dumps 1300 --pages 64
 expect_exit 0 "$PROGRAM" scan large/app.image large --brief
