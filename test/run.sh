@@ -36,6 +36,13 @@ expect_text err "demo/huge.dump: it's the wrong kind of file"
 expect_text out '9 probable software; 2 more refused'
 rm demo/huge.dump
 
+# A good file may be large, and may come through a pipe.
+expect_exit 0 "$PROGRAM" sample --out wide --dumps 1 --pages 5000
+expect_exit 0 "$PROGRAM" scan wide/app.image wide
+expect_text out '1 dump: 1 probable hardware'
+cat wide/*.dump | expect_exit 0 "$PROGRAM" scan wide/app.image /dev/stdin
+expect_text out '/dev/stdin: probable hardware'
+
 # In a large batch, every planted flip is found, and no software bug is blamed on hardware.
 expect_exit 0 "$PROGRAM" sample --out large --dumps 1300 --pages 64
 expect_exit 0 "$PROGRAM" scan large/app.image large --brief
