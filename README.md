@@ -61,7 +61,7 @@ And:
 - A scan changes no file.
 
 ## What's only tested
-- That each field of a file is read as MACHINE.md lays it out, that a good file is accepted, and that one with a flipped bit or a missing end is refused.
+- That each field of a file is read as MACHINE.md lays it out, that a good file is accepted, and that one with a flipped bit or a missing end is refused. A damaged file of over 16 MB is refused without being loaded, unless it comes through a pipe.
 - Finding a batch's files, keeping each one's name with its evidence, and going on past one that's refused.
 - Which explanations are listed, beyond what's proved above.
 - The text that's printed, including the names of the verdicts, the disassembly and the totals, and the command line and its exit codes.

@@ -5,7 +5,7 @@ import ./envelope { Damage }
 import ./heap { Heap, Object }
 import ./machine { max_pages, page_bytes, register_count }
 
-const magic = "WDMP"
+pub const magic = "WDMP"
 const object_bytes = 12
 
 pub fn decode(file: [u8]) -> Dump fails Damage {

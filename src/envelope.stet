@@ -4,6 +4,7 @@ must not panic
 
 import crc
 import cursor { Cursor }
+import io
 
 const checksum_bytes = 4
 
@@ -44,4 +45,13 @@ pub fn open(file: [u8], magic: Str) -> Cursor {
   }
 
   cursor.new(file[magic.size..end])
+}
+
+// Makes the checks of `open` on a file that's still on disk, a chunk at a time.
+pub fn check_on_disk(file: io.File, magic: Str) {
+  if file.read_exact(0, magic.size) != magic.bytes { fail Damage.wrong_kind }
+  end = Size.of(file.size() - checksum_bytes) else fail Damage.bad_checksum
+  var checksum = u32(0)
+  file.read_with(max_bytes: end, chunk => checksum = crc.crc32(checksum, chunk))
+  if file.read_exact(end, checksum_bytes)?.le32(0) != checksum { fail Damage.bad_checksum }
 }

@@ -4,7 +4,7 @@ import ./envelope { Damage }
 import ./image { Fixup, FixupKind, Image, Page, TypeId }
 import ./machine { max_pages, page_bytes, page_words, word_bytes }
 
-const magic = "WIMG"
+pub const magic = "WIMG"
 
 pub fn decode(file: [u8]) -> Image fails Damage {
   claim never panics

@@ -4,6 +4,7 @@ import io
 import printf
 import ./dump { Crash, Dump }
 import ./dump_file
+import ./envelope { Damage }
 import ./evidence { Evidence, Mismatch }
 import ./fleet { Fleet, Symptom, Threshold }
 import ./image { Image }
@@ -11,6 +12,9 @@ import ./image_file
 import ./instruction
 import ./report
 import ./verdict { Verdict }
+
+// A larger file is checked before it's loaded, since a damaged one might not fit in memory.
+const max_unchecked_bytes = 16 << 20
 
 // A file or folder that couldn't be used.
 pub data Refusal { name: Text, reason: Text }
@@ -23,7 +27,7 @@ pub type Batch {
 }
 
 pub fn read_image(path: Path) -> Image fails Refusal {
-  file = io.read(path) catch e { fail refusal(path, "{e.reason}") }
+  file = read_file(path, image_file.magic)
   image_file.decode(file) catch damage { fail refusal(path, damage.message) }
 }
 
@@ -60,9 +64,24 @@ fn dump_files(path: Path) -> List<Path> {
 type Outcome = examined(Evidence) | refused(reason: Text)
 
 fn examine(path: Path, image: Image) -> Outcome {
-  file = io.read(path) catch e { return :refused("{e.reason}") }
+  file = read_file(path, dump_file.magic) catch refused { return :refused(refused.reason) }
   dump = dump_file.decode(file) catch damage { return :refused(damage.message) }
   :examined(evidence.gather(dump, image) catch mismatch { return :refused(mismatch.message) })
+}
+
+fn read_file(path: Path, magic: Str) -> List<u8> fails Refusal {
+  {
+    if io.stat(path) is some(found) and found.size > max_unchecked_bytes {
+      envelope.check_on_disk(io.open(path), magic)
+    }
+
+    io.read(path)
+  } catch e {
+    match e {
+      io.Error(error) => fail refusal(path, "{error.reason}")
+      Damage(damage) => fail refusal(path, damage.message)
+    }
+  }
 }
 
 fn refusal(path: Path, reason: Str) -> Refusal { Refusal { name: name_of(path), reason } }
