@@ -46,6 +46,11 @@ test "it says what it couldn't check" {
     .contains("is nearly null (its type isn't known)")
 }
 
+test "a stray program counter can only raise a bad access to itself" {
+  text = details_of(Case { at: 8192, fault: each(:trap, :illegal_instruction, :bad_access(8)) })
+  expect text.contains("  conflict  ") and text.contains("likeliest  hardware")
+}
+
 test "it says how many machines share a value" {
   expect details_of(load_through(0), [Widespread { symptom: :pointer(0), machines: 12 }])
     .contains("  widespread 12 machines have the bad pointer 0x00000000\n")
