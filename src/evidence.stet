@@ -179,7 +179,17 @@ spec fn is_the_access(
     and pointer_check.is_examined(pointer, crash.registers[register], expected, crash.heap)
 }
 
-// MACHINE.md's table of faults.
+// MACHINE.md's table of faults, for a machine whose code is intact.
+pub spec fn could_happen(crash: Crash, image: Image) -> Bool {
+  offset = Int(crash.pc) - crash.base
+  if offset % 4 != 0 or offset < 0 or offset >= image.pages.size * 4096 {
+    return crash.fault == :bad_access(crash.pc)
+  }
+
+  word = image.pages[offset / 4096].loaded_word(offset % 4096 / 4, crash.base)
+  can_raise(word, image.expected_types.get(u32(offset)), crash, image)
+}
+
 spec fn can_raise(word: u32, expected: TypeId?, crash: Crash, image: Image) -> Bool {
   match crash.fault {
     :illegal_instruction => not instruction.is_legal(word)

@@ -170,6 +170,17 @@ spec fn bad_pointer_at(offset: u32, crash: Crash, image: Image) -> u32? {
   if instruction.is_access(word) and is_bad { value } else { none }
 }
 
+// With intact code, a crash that a healthy machine can't have puts the hardware under suspicion,
+// wherever the program counter is, unless it has a widespread value.
+pub proof fn an_impossible_crash_is_never_missed(dump: Dump, image: Image, found: Evidence) {
+  require evidence.is_the_site(found.site, dump, image), found.changes.is_empty()
+  require found.fault == dump.crash.fault, found.pc == dump.crash.pc
+
+  claim if not evidence.could_happen(dump.crash, image) {
+    verdict.verdict_by_table(found, false) is :probable_hardware | :possible_hardware
+  }
+}
+
 // However often one failing machine crashes, its dumps can't make each other look like a bug.
 pub proof fn one_machine_is_never_many(dumps: [Evidence], dump: Evidence, many: Threshold) {
   require every other in dumps { other.machine == dump.machine }
