@@ -31,7 +31,7 @@ The first row that fits gives the verdict.
 | A pointer far from any object, which one bit repairs | probable hardware |
 | One wrong bit elsewhere in the code | possible hardware |
 | A pointer near an object or in the middle of a live one, which one bit repairs | possible hardware |
-| A fault that the instruction can't have raised | possible hardware |
+| A fault that the machine can't have raised there | possible hardware |
 | A null, poisoned, freed, mistyped or miscalculated pointer, a failed check, or running shipped data | probable software |
 | Any other bad pointer, or a jump out of the code | inconclusive |
 
@@ -52,6 +52,7 @@ For any batch of that evidence:
 - The quarter rule holds nothing back at an instruction whose pointers have at most four different wrong bits, however common each is.
 - Probable hardware always comes with a repair of the faulting instruction or its pointer. Possible hardware always comes with a one-bit repair or an impossible fault.
 - With intact code and a fault that isn't impossible, a null, poisoned, freed or mistyped pointer is probable software.
+- With intact code, a fault is called impossible exactly when MACHINE.md rules it out, even if the program counter is outside the image. That crash is probable or possible hardware, unless it has a widespread value.
 - Every verdict has a competing explanation from the other side, hardware or software.
 
 And:

@@ -85,7 +85,10 @@ fn draw_crash(image: Image, machine: u64, mix: Mix, edit rng: Rng) -> Drawn {
   if mix == :varied {
     match rng.below(12) {
       0 => fault = pick([Fault.trap, :illegal_instruction, :bad_access(address +% 4)], edit rng)
-      1 => pc = pick([base -% 4, base +% 2, base +% 8192, 0xdead_beef, pointer], edit rng)
+      1 => {
+        pc = pick([base -% 4, base +% 2, base +% 8192, 0xdead_beef, pointer], edit rng)
+        if rng.below(2) == 0 { fault = :bad_access(pc) }
+      }
       else => {}
     }
   }

@@ -36,6 +36,12 @@ pub type Trigger =
   | shipped_illegal
   | impossible  // it can't raise the fault that was recorded
 
+// Whether the fault that was recorded is one that the machine can't have raised there.
+pub fn Evidence.is_impossible(self) -> Bool {
+  site = @site else return @fault != :bad_access(@pc)
+  site.trigger == :impossible
+}
+
 // Why a dump can't be examined against an image.
 pub table Mismatch | message: Str {
   other_build      | "it's from another build"

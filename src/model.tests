@@ -26,7 +26,7 @@ pub data Outcome {
 }
 
 type Place = good | mistyped | middle | freed | null | poison | near | far
-type Stop = strayed | changed | used | trapped | ran_data | impossible
+type Stop = strayed | strayed_impossibly | changed | used | trapped | ran_data | impossible
 data Word { offset: Int, dumped: Int, healthy: Int }
 data BadValue { text: Text, offset: Int? = none, is_pointer_bit: Bool = false }
 
@@ -124,6 +124,8 @@ pub fn Reading.of(dump: Dump, image: Image) -> Reading {
 
   if reading.offset % 4 == 0 and 0 <= reading.offset < image.pages.size * 4096 {
     reading.replay(crash, image)
+  } else if crash.fault != :bad_access(crash.pc) {
+    reading.stop = :strayed_impossibly
   }
 
   reading
@@ -162,7 +164,7 @@ fn hex(word: Int) -> Text { "0x{word.hex(8)}" }
 
 fn Reading.bad_values(self) -> List<BadValue> {
   var values = List<BadValue>()
-  if @stop == :strayed or (@place is some(place) and place != :good) {
+  if @stop is :strayed | :strayed_impossibly or (@place is some(place) and place != :good) {
     values.push(BadValue { text: "the bad pointer {hex(@pointer)}" })
   }
 
@@ -196,7 +198,7 @@ fn Reading.row(self, is_shared: Bool) -> Row {
   if can_repair and @place == :far { return :flip_in_far_pointer }
   if not flips.is_empty() { return :flip_elsewhere }
   if can_repair and @place is some(:near | :middle) { return :flip_near_object }
-  if @stop == :impossible { return :impossible_fault }
+  if @stop is :impossible | :strayed_impossibly { return :impossible_fault }
   if @place == :far or @stop == :strayed { :anything_else } else { :ordinary_bug }
 }
 

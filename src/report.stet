@@ -27,7 +27,12 @@ pub fn details(
   report.add("fault", "{describe_fault(evidence.fault)}, at pc {hex(evidence.pc)}")
   match evidence.site {
     some(site) => report.add_site(site)
-    none => report.add("decoded", "nothing, since the pc isn't at a word of the image")
+    none => {
+      report.add("decoded", "nothing, since the pc isn't at a word of the image")
+      if evidence.is_impossible() {
+        report.add("conflict", "such a pc can only raise a bad access to itself")
+      }
+    }
   }
 
   report.add_code(evidence)

@@ -176,6 +176,7 @@ pub proof fn an_impossible_crash_is_never_missed(dump: Dump, image: Image, found
   require evidence.is_the_site(found.site, dump, image), found.changes.is_empty()
   require found.fault == dump.crash.fault, found.pc == dump.crash.pc
 
+  claim found.is_impossible() == not evidence.could_happen(dump.crash, image)
   claim if not evidence.could_happen(dump.crash, image) {
     verdict.verdict_by_table(found, false) is :probable_hardware | :possible_hardware
   }

@@ -54,7 +54,7 @@ pub fn judge(evidence: Evidence, is_widespread: Bool) -> Judgment {
   claim if result.verdict() == :possible_hardware {
     has_repair_at_fault(evidence)
       or evidence.changes.any(change => has_one_wrong_bit(change))
-      or evidence.site?.trigger == :impossible
+      or evidence.is_impossible()
   }
 
   // With intact code, an everyday bug is never blamed on hardware, even if it has a repair.
@@ -76,6 +76,7 @@ pub fn judge(evidence: Evidence, is_widespread: Bool) -> Judgment {
 // What the evidence comes down to.
 data Facts {
   is_widespread: Bool,
+  is_impossible: Bool,
   flipped_words: Size,    // Words of code with one wrong bit.
   rewritten_words: Size,  // Those with more.
   trigger: Trigger?,
@@ -89,6 +90,7 @@ fn Facts.of(evidence: Evidence, is_widespread: Bool) -> Facts {
   changes = evidence.changes
   Facts {
     is_widespread,
+    is_impossible: evidence.is_impossible(),
     flipped_words: changes.count(change => change.is_flip()),
     rewritten_words: changes.count(change => not change.is_flip()),
     trigger: evidence.site?.trigger,
@@ -116,7 +118,7 @@ fn Cause.fits(self, facts: Facts) -> Bool {
     :flipped_pointer => looks_flipped and target == :wild
     :flipped_other_code => facts.flipped_words > Int(faulted_on_flip)
     :flipped_within_heap => looks_flipped and target != :wild
-    :passing_glitch | :misleading_dump => trigger == :impossible
+    :passing_glitch | :misleading_dump => facts.is_impossible
     :null_pointer => target == :null
     :poisoned_pointer => target == :poison
     :use_after_free => target is some(:freed(_))
@@ -128,7 +130,7 @@ fn Cause.fits(self, facts: Facts) -> Bool {
     :stray_write => has_changed_code and not looks_patched
     :disguised_flip => has_repair and not looks_flipped
     :burst_of_errors => facts.rewritten_words > 0
-    :unseen_fault => not has_repair and not has_changed_code and trigger != :impossible
+    :unseen_fault => not has_repair and not has_changed_code and not facts.is_impossible
   }
 }
 
@@ -146,7 +148,7 @@ pub spec fn verdict_by_table(evidence: Evidence, is_widespread: Bool) -> Verdict
   if target is some(:wild) and can_repair { return :probable_hardware }
   if flipped > 0 { return :possible_hardware }
   if target is some(:near(_) | :inside(_)) and can_repair { return :possible_hardware }
-  if trigger is some(:impossible) { return :possible_hardware }
+  if evidence.is_impossible() { return :possible_hardware }
   if target is some(:null | :poison | :freed(_) | :wrong_type(_)) { return :probable_software }
   if target is some(:valid(_) | :near(_) | :inside(_)) { return :probable_software }
   if trigger is some(:trap | :shipped_illegal) { return :probable_software }

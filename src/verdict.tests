@@ -32,7 +32,9 @@ test "crashes with no sign of a flip" {
   expect causes_of(Case {}) == [:failed_check, :unseen_fault]
   expect causes_of(Case { at: at_illegal, fault: :illegal_instruction })
     == [:ran_data, :unseen_fault]
-  expect causes_of(Case { at: 8192 }) == [:corrupted_pointer, :unseen_fault]
+  expect causes_of(Case { at: 8192, fault: :bad_access(0x0040_3000) })
+    == [:corrupted_pointer, :unseen_fault]
+  expect causes_of(Case { at: 8192 }) == [:passing_glitch, :corrupted_pointer, :misleading_dump]
   expect causes_of(Case { at: at_add }) == [:passing_glitch, :misleading_dump]
 }
 
