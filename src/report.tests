@@ -46,6 +46,12 @@ test "it says what it couldn't check" {
     .contains("is nearly null (its type isn't known)")
 }
 
+test "it doesn't vouch for memory that wasn't dumped" (fault: Fault) {
+  expect details_of(Case { at: at_add, fault, pages: [1] }).contains(
+    "likeliest  hardware: a bit flipped in the processor, or somewhere that the dump doesn't show\n"
+  )
+}
+
 test "a stray program counter can only raise a bad access to itself" {
   text = details_of(Case { at: 8192, fault: each(:trap, :illegal_instruction, :bad_access(8)) })
   expect text.contains("  conflict  ") and text.contains("likeliest  hardware")
