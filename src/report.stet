@@ -168,7 +168,7 @@ table explain(cause: Cause) -> Str {
   :flipped_pointer     => "a bit flipped in the pointer"
   :flipped_other_code  => "a bit flipped elsewhere in the code, and may have led to the crash"
   :flipped_within_heap => "a bit flipped in the pointer, though so near an object that may be chance"
-  :passing_glitch      => "a bit flipped on its way to the processor, and left no trace in memory"
+  :passing_glitch      => "a bit flipped in the processor, or somewhere that the dump doesn't show"
   :null_pointer        => "the program used null, or a small number, as a pointer"
   :poisoned_pointer    => "the program read a pointer from new or freed memory"
   :use_after_free      => "the program used an object after freeing it"
