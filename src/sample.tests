@@ -15,8 +15,8 @@ table cause_of(story: Story, is_alone: Bool) -> Cause {
   :wrong_constant or :leftover_tag | false => :widespread_value
 }
 
-test "every planted cause is found, from the files alone" (seed: u64) {
-  made = make_image(seed, 4)
+fn check_causes(seed: u64, pages: PageCount) {
+  made = make_image(seed, pages)
   image = image_file.decode(image_file.encode(made))
   dumps = List.filled_by(cycle.size, at => {
     file = make_dump(made, cycle[at], random.stream(seed, at))
@@ -30,3 +30,8 @@ test "every planted cause is found, from the files alone" (seed: u64) {
     expect verdict.judge(dump, false).likeliest == cause_of(cycle[at], is_alone: true)
   }
 }
+
+test "every planted cause is found, from the files alone" (seed: u64) { check_causes(seed, 4) }
+
+test "a planted flip doesn't share its bit with a planted bug" { check_causes(3_276_928, 4) }
+test "a planted flip doesn't land near another object" { check_causes(120_889, 1) }
