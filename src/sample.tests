@@ -35,3 +35,7 @@ test "every planted cause is found, from the files alone" (seed: u64) { check_ca
 
 test "a planted flip doesn't share its bit with a planted bug" { check_causes(3_276_928, 4) }
 test "a planted flip doesn't land near another object" { check_causes(120_889, 1) }
+
+test "planted causes stay apart in the smallest image, where they most often meet" {
+  for seed in 0..3000 { check_causes(u64(seed), 1) }
+}
