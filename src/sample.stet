@@ -26,6 +26,7 @@ pub const cycle: List<Story> =
 const max_base_page = 4096
 pub type PageCount = Int where 1 <= it <= max_pages / 4 - max_base_page
 const fixed_object = 0x4000_8000  // Every machine has an object of type 0 here.
+const wrong_constant_bit = 20
 
 const type_names: List<Text> = ["Tab", "Font", "Timer", "Socket"]
 const object_count = 200
@@ -135,11 +136,7 @@ fn Process.play(edit self, story: Story, image: Image) {
   expected = image.expected_types.get(load) else panic("each routine's load is an access site")
   first_load = u32(load_at * word_bytes)
   match story {
-    :flipped_pointer => {
-      // A lower bit could leave the pointer among the objects, where a flip is harder to tell.
-      bit = 17 + @rng.below(13)
-      @load_through(load, @any_object(expected, is_live: true) ^ (u32(1) << bit))
-    }
+    :flipped_pointer => @load_through(load, @flipped_pointer(expected))
     :flipped_instruction => {
       @flip(load, 26 + @rng.below(2))
       @crash.registers[pointer_register] = @any_object(expected, is_live: true)
@@ -157,8 +154,20 @@ fn Process.play(edit self, story: Story, image: Image) {
       @crash.registers[pointer_register] = @any_object(expected, is_live: true)
       @stop(load, :trap)
     }
-    :wrong_constant => @load_through(first_load, fixed_object + 0x10_0000)
+    :wrong_constant => @load_through(first_load, fixed_object + (1 << wrong_constant_bit))
     :leftover_tag => @load_through(first_load, @any_object(0, is_live: true) | 0x8000_0000)
+  }
+}
+
+// A flip is harder to tell if it lands near an object, or has the same bit as a bug.
+fn Process.flipped_pointer(edit self, type_id: TypeId) -> u32 {
+  loop {
+    bit = 17 + @rng.below(13)
+    pointer = @any_object(type_id, is_live: true) ^ (u32(1) << bit)
+    is_near = @crash.heap.objects.any(
+      each => each.address - page_bytes <= pointer < each.end() + page_bytes
+    )
+    if bit != wrong_constant_bit and not is_near { return pointer }
   }
 }
 
