@@ -6,6 +6,8 @@ import ./machine { word_bits }
 pub type Bit = u8 where it < word_bits
 pub const all_bits: List<Bit> = List.filled_by(word_bits, bit => u8(bit))
 
+claim all_bits.size == 32 and every bit: Bit { all_bits[bit] == bit }
+
 pub type Repair { pub readonly dumped: u32, pub readonly repaired: u32, pub readonly bit: Bit }
   // A repair differs from the dumped value by exactly one bit, and that's the bit that it names.
   claim (@dumped ^ @repaired).count_ones() == 1
