@@ -19,7 +19,7 @@ Each dump gets a report like this one, and a line of totals comes last.
       likeliest  hardware: a bit flipped in the pointer
       competing  software: a bug overwrote the pointer
 
-`scan` takes an image, and then dumps or folders of .dump files. `--brief` prints only the verdicts. `--many N` sets how many machines have to share a bad value for software to be blamed, which is 3 by default. It exits with 1 if a dump was refused, and with 2 for a bad image or command line.
+`scan` takes an image, and then dumps or folders of .dump files. `--brief` prints only the verdicts. `--many N` sets how many machines have to share a bad value for software to be blamed, which is 3 by default. It exits with 1 if a dump was refused, with 2 for a bad image or command line, with 101 if its output couldn't be written, and with 102 if memory ran out.
 
 The first row that fits gives the verdict.
 
@@ -70,4 +70,4 @@ And:
 
 Whole scans of drawn batches are also compared with a plain model, src/model.tests, from their files to the verdicts, repairs, changed words, widespread values and totals that they print. The draws reach every row of the table, each kind of bad value, and the quarter rule.
 
-On four cores, with the files cached, a scan of 10,000 dumps (2.6 GB) took 0.11 s and 13 MB of memory. It holds the image, one dump for each core, and every changed word that it finds.
+On four cores, with the files cached, a scan of 10,000 dumps (2.6 GB) took 0.11 s and 13 MB of memory. It holds the image, one dump for each core, and every changed word that it finds, at about 60 bytes each. So 51 MB of dumps whose code was all garbage took 0.8 GB.
