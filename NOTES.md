@@ -1,28 +1,29 @@
 # Notes
 
-## Open questions
-- **How many machines are "many"?** SPEC.md doesn't say. It's 3 unless `--many` says otherwise, and only the dumps of one run are counted. It doesn't grow with the batch, so in a large one real flips coincide and are called software. That happens to 28% of the flipped instructions in `sample --dumps 13000`, and to none with `--many 8`.
-- **What if a dump has both a widespread bad value and a flipped bit of its own?** It's called probable software, and the flip is listed as a competing explanation. Setting a real bug aside costs more than looking at one crash too many. So a patch that many machines carry makes all of their crashes probable software.
-- **Should a bad value be the same at different instructions?** Only a pointer's exact value is. One wrong bit in different pointers, a changed word and an impossible fault are counted for each offset apart. So a bug that leaves a tag in pointers all over the program can be called probable hardware. Counting across offsets would catch it, but would need a rule for chance.
-- **Is the quarter rule wanted?** It isn't in SPEC.md. It keeps real flips at a busy instruction from being called software, but five bugs there, each with its own bit, can all be called probable hardware. Without it, `--many` alone would decide.
-- **Is a crash hardware if it would have happened without the flip?** It's called probable hardware, as when the flipped bit is in a trap's number, or in a load whose pointer is null anyway, or when the repaired pointer would still overrun its object. Those could be possible hardware instead.
-- **Is a pointer into the code a sign of a bug?** It's judged by the heap alone, so it's usually far from any object, and is then probable hardware if one bit repairs it. It could be treated like a mistyped pointer instead.
-
 ## Rules that must always hold
 1. An address that the loader fixed up is never reported as corruption, and every other change to a dumped code word is.
 2. A suggested repair differs from the dumped value by exactly one bit.
 3. A repaired pointer is the start of a live object of the expected type, and no such repair is missed.
 4. The same bad value on many machines is probable software trouble. One machine that crashes many times is still one machine.
-5. No crash is set aside as probable hardware without a flipped bit to show for it, in the faulting instruction or its pointer.
+5. No crash is probable hardware unless undoing a flip that its report shows, in the faulting instruction or its pointer, would have let the shipped instruction run without a fault.
 6. Every dump that can be read gets a verdict, its evidence and a competing explanation.
 7. A file that was damaged on its way here is refused. It isn't blamed on the machine's memory, and it doesn't stop the other dumps from being examined.
+8. A bit that's widespread by the batch rule, below, is never blamed on hardware, whatever the order of the dumps. One machine's crashes, however many, never make it so.
 
 ## Other rules
 - A scan is for one build. A dump from another build is refused.
+- "Many" machines is 3 unless `--many` says otherwise, however large the batch is. Only the dumps of one run are counted.
+- A widespread value outranks a dump's own flip. The dump is probable software, its repairs are still listed, and the flip competes.
 - A refused dump doesn't count toward any bad value's machines.
 - A bad pointer is the same bad value at any instruction, and a stray program counter counts as one. A changed word of code is the same only at the same offset. Impossible faults at one instruction count as the same too.
 - The same wrong bit in one instruction's pointer is widespread only if it also accounts for a quarter of the machines whose pointer looks flipped there. It's also enough to account for a quarter of the wrong bits there, when no bit is counted for more machines than this one. That's *the quarter rule*.
-- A pointer that's in no object is null if it's within a page of 0 on either side. Failing that it's poisoned if it's the poison word, and then near an object if it's within a page of it.
+- Each of the 32 bits is also counted over the whole batch, by the different machines that have a pointer which looks flipped and has a repair at that bit, at any instruction. A pointer with several repairs counts for each. The bit is widespread, in every dump that counted for it, if its count is at least 10, at least `--many`, and at least three times the ninth largest of the 32 counts. Equal counts each take a place, and zeros count. That's *the batch rule*.
+- A report lists the batch rule's bits after its other widespread values, lowest first. It leaves out a bit that's already widespread at the dump's own instruction, and doesn't count that among the rest.
+- One wrong bit in the faulting instruction gives probable hardware only if the shipped instruction, with its fixup and the dump's registers and heap, would have raised no fault. A pointer far from any object gives it only if the shipped instruction would have raised no fault with at least one of its repairs. Either is enough alone.
+- A dump that loses probable hardware that way is possible hardware. Its report says that the program would have crashed there without the flip, and that bug competes. Its repairs are listed and its machine is counted like any other's. A dump that's probable software anyway gets no such remark.
+- Only the faulting instruction is tried again. A jump or a call that would have gone astray raises no fault itself, since that comes at the next program counter.
+- A pointer that's in no object is null if it's within a page of 0 on either side. Failing that it's poisoned if it's the poison word, then near an object if it's within a page of it, and then in the program's code if it's within the loaded image. Any other is far from any object.
+- A pointer in the program's code is judged and counted as a mistyped one. Its repairs are listed, but it doesn't look flipped.
 - A pointer is miscalculated if it's near an object, in the middle of a live one, or good but used to reach a word that can't be accessed. It looks flipped if one bit repairs it, and it's far from any object, near one or in the middle of a live one.
 - An object that runs past the end of memory is accepted, and doesn't wrap around to address 0.
 - A pointer is examined and counted whenever the shipped instruction at the program counter would fault on it, even if that instruction has changed or another fault was recorded. A register that only the changed instruction names is left alone.
