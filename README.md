@@ -32,7 +32,7 @@ The first row that fits gives the verdict.
 | One wrong bit elsewhere in the code | possible hardware |
 | A pointer near an object or in the middle of a live one, which one bit repairs | possible hardware |
 | A fault that the machine can't have raised there | possible hardware |
-| A null, poisoned, freed, mistyped or miscalculated pointer, a failed check, or running shipped data | probable software |
+| A null, poisoned, freed, mistyped or miscalculated pointer, one into the program's code, a failed check, or running shipped data | probable software |
 | Any other bad pointer, or a jump out of the code | inconclusive |
 
 ## What's proved

@@ -57,8 +57,9 @@ pub fn draw(seed: u64) -> Batch {
 fn pick<T: Copy + Owned>(choices: [T], edit rng: Rng) -> T { choices[rng.below(choices.size)] }
 
 fn draw_crash(image: Image, machine: u64, mix: Mix, edit rng: Rng) -> Drawn {
-  base = pick(bases, edit rng)
   heap = draw_heap(edit rng)
+  one_bit_from_the_heap = heap.objects[0].address ^ (1 << 29)
+  base = pick(bases + [one_bit_from_the_heap], edit rng)
   var offset = pick(busy_words, edit rng).0
   if rng.below(2) == 0 { offset = pick(busy_words[..2], edit rng).0 }
   var pointer = draw_pointer(heap, base, edit rng)

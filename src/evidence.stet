@@ -180,9 +180,11 @@ spec fn is_the_access(
   image: Image,
 ) -> Bool {
   if not is_bad_access(word, expected, crash, image) { return found is none }
+  value = crash.registers[instruction.base_register(word)]
+  is_in_image = crash.base <= value < crash.base + image.pages.size * 4096
   found is some(Access { register, pointer })
     and register == instruction.base_register(word)
-    and pointer_check.is_examined(pointer, crash.registers[register], expected, crash.heap)
+    and pointer_check.is_examined(pointer, value, expected, crash.heap, is_in_image)
 }
 
 // MACHINE.md's table of faults, for a machine whose code is intact.
@@ -253,7 +255,8 @@ fn find_access(word: u32, expected: TypeId?, crash: Crash, image: Image) -> Acce
   claim is_the_access(result, word, expected, crash, image)
 
   operand = try instruction.decode(word)?.operand()
-  pointer = pointer_check.examine(crash.registers[operand.base], expected, crash.heap)
+  value = crash.registers[operand.base]
+  pointer = pointer_check.examine(value, expected, crash.heap, image.contains(value, crash.base))
   passes_type_check = expected is none or pointer.target is :valid(_)
   if passes_type_check and is_accessible(address_of(operand, crash), crash, image) { return none }
   Access { register: operand.base, pointer }
@@ -283,7 +286,7 @@ fn is_accessible(address: u32, crash: Crash, image: Image) -> Bool {
   claim result == is_usable_word(address, crash, image)
 
   if address % word_bytes != 0 { return false }
-  if crash.base <= address < crash.base + image.size() { return true }
+  if image.contains(address, crash.base) { return true }
   object = crash.heap.last_up_to(address) else return false
   object.is_live and Int(address) + word_bytes <= object.end()
 }

@@ -3,6 +3,7 @@ import ./fixtures {
   load_through,
 }
 import ./heap { Heap, Object }
+import ./pointer_check { Target }
 
 fn trigger_of(case: Case) -> Trigger? { case.evidence().site?.trigger }
 fn access_of(case: Case) -> Access? { case.evidence().site?.access }
@@ -36,6 +37,18 @@ test "other accesses that really fault" {
   expect access_of(mistyped)?.pointer.target is some(:wrong_type(_))
   expect access_of(overrun)?.pointer.target is some(:valid(_))
   expect access_of(untyped)?.pointer is some(Pointer { target: :null, expected: none, .. })
+}
+
+test "the code runs from the image's first byte to its last, wherever it's loaded" {
+  base = each(u32(0x0040_1000), 0xffff_c000)
+  for (pointer, target) in [
+    (base - 1, Target.wild),
+    (base, Target.code),
+    (base + 8191, Target.code),
+    (base + 8192, Target.wild),
+  ] {
+    expect access_of(Case { ..load_through(pointer), base })?.pointer.target == target
+  }
 }
 
 test "a register that only a changed instruction names isn't taken for a bad pointer" {

@@ -39,6 +39,12 @@ test "stray jumps and impossible faults are counted, and good pointers aren't" {
   expect widespread(on_machines(overrun, [1, 2, 3])) == []
 }
 
+test "a pointer into the code counts by its value, and not by its repair's bit" {
+  case = Case { ..load_through(0x5000_0000), base: 0x5000_0000 }
+  expect widespread(on_machines(case, [1, 2, 3]))
+    == [Widespread { symptom: :pointer(0x5000_0000), machines: 3 }]
+}
+
 test "the same wrong bit in a fixup is widespread, though each machine has its own base" {
   cases =
     List.filled_by(3, i => Case { machine: u64(i), base: u32(i) * 4096, damage: [(at_fixup, 4)] })

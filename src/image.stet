@@ -18,6 +18,9 @@ pub data Image {
 
 pub fn Image.size(self) -> Int { @pages.size * page_bytes }
 
+// Whether an address is within the image, when that's loaded at `base`.
+pub fn Image.contains(self, address: u32, base: u32) -> Bool { base <= address < base + @size() }
+
 // Returns the word that a healthy machine has at an offset, or none if no word starts there.
 pub fn Image.loaded_word_at(self, offset: u32, base: u32) -> u32? {
   claim if offset % 4 == 0 and offset < @pages.size * 4096 {

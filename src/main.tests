@@ -1,8 +1,10 @@
 // These tests run the real main on a simulated machine.
 import server/scenarios { CommandResult, run_command, write_file }
 import ./batches
+import ./dump { Crash, Dump }
 import ./dump_file
 import ./fixtures { Case, at_load, load_through, miswritten }
+import ./heap { Heap, Object }
 import ./image_file
 import ./model { Outcome, Reading, Row }
 
@@ -135,6 +137,54 @@ test "a sample can be scanned, and never overwrites anything" with scenarios {
   })
 }
 
+// A crash that has its own heap.
+data Scene { case: Case, objects: List<Object> }
+
+fn tab_at(address: u32, size: u32 = 64) -> Object { Object { address, size, type_id: 0 } }
+
+// Scans the crashes as one batch, and returns the verdicts that are printed.
+fn verdicts_of(scenes: [Scene], options: Str = "") -> List<Text> {
+  var verdicts = List<Text>()
+  scenarios.run(main, autostart: false, () => {
+    write_file("app", image_file.encode(fixtures.program()))
+    for at, scene in scenes {
+      heap = Heap.of(scene.objects) else panic("the objects are in order")
+      file = scene.case.with_dump(dump => dump_file.encode(Dump {
+        ..dump,
+        crash: Crash { ..dump.crash, heap },
+      }))
+
+      write_file("in/{at.zero_pad(3)}.dump", file)
+    }
+
+    run = run_command("scan app in --brief {options}")
+    expect run.exit_code == 0 and run.stderr == ""
+    for line in run.stdout.lines()[..scenes.size] {
+      verdicts.push(line.cut_text(": ").1 else panic("each line has a verdict"))
+    }
+  })
+
+  verdicts
+}
+
+test "a pointer into the code is software, unless it's near an object too" with scenarios {
+  font = Object { address: 0x1000_2000, size: 64, type_id: 1 }
+  crashes: List<(u32, List<Object>)> = [
+    (0x1000_0000, [tab_at(0x5000_0000)]),  // the first word
+    (0x1000_1f00, [tab_at(0x4000_0000)]),  // no repair
+    (0x1000_2000, [tab_at(0x5000_2000)]),  // just past the end
+    (0x1000_1100, [font, tab_at(0x5000_1100)]),
+  ]
+
+  scenes = crashes.map(((pointer, objects)) => Scene {
+    case: Case { ..load_through(pointer), base: 0x1000_0000, machine: pointer },
+    objects,
+  })
+
+  expect verdicts_of(scenes)
+    == ["probable software", "probable software", "probable hardware", "possible hardware"]
+}
+
 // Keeps the lines of a scan that the model knows, and drops their remarks.
 fn modeled_lines(output: Str) -> List<Text> {
   var kept = List<Text>()
@@ -188,6 +238,7 @@ test "drawn batches reach every row of the table, each kind of shared value and 
     for row in Row.all { expect outcomes.count(outcome => outcome.row == row) >= 10 }
     expect outcomes.count(outcome => outcome.was_put_down_to_chance) >= 10
     expect outcomes.count(outcome => outcome.was_shared_though_rare) >= 10
+    expect outcomes.count(outcome => outcome.has_repair_from_code) >= 10
 
     shared =
       outcomes.flat_map(outcome => outcome.lines).filter(line => line.starts_with("widespread"))

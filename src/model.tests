@@ -23,9 +23,10 @@ pub data Outcome {
   lines: List<Text>,
   was_put_down_to_chance: Bool,
   was_shared_though_rare: Bool,
+  has_repair_from_code: Bool,
 }
 
-type Place = good | mistyped | middle | freed | null | poison | near | far
+type Place = good | mistyped | middle | freed | null | poison | near | code | far
 type Stop = strayed | strayed_impossibly | changed | used | trapped | ran_data | impossible
 data Word { offset: Int, dumped: Int, healthy: Int }
 data BadValue { text: Text, offset: Int? = none, is_pointer_bit: Bool = false }
@@ -147,7 +148,8 @@ fn Reading.replay(edit self, crash: Crash, image: Image) {
     pointer = Int(crash.registers[(word >> 16) & 15])
     address = (pointer + (word & 0x7fff) - (word & 0x8000)).floor_mod(memory_size)
     expected = image.expected_types.get(u32(@offset))
-    place = place_of(pointer, expected, crash)
+    var place = place_of(pointer, expected, crash)
+    if place == :far and 0 <= pointer - crash.base < image.pages.size * 4096 { place = :code }
     if can_access(address, crash, image) and (expected is none or place == :good) { return }
 
     if @stop != :changed and crash.fault == :bad_access(u32(address)) { @stop = :used }
@@ -251,6 +253,7 @@ pub fn scan(readings: [Reading], many: Int) -> List<Outcome> {
       lines,
       was_put_down_to_chance,
       was_shared_though_rare,
+      has_repair_from_code: reading.place == :code and not reading.repair_bits.is_empty(),
     }
   })
 }

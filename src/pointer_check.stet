@@ -15,6 +15,7 @@ pub type Target =
   | null  // within a page of 0, on either side
   | poison
   | near(Object)  // no object, but within a page of this one
+  | code          // none of those, but within the loaded image
   | wild
 
 pub data Pointer { value: u32, expected: TypeId?, target: Target, repairs: List<Repair> }
@@ -24,15 +25,15 @@ pub data Pointer { value: u32, expected: TypeId?, target: Target, repairs: List<
 pub fn Pointer.looks_flipped(self) -> Bool {
   match @target {
     :wild | :near(_) | :inside(_) => not @repairs.is_empty()
-    :valid(_) | :wrong_type(_) | :freed(_) | :null | :poison => false
+    :valid(_) | :wrong_type(_) | :freed(_) | :null | :poison | :code => false
   }
 }
 
 // `expected` is none if the image doesn't say what the pointer should lead to.
-pub fn examine(value: u32, expected: TypeId?, heap: Heap) -> Pointer {
-  claim is_examined(result, value, expected, heap)
+pub fn examine(value: u32, expected: TypeId?, heap: Heap, is_in_image: Bool) -> Pointer {
+  claim is_examined(result, value, expected, heap, is_in_image)
 
-  target = locate(value, expected, heap)
+  target = locate(value, expected, heap, is_in_image)
   var repairs = List<Repair>()
   if expected is some(id) and not heap.has_live(value, id) {
     repairs = find_repairs(value, id, heap)
@@ -41,7 +42,13 @@ pub fn examine(value: u32, expected: TypeId?, heap: Heap) -> Pointer {
   Pointer { value, expected, target, repairs }
 }
 
-pub spec fn is_examined(pointer: Pointer, value: u32, expected: TypeId?, heap: Heap) -> Bool {
+pub spec fn is_examined(
+  pointer: Pointer,
+  value: u32,
+  expected: TypeId?,
+  heap: Heap,
+  is_in_image: Bool,
+) -> Bool {
   // Each repair turns this very pointer into a live object of the expected type.
   are_repairs_real = every repair in pointer.repairs {
     repair.dumped == value and expected is some(id) and heap.has_live(repair.repaired, id)
@@ -56,13 +63,13 @@ pub spec fn is_examined(pointer: Pointer, value: u32, expected: TypeId?, heap: H
 
   pointer.value == value
     and pointer.expected == expected
-    and leads_to(value, expected, heap, pointer.target)
+    and leads_to(value, expected, heap, is_in_image, pointer.target)
     and are_repairs_real
     and are_repairs_all
 }
 
-fn locate(value: u32, expected: TypeId?, heap: Heap) -> Target {
-  claim leads_to(value, expected, heap, result)
+fn locate(value: u32, expected: TypeId?, heap: Heap, is_in_image: Bool) -> Target {
+  claim leads_to(value, expected, heap, is_in_image, result)
 
   // A freed or mistyped object is never taken for a good one, and nor is the reverse.
   claim if expected is some(id) { (result is :valid(_)) == heap.has_live(value, id) }
@@ -82,11 +89,17 @@ fn locate(value: u32, expected: TypeId?, heap: Heap) -> Target {
     return :near(object)
   }
 
-  :wild
+  if is_in_image { :code } else { :wild }
 }
 
 // What each target means, in terms of all the heap's objects. No pointer fits two of the cases.
-pub spec fn leads_to(value: u32, expected: TypeId?, heap: Heap, target: Target) -> Bool {
+pub spec fn leads_to(
+  value: u32,
+  expected: TypeId?,
+  heap: Heap,
+  is_in_image: Bool,
+  target: Target,
+) -> Bool {
   is_null = value < 4096 or value >= (1 << 32) - 4096
   is_loose = every object in heap.objects { not is_within(value, object, 0) }
   is_unmarked = is_loose and not is_null and value != 0xdead_beef
@@ -104,7 +117,9 @@ pub spec fn leads_to(value: u32, expected: TypeId?, heap: Heap, target: Target) 
     :null => is_loose and is_null
     :poison => is_loose and value == 0xdead_beef
     :near(object) => is_unmarked and heap.objects.has(object) and is_within(value, object, 4096)
-    :wild => is_unmarked and every object in heap.objects { not is_within(value, object, 4096) }
+    :code | :wild => is_unmarked
+      and (target is :code) == is_in_image
+      and every object in heap.objects { not is_within(value, object, 4096) }
   }
 }
 
@@ -113,8 +128,16 @@ spec fn is_within(value: u32, object: Object, margin: Int) -> Bool {
 }
 
 // So the claims on `locate` leave it no choice, except of which object a pointer is near.
-pub proof fn one_target_fits(value: u32, expected: TypeId?, heap: Heap, a: Target, b: Target) {
-  require leads_to(value, expected, heap, a), leads_to(value, expected, heap, b)
+pub proof fn one_target_fits(
+  value: u32,
+  expected: TypeId?,
+  heap: Heap,
+  is_in_image: Bool,
+  a: Target,
+  b: Target,
+) {
+  require leads_to(value, expected, heap, is_in_image, a)
+  require leads_to(value, expected, heap, is_in_image, b)
   claim a == b or (a is :near(_) and b is :near(_))
 }
 

@@ -6,9 +6,9 @@ const second_tab = Object { address: 0x4000_0040, size: 0x40, type_id: tab }
 const freed_tab = Object { address: 0x4000_0080, size: 0x40, type_id: tab, is_live: false }
 const only_font = Object { address: 0x4000_0100, size: 0x20, type_id: font }
 
-fn pointer(value: u32, expected: TypeId? = tab) -> Pointer {
+fn pointer(value: u32, expected: TypeId? = tab, is_in_image: Bool = false) -> Pointer {
   heap = Heap.of([first_tab, second_tab, freed_tab, only_font]) else panic("they're in order")
-  examine(value, expected, heap)
+  examine(value, expected, heap, is_in_image)
 }
 
 fn repaired(value: u32, expected: TypeId? = tab) -> List<u32> {
@@ -31,6 +31,14 @@ test "pointers to no object, at the edges of each kind" {
   expect pointer(each(0x1000, 0x3fff_efff, 0x4000_1120, 0xffff_efff)).target == :wild
 }
 
+test "a pointer into the image is in the code only if it would otherwise be wild" {
+  in_code = pointer(0x5000_0000, is_in_image: true)
+  expect in_code.target == :code and in_code.repairs.size == 1 and not in_code.looks_flipped()
+
+  other: u32 = each(0, 0xdead_beef, 0x4000_0000, 0x4000_0004, 0x4000_0080, 0x4000_0100, 0x4000_111f)
+  expect pointer(other, is_in_image: true) == pointer(other)
+}
+
 test "a repair leads to the start of a live object of the expected type" {
   expect repaired(each(0xc000_0040, 0x4010_0040, 0x4000_0041)) == [0x4000_0040]
   expect repaired(0xc000_0100, font) == [0x4000_0100]
@@ -48,11 +56,12 @@ test "a good pointer gets no repair, though its neighbor is one bit away" {
 
 test "every repair is listed when there are several" {
   heap = try Heap.of([first_tab, Object { ..first_tab, address: 0x7000_0000 }])
-  expect examine(0x5000_0000, tab, heap).repairs.map(repair => repair.bit) == [28, 29]
+  expect examine(0x5000_0000, tab, heap, is_in_image: false).repairs.map(repair => repair.bit)
+    == [28, 29]
 }
 
 test "an empty heap has nothing to repair to" (value: u32) {
-  expect examine(value, tab, try Heap.of([])).repairs == []
+  expect examine(value, tab, try Heap.of([]), is_in_image: false).repairs == []
 }
 
 test "an object counts for more than null or poison, and doesn't wrap around" {
@@ -60,8 +69,8 @@ test "an object counts for more than null or poison, and doesn't wrap around" {
   poisoned = Object { address: 0xdead_bee0, size: 0x20, type_id: tab }
   high = Object { address: 0xffff_fff0, size: 0x18, type_id: tab }
   heap = try Heap.of([low, poisoned, high])
-  expect examine(0x10, tab, heap).target == :valid(low)
-  expect examine(0xdead_beef, tab, heap).target == :inside(poisoned)
-  expect examine(0xffff_ffff, tab, heap).target == :inside(high)
-  expect examine(each(0, 0x18), tab, heap).target == :null
+  expect examine(0x10, tab, heap, is_in_image: false).target == :valid(low)
+  expect examine(0xdead_beef, tab, heap, is_in_image: false).target == :inside(poisoned)
+  expect examine(0xffff_ffff, tab, heap, is_in_image: false).target == :inside(high)
+  expect examine(each(0, 0x18), tab, heap, is_in_image: false).target == :null
 }

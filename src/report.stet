@@ -131,6 +131,7 @@ fn Report.describe_target(self, pointer: Pointer) -> Text {
     :near(object) => "near {@describe_object(object)} at {hex(object.address)}"
     :null => if pointer.value == 0 { "null" } else { "nearly null" }
     :poison => "the allocator's poison"
+    :code => "in the program's code"
     :wild => "far from any object"
   }
 }

@@ -22,6 +22,16 @@ test "a flipped pointer" {
   ]
 }
 
+test "a pointer into the code is judged as a mistyped one, and keeps its repair" {
+  expect details_of(Case { ..load_through(0x5000_0000), base: 0x5000_0000 }).lines()[3..] == [
+    "  pointer    r2 = 0x50000000 is in the program's code (expected: Tab)",
+    "  repair     flip bit 28 to get 0x40000000 (a live Tab)",
+    "  code       0 words changed in 2 pages, allowing for fixups",
+    "  likeliest  software: the program took one type of object for another",
+    "  competing  hardware: a bit flipped in the pointer, and happened to make it look like a bug",
+  ]
+}
+
 test "a changed word gets a repair only if it's one bit off" {
   expect details_of(Case { damage: [(at_load, 1 << 16), (100, 3)] }).lines()[3..7] == [
     "  code       2 words changed in 2 pages, allowing for fixups",

@@ -122,7 +122,7 @@ fn Cause.fits(self, facts: Facts) -> Bool {
     :null_pointer => target == :null
     :poisoned_pointer => target == :poison
     :use_after_free => target is some(:freed(_))
-    :type_confusion => target is some(:wrong_type(_))
+    :type_confusion => target is some(:wrong_type(_) | :code)
     :bad_arithmetic => target is some(:valid(_) | :inside(_) | :near(_))
     :failed_check => trigger == :trap
     :ran_data => trigger == :shipped_illegal
@@ -149,7 +149,10 @@ pub spec fn verdict_by_table(evidence: Evidence, is_widespread: Bool) -> Verdict
   if flipped > 0 { return :possible_hardware }
   if target is some(:near(_) | :inside(_)) and can_repair { return :possible_hardware }
   if evidence.is_impossible() { return :possible_hardware }
-  if target is some(:null | :poison | :freed(_) | :wrong_type(_)) { return :probable_software }
+  if target is some(:null | :poison | :freed(_) | :wrong_type(_) | :code) {
+    return :probable_software
+  }
+
   if target is some(:valid(_) | :near(_) | :inside(_)) { return :probable_software }
   if trigger is some(:trap | :shipped_illegal) { return :probable_software }
   :inconclusive
@@ -174,7 +177,7 @@ spec fn has_pointer_repair(evidence: Evidence) -> Bool {
 spec fn is_everyday_bug(evidence: Evidence) -> Bool {
   target = evidence.site?.access?.pointer.target
   match evidence.site?.trigger {
-    some(:bad_access) => target is some(:null | :poison | :freed(_) | :wrong_type(_))
+    some(:bad_access) => target is some(:null | :poison | :freed(_) | :wrong_type(_) | :code)
     some(:trap) => true
     else => false
   }
