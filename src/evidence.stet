@@ -19,14 +19,29 @@ pub type Evidence {
   claim if @site?.trigger is some(:changed(change)) { @changes.has(change) }
   claim if @site is some(site) and site.trigger == :bad_access { site.access is not none }
   claim if @site is some(site) and site.trigger is :trap | :shipped_illegal { site.access is none }
+  claim if @site is some(site) {
+    (site.shipped_fault is some(:bad_access(_))) == (site.access is not none)
+  }
   claim code_check.has_each_once(@changes)
 
 // The faulting instruction. If its page wasn't dumped, the word comes from the image.
-pub data Site { offset: u32, word: u32, was_dumped: Bool, trigger: Trigger, access: Access? }
+pub data Site {
+  offset: u32,
+  word: u32,
+  was_dumped: Bool,
+  trigger: Trigger,
+  // What the shipped instruction would raise, with these registers and heap.
+  shipped_fault: Fault?,
+  access: Access?,
+}
 
 // A pointer that the shipped instruction would fault on. It's kept even if something else raised
 // the fault, since other machines may share it.
-pub data Access { register: Register, pointer: Pointer }
+pub data Access {
+  register: Register,
+  pointer: Pointer,
+  runs_if_repaired: Bool,  // Whether one of its repairs would leave that instruction with no fault.
+}
 
 // Why an instruction faulted.
 pub type Trigger =
@@ -147,6 +162,7 @@ pub spec fn is_the_site(found: Site?, dump: Dump, image: Image) -> Bool {
 
   expected = image.expected_types.get(site.offset)
   site.was_dumped == was_dumped
+    and is_the_shipped_fault(site.shipped_fault, loaded, expected, crash, image)
     and is_the_access(site.access, loaded, expected, crash, image)
     and (if was_dumped { is_as_dumped } else { site.word == loaded })
     and if site.word == loaded {
@@ -163,11 +179,24 @@ spec fn is_the_trigger(
   crash: Crash,
   image: Image,
 ) -> Bool {
-  if not can_raise(word, expected, crash, image) { return trigger is :impossible }
+  if not can_raise(crash.fault, word, expected, crash, image) { return trigger is :impossible }
   match crash.fault {
     :illegal_instruction => trigger is :shipped_illegal
     :trap => trigger is :trap
     :bad_access(_) => trigger is :bad_access
+  }
+}
+
+spec fn is_the_shipped_fault(
+  found: Fault?,
+  word: u32,
+  expected: TypeId?,
+  crash: Crash,
+  image: Image,
+) -> Bool {
+  match found {
+    some(fault) => can_raise(fault, word, expected, crash, image)
+    none => runs(word, base_value(word, crash), expected, crash, image)
   }
 }
 
@@ -179,12 +208,14 @@ spec fn is_the_access(
   crash: Crash,
   image: Image,
 ) -> Bool {
-  if not is_bad_access(word, expected, crash, image) { return found is none }
-  value = crash.registers[instruction.base_register(word)]
+  value = base_value(word, crash)
+  if not is_bad_access(word, value, expected, crash, image) { return found is none }
   is_in_image = crash.base <= value < crash.base + image.pages.size * 4096
-  found is some(Access { register, pointer })
+  found is some(Access { register, pointer, runs_if_repaired })
     and register == instruction.base_register(word)
     and pointer_check.is_examined(pointer, value, expected, crash.heap, is_in_image)
+    and runs_if_repaired
+      == any repair in pointer.repairs { runs(word, repair.repaired, expected, crash, image) }
 }
 
 // MACHINE.md's table of faults, for a machine whose code is intact.
@@ -195,27 +226,43 @@ pub spec fn could_happen(crash: Crash, image: Image) -> Bool {
   }
 
   word = image.pages[offset / 4096].loaded_word(offset % 4096 / 4, crash.base)
-  can_raise(word, image.expected_types.get(u32(offset)), crash, image)
+  can_raise(crash.fault, word, image.expected_types.get(u32(offset)), crash, image)
 }
 
-spec fn can_raise(word: u32, expected: TypeId?, crash: Crash, image: Image) -> Bool {
-  match crash.fault {
+spec fn can_raise(fault: Fault, word: u32, expected: TypeId?, crash: Crash, image: Image) -> Bool {
+  pointer = base_value(word, crash)
+  match fault {
     :illegal_instruction => not instruction.is_legal(word)
     :trap => instruction.is_trap(word)
-    :bad_access(address) =>
-      is_bad_access(word, expected, crash, image) and address == named_address(word, crash)
+    :bad_access(address) => is_bad_access(word, pointer, expected, crash, image)
+      and address == named_address(word, pointer)
   }
 }
 
-spec fn is_bad_access(word: u32, expected: TypeId?, crash: Crash, image: Image) -> Bool {
-  pointer = crash.registers[instruction.base_register(word)]
-  fails_type_check = expected is some(id) and not crash.heap.has_live(pointer, id)
-  instruction.is_access(word)
-    and (fails_type_check or not is_usable_word(named_address(word, crash), crash, image))
+// Whether the word raises none of MACHINE.md's faults, when its base register holds the pointer.
+pub spec fn runs(word: u32, pointer: u32, expected: TypeId?, crash: Crash, image: Image) -> Bool {
+  instruction.is_legal(word)
+    and not instruction.is_trap(word)
+    and not is_bad_access(word, pointer, expected, crash, image)
 }
 
-spec fn named_address(word: u32, crash: Crash) -> Int {
-  pointer = crash.registers[instruction.base_register(word)]
+spec fn is_bad_access(
+  word: u32,
+  pointer: u32,
+  expected: TypeId?,
+  crash: Crash,
+  image: Image,
+) -> Bool {
+  fails_type_check = expected is some(id) and not crash.heap.has_live(pointer, id)
+  instruction.is_access(word)
+    and (fails_type_check or not is_usable_word(named_address(word, pointer), crash, image))
+}
+
+pub spec fn base_value(word: u32, crash: Crash) -> u32 {
+  crash.registers[instruction.base_register(word)]
+}
+
+spec fn named_address(word: u32, pointer: u32) -> Int {
   (pointer + instruction.displacement(word)).floor_mod(1 << 32)
 }
 
@@ -238,15 +285,24 @@ fn find_site(dump: Dump, image: Image, changes: [Change]) -> Site? {
   loaded = try image.loaded_word_at(offset, crash.base)
   expected = image.expected_types.get(offset)
   access = find_access(loaded, expected, crash, image)
+  shipped_fault = find_shipped_fault(loaded, access)
   if changes.first_where(change => change.offset == offset) is some(change) {
-    return Site { offset, word: change.dumped, was_dumped: true, trigger: :changed(change), access }
+    return Site {
+      offset,
+      word: change.dumped,
+      was_dumped: true,
+      trigger: :changed(change),
+      shipped_fault,
+      access,
+    }
   }
 
   Site {
     offset,
     word: loaded,
     was_dumped: dump.pages.any(page => page.number == offset / page_bytes),
-    trigger: find_trigger(loaded, crash, access is not none),
+    trigger: find_trigger(crash.fault, shipped_fault),
+    shipped_fault,
     access,
   }
 }
@@ -258,29 +314,30 @@ fn find_access(word: u32, expected: TypeId?, crash: Crash, image: Image) -> Acce
   value = crash.registers[operand.base]
   pointer = pointer_check.examine(value, expected, crash.heap, image.contains(value, crash.base))
   passes_type_check = expected is none or pointer.target is :valid(_)
-  if passes_type_check and is_accessible(address_of(operand, crash), crash, image) { return none }
-  Access { register: operand.base, pointer }
+  if passes_type_check and is_accessible(address_of(operand, value), crash, image) { return none }
+
+  // A repair always passes the type check, but the word that it reaches may still be out of bounds.
+  runs_if_repaired =
+    pointer.repairs.any(repair => is_accessible(address_of(operand, repair.repaired), crash, image))
+  Access { register: operand.base, pointer, runs_if_repaired }
 }
 
-fn find_trigger(word: u32, crash: Crash, has_bad_access: Bool) -> Trigger {
-  decoded = instruction.decode(word)
-  match crash.fault {
-    :illegal_instruction => if decoded is none { :shipped_illegal } else { :impossible }
-    :trap => if decoded is some(:trap(_)) { :trap } else { :impossible }
-    :bad_access(address) => {
-      operand = decoded?.operand() else return :impossible
-      if has_bad_access and address == address_of(operand, crash) {
-        :bad_access
-      } else {
-        :impossible
-      }
-    }
+fn find_shipped_fault(word: u32, access: Access?) -> Fault? {
+  decoded = instruction.decode(word) else return :illegal_instruction
+  if decoded is :trap(_) { return :trap }
+  :bad_access(address_of(try decoded.operand(), try access?.pointer.value))
+}
+
+fn find_trigger(recorded: Fault, shipped_fault: Fault?) -> Trigger {
+  if shipped_fault != recorded { return :impossible }
+  match recorded {
+    :illegal_instruction => :shipped_illegal
+    :trap => :trap
+    :bad_access(_) => :bad_access
   }
 }
 
-fn address_of(operand: Operand, crash: Crash) -> u32 {
-  crash.registers[operand.base] +% u32.wrap(operand.displacement)
-}
+fn address_of(operand: Operand, pointer: u32) -> u32 { pointer +% u32.wrap(operand.displacement) }
 
 fn is_accessible(address: u32, crash: Crash, image: Image) -> Bool {
   claim result == is_usable_word(address, crash, image)

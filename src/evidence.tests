@@ -20,7 +20,7 @@ test "changes are gathered from the pages that were dumped" {
 }
 
 test "the pointer is the base register, and not the address that faulted" {
-  Access { register, pointer } = try access_of(load_through(0x4100_0000))
+  Access { register, pointer, .. } = try access_of(load_through(0x4100_0000))
   expect register == 2 and trigger_of(load_through(0x4100_0000)) == :bad_access
   expect pointer.value == 0x4100_0000 and pointer.expected == 0
   expect pointer.repairs.map(repair => repair.repaired) == [live_tab]
@@ -69,6 +69,29 @@ test "faults that don't touch memory" {
 test "an instruction that has changed is the trigger" {
   expect trigger_of(Case { ..load_through(0), damage: [(at_load, 1 << 16)] })
     == :changed(Change { offset: at_load, dumped: 0x2013_0008, expected: 0x2012_0008 })
+}
+
+test "what the shipped instruction would raise is known, whatever has happened to it" {
+  faults: List<(Case, Fault?)> = [
+    (Case {}, :trap),
+    (Case { at: at_illegal }, :illegal_instruction),
+    (load_through(0), :bad_access(8)),
+    (load_through(live_tab), none),
+    (Case { at: at_add }, none),
+    (Case { at: at_fixup }, none),
+  ]
+
+  wrong_bits = each(u32(0), 1, 1 << 16, 0xff00_0000)
+  for (case, fault) in faults {
+    site = try Case { ..case, damage: [(case.at, wrong_bits)] }.evidence().site
+    expect site.shipped_fault == fault
+  }
+}
+
+test "a repaired pointer may still overrun its object" {
+  expect access_of(load_through(0x4100_0000))?.runs_if_repaired == true
+  expect access_of(Case { at: at_far_load, r2: 0x4100_0000 })?.runs_if_repaired == false
+  expect access_of(load_through(0x4300_0000))?.runs_if_repaired == false  // It has no repair.
 }
 
 test "faults that the instruction can't have raised" {
