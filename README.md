@@ -27,8 +27,9 @@ The first row that fits gives the verdict.
 |-|-|
 | A bad value, or a wrong bit in one place, that many machines share | probable software |
 | Changed code, with more than one bit wrong in at least half of the changed words | probable software |
-| One wrong bit in the faulting instruction | probable hardware |
-| A pointer far from any object, which one bit repairs | probable hardware |
+| One wrong bit in the faulting instruction, which would have raised no fault as it was shipped | probable hardware |
+| A pointer far from any object, with a one-bit repair that lets the shipped instruction run | probable hardware |
+| Either of those flips, if the program would have crashed there without it | possible hardware |
 | One wrong bit elsewhere in the code | possible hardware |
 | A pointer near an object or in the middle of a live one, which one bit repairs | possible hardware |
 | A fault that the machine can't have raised there | possible hardware |

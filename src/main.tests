@@ -3,7 +3,9 @@ import server/scenarios { CommandResult, run_command, write_file }
 import ./batches
 import ./dump { Crash, Dump }
 import ./dump_file
-import ./fixtures { Case, at_load, load_through, miswritten }
+import ./fixtures {
+  Case, at_far_load, at_illegal, at_load, at_trap, live_tab, load_through, miswritten,
+}
 import ./heap { Heap, Object }
 import ./image_file
 import ./model { Outcome, Reading, Row }
@@ -185,6 +187,33 @@ test "a pointer into the code is software, unless it's near an object too" with 
     == ["probable software", "probable software", "probable hardware", "possible hardware"]
 }
 
+// The load reaches the word at 1,024 bytes past the pointer.
+fn far_load_through(pointer: u32) -> Case {
+  Case { at: at_far_load, fault: :bad_access(pointer + 1024), r2: pointer, pages: [] }
+}
+
+test "a flip is probable hardware only if the program would have run without it" with scenarios {
+  tab = tab_at(live_tab)
+  illegal = Case { at: at_illegal, fault: :illegal_instruction }
+  good_load = Case { at: at_load, fault: :illegal_instruction, r2: live_tab }
+  crashes: List<(Case, List<Object>, Text)> = [
+    (Case { damage: [(at_trap, 1 << 4)] }, [tab], "possible"),
+    (Case { ..load_through(0), damage: [(at_load, 1 << 21)] }, [tab], "possible"),
+    (Case { ..illegal, damage: [(at_illegal, 1)] }, [tab], "possible"),
+    (Case { ..good_load, damage: [(at_load, 1 << 26)] }, [tab], "probable"),
+    (far_load_through(0x4400_0000), [tab_at(live_tab, 1024)], "possible"),
+    (far_load_through(0x4800_0000), [tab_at(live_tab, 1028)], "probable"),
+    (far_load_through(0x6000_0000), [tab, tab_at(0x6100_0000, 1028)], "probable"),
+  ]
+
+  scenes = List.filled_by(crashes.size, at => Scene {
+    case: Case { ..crashes[at].0, machine: u64(at) },
+    objects: crashes[at].1,
+  })
+
+  expect verdicts_of(scenes) == crashes.map(crash => "{crash.2} hardware")
+}
+
 // Keeps the lines of a scan that the model knows, and drops their remarks.
 fn modeled_lines(output: Str) -> List<Text> {
   var kept = List<Text>()
@@ -192,6 +221,8 @@ fn modeled_lines(output: Str) -> List<Text> {
     label = line.words().first() else continue
     if not line.starts_with(" ") or label is "repair" | "code" | "changed" | "widespread" {
       kept.push(line.cut_text(" (").0.trim())
+    } else if label == "likeliest" and line.ends_with(model.crashes_anyway) {
+      kept.push(model.crashes_anyway)
     }
   }
 

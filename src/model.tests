@@ -9,6 +9,7 @@ pub table Row         | verdict: Str {
   patched_code        | "probable software"
   flip_in_instruction | "probable hardware"
   flip_in_far_pointer | "probable hardware"
+  needless_flip       | "possible hardware"
   flip_elsewhere      | "possible hardware"
   flip_near_object    | "possible hardware"
   impossible_fault    | "possible hardware"
@@ -17,7 +18,7 @@ pub table Row         | verdict: Str {
 }
 
 // `lines` are the report's lines on repairs, changed words and widespread values, without their
-// remarks in parentheses.
+// remarks in parentheses, and then `crashes_anyway` if the report has to say that.
 pub data Outcome {
   row: Row,
   lines: List<Text>,
@@ -41,8 +42,11 @@ pub type Reading {
   pointer: Int,
   place: Place? = none,
   repair_bits: List<Int> = [],
+  runs_as_shipped: Bool = false,
+  runs_with_a_repair: Bool = false,
 }
 
+pub const crashes_anyway = "the program would have crashed there without the flip"
 const memory_size = 1 << 32
 
 pub fn healthy_word(image: Image, base: u32, offset: Int) -> Int {
@@ -103,6 +107,17 @@ fn can_access(address: Int, crash: Crash, image: Image) -> Bool {
   address % 4 == 0 and (is_in_image or is_in_object)
 }
 
+// Whether a healthy machine gets past the instruction at an offset, with these registers.
+fn runs(offset: Int, crash: Crash, image: Image) -> Bool {
+  word = healthy_word(image, crash.base, offset)
+  if not is_legal(word) or (word >> 24) == 0x3f { return false }
+  if not 0x20 <= (word >> 24) <= 0x22 { return true }
+  pointer = Int(crash.registers[(word >> 16) & 15])
+  expected = image.expected_types.get(u32(offset))
+  can_access((pointer + (word & 0x7fff) - (word & 0x8000)).floor_mod(memory_size), crash, image)
+    and (expected is none or place_of(pointer, expected, crash) == :good)
+}
+
 pub fn Reading.of(dump: Dump, image: Image) -> Reading {
   crash = dump.crash
   var changed = List<Word>()
@@ -135,6 +150,7 @@ pub fn Reading.of(dump: Dump, image: Image) -> Reading {
 fn Reading.replay(edit self, crash: Crash, image: Image) {
   word = healthy_word(image, crash.base, @offset)
   opcode = if is_legal(word) { word >> 24 } else { 0 }
+  @runs_as_shipped = runs(@offset, crash, image)
   @stop = :impossible
   if @changed.any(each => each.offset == @offset) {
     @stop = :changed
@@ -150,14 +166,18 @@ fn Reading.replay(edit self, crash: Crash, image: Image) {
     expected = image.expected_types.get(u32(@offset))
     var place = place_of(pointer, expected, crash)
     if place == :far and 0 <= pointer - crash.base < image.pages.size * 4096 { place = :code }
-    if can_access(address, crash, image) and (expected is none or place == :good) { return }
+    if @runs_as_shipped { return }
 
     if @stop != :changed and crash.fault == :bad_access(u32(address)) { @stop = :used }
     @place = place
     @pointer = pointer
     if expected is none or place == :good { return }
     for bit in 0..32 {
-      if place_of(pointer ^ (1 << bit), expected, crash) == :good { @repair_bits.push(bit) }
+      if place_of(pointer ^ (1 << bit), expected, crash) != :good { continue }
+      @repair_bits.push(bit)
+      var repaired = crash
+      repaired.registers[(word >> 16) & 15] ^= u32(1) << bit
+      if runs(@offset, repaired, image) { @runs_with_a_repair = true }
     }
   }
 }
@@ -196,8 +216,10 @@ fn Reading.row(self, is_shared: Bool) -> Row {
   can_repair = not @repair_bits.is_empty()
   if is_shared { return :shared_value }
   if not @changed.is_empty() and flips.size * 2 <= @changed.size { return :patched_code }
-  if flips.any(word => word.offset == @offset) { return :flip_in_instruction }
-  if can_repair and @place == :far { return :flip_in_far_pointer }
+  is_instruction_flipped = flips.any(word => word.offset == @offset)
+  if is_instruction_flipped and @runs_as_shipped { return :flip_in_instruction }
+  if @runs_with_a_repair and @place == :far { return :flip_in_far_pointer }
+  if is_instruction_flipped or (can_repair and @place == :far) { return :needless_flip }
   if not flips.is_empty() { return :flip_elsewhere }
   if can_repair and @place is some(:near | :middle) { return :flip_near_object }
   if @stop is :impossible | :strayed_impossibly { return :impossible_fault }
@@ -248,8 +270,10 @@ pub fn scan(readings: [Reading], many: Int) -> List<Outcome> {
 
     var lines = reading.lines() + shared.first_items(8)
     if shared.size > 8 { lines.push("widespread and {shared.size - 8} more") }
+    row = reading.row(not shared.is_empty())
+    if row == :needless_flip { lines.push(crashes_anyway) }
     Outcome {
-      row: reading.row(not shared.is_empty()),
+      row,
       lines,
       was_put_down_to_chance,
       was_shared_though_rare,

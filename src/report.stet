@@ -163,24 +163,26 @@ fn describe_symptom(symptom: Symptom) -> Text {
 }
 
 table explain(cause: Cause) -> Str {
-  :widespread_value    => "chips fail independently, so many machines failing alike share a bug"
-  :patched_code        => "a hook, a debugger or a stray write overwrote the code"
-  :flipped_instruction => "a bit flipped in the faulting instruction"
-  :flipped_pointer     => "a bit flipped in the pointer"
-  :flipped_other_code  => "a bit flipped elsewhere in the code, and may have led to the crash"
-  :flipped_within_heap => "a bit flipped in the pointer, though so near an object that may be chance"
-  :passing_glitch      => "a bit flipped in the processor, or somewhere that the dump doesn't show"
-  :null_pointer        => "the program used null, or a small number, as a pointer"
-  :poisoned_pointer    => "the program read a pointer from new or freed memory"
-  :use_after_free      => "the program used an object after freeing it"
-  :type_confusion      => "the program took one type of object for another"
-  :bad_arithmetic      => "the program worked out an address wrongly, or overran an object"
-  :failed_check        => "the program failed one of its own checks"
-  :ran_data            => "the program ran a word that was shipped as it is, and isn't an instruction"
-  :corrupted_pointer   => "a bug overwrote the pointer"
-  :stray_write         => "a patch or a stray write made small changes to the code"
-  :misleading_dump     => "the dump misses a patch to the code, or records the fault wrongly"
-  :disguised_flip      => "a bit flipped in the pointer, and happened to make it look like a bug"
-  :burst_of_errors     => "several bits of a word failed together"
-  :unseen_fault        => "memory failed in a way that this dump can't show"
+  :widespread_value      => "chips fail independently, so many machines failing alike share a bug"
+  :patched_code          => "a hook, a debugger or a stray write overwrote the code"
+  :flipped_instruction   => "a bit flipped in the faulting instruction"
+  :flipped_pointer       => "a bit flipped in the pointer"
+  :needless_code_flip    => "a bit flipped in the faulting instruction, but the program would have crashed there without the flip"
+  :needless_pointer_flip => "a bit flipped in the pointer, but the program would have crashed there without the flip"
+  :flipped_other_code    => "a bit flipped elsewhere in the code, and may have led to the crash"
+  :flipped_within_heap   => "a bit flipped in the pointer, though so near an object that may be chance"
+  :passing_glitch        => "a bit flipped in the processor, or somewhere that the dump doesn't show"
+  :null_pointer          => "the program used null, or a small number, as a pointer"
+  :poisoned_pointer      => "the program read a pointer from new or freed memory"
+  :use_after_free        => "the program used an object after freeing it"
+  :type_confusion        => "the program took one type of object for another"
+  :bad_arithmetic        => "the program worked out an address wrongly, or overran an object"
+  :failed_check          => "the program failed one of its own checks"
+  :ran_data              => "the program ran a word that was shipped as it is, and isn't an instruction"
+  :corrupted_pointer     => "a bug overwrote the pointer"
+  :stray_write           => "a patch or a stray write made small changes to the code"
+  :misleading_dump       => "the dump misses a patch to the code, or records the fault wrongly"
+  :disguised_flip        => "a bit flipped in the pointer, and happened to make it look like a bug"
+  :burst_of_errors       => "several bits of a word failed together"
+  :unseen_fault          => "memory failed in a way that this dump can't show"
 }

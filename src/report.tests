@@ -1,4 +1,6 @@
-import ./fixtures { Case, at_add, at_load, at_untyped, freed_tab, load_through }
+import ./fixtures {
+  Case, at_add, at_far_load, at_load, at_trap, at_untyped, freed_tab, load_through,
+}
 
 fn details_of(
   case: Case,
@@ -38,6 +40,21 @@ test "a changed word gets a repair only if it's one bit off" {
     "  changed    offset 0x00000000 holds 0x20130008 (load r1, [r3+8])",
     "  repair     flip bit 16 to get 0x20120008 (load r1, [r2+8])",
     "  changed    offset 0x00000064 holds 0x11110002 (add r1, r1, 2), not 0x11110001 (add r1, r1, 1)",
+  ]
+}
+
+test "it says when the program would have crashed without the flip" {
+  expect details_of(Case { damage: [(at_trap, 16)] }).lines()[4..8] == [
+    "  changed    offset 0x0000000c holds 0x3f000017 (trap 23)",
+    "  repair     flip bit 4 to get 0x3f000007 (trap 7)",
+    "  likeliest  hardware: a bit flipped in the faulting instruction, but the program would have crashed there without the flip",
+    "  competing  software: the program failed one of its own checks",
+  ]
+
+  overrun = Case { at: at_far_load, fault: :bad_access(0x4100_0400), r2: 0x4100_0000 }
+  expect details_of(overrun).lines()[6..8] == [
+    "  likeliest  hardware: a bit flipped in the pointer, but the program would have crashed there without the flip",
+    "  competing  software: the program worked out an address wrongly, or overran an object",
   ]
 }
 

@@ -5,7 +5,7 @@ import printf
 import ./dump { Crash, Dump }
 import ./dump_file
 import ./envelope { Damage }
-import ./evidence { Evidence, Mismatch }
+import ./evidence { Evidence, Mismatch, Site }
 import ./fleet { Fleet, Symptom, Threshold }
 import ./image { Image }
 import ./image_file
@@ -180,6 +180,36 @@ pub proof fn an_impossible_crash_is_never_missed(dump: Dump, image: Image, found
   claim if not evidence.could_happen(dump.crash, image) {
     verdict.verdict_by_table(found, false) is :probable_hardware | :possible_hardware
   }
+}
+
+// Whatever else is in the batch, a crash is set aside only if a healthy machine would have got past
+// that instruction: either as it was shipped, or with one of its pointer's repairs.
+pub proof fn only_a_flip_that_mattered_is_set_aside(
+  dump: Dump,
+  image: Image,
+  found: Evidence,
+  dumps: [Evidence],
+  many: Threshold,
+) {
+  require evidence.is_the_site(found.site, dump, image)
+
+  claim if verdict_among(dumps, found, many) == :probable_hardware {
+    found.site is some(site) and has_flip_that_mattered(site, dump.crash, image)
+  }
+}
+
+spec fn has_flip_that_mattered(site: Site, crash: Crash, image: Image) -> Bool {
+  page = image.pages.get(site.offset / 4096) else return false
+  shipped = page.loaded_word(site.offset % 4096 / 4, crash.base)
+  expected = image.expected_types.get(site.offset)
+  value = evidence.base_value(shipped, crash)
+  was_in_instruction = (site.word ^ shipped).count_ones() == 1
+    and evidence.runs(shipped, value, expected, crash, image)
+  was_in_pointer = site.access is some(access) and any repair in access.pointer.repairs {
+    repair.dumped == value and evidence.runs(shipped, repair.repaired, expected, crash, image)
+  }
+
+  was_in_instruction or was_in_pointer
 }
 
 // However often one failing machine crashes, its dumps can't make each other look like a bug.

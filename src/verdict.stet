@@ -3,6 +3,7 @@
 must not panic
 
 import ./code_check { Change }
+import ./dump { Fault }
 import ./evidence { Evidence, Trigger }
 import ./pointer_check { Pointer }
 
@@ -16,27 +17,29 @@ pub table Verdict   | label: Str {
 pub type Culprit = hardware | software
 
 // The rows go from the likeliest to the least. Those after `corrupted_pointer` only ever compete.
-pub table Cause       | culprit: Culprit | verdict: Verdict {
-  widespread_value    | :software        | :probable_software
-  patched_code        | :software        | :probable_software
-  flipped_instruction | :hardware        | :probable_hardware
-  flipped_pointer     | :hardware        | :probable_hardware
-  flipped_other_code  | :hardware        | :possible_hardware
-  flipped_within_heap | :hardware        | :possible_hardware
-  passing_glitch      | :hardware        | :possible_hardware
-  null_pointer        | :software        | :probable_software
-  poisoned_pointer    | :software        | :probable_software
-  use_after_free      | :software        | :probable_software
-  type_confusion      | :software        | :probable_software
-  bad_arithmetic      | :software        | :probable_software
-  failed_check        | :software        | :probable_software
-  ran_data            | :software        | :probable_software
-  corrupted_pointer   | :software        | :inconclusive
-  stray_write         | :software        | :inconclusive
-  misleading_dump     | :software        | :inconclusive
-  disguised_flip      | :hardware        | :inconclusive
-  burst_of_errors     | :hardware        | :inconclusive
-  unseen_fault        | :hardware        | :inconclusive
+pub table Cause         | culprit: Culprit | verdict: Verdict {
+  widespread_value      | :software        | :probable_software
+  patched_code          | :software        | :probable_software
+  flipped_pointer       | :hardware        | :probable_hardware
+  flipped_instruction   | :hardware        | :probable_hardware
+  needless_code_flip    | :hardware        | :possible_hardware
+  needless_pointer_flip | :hardware        | :possible_hardware
+  flipped_other_code    | :hardware        | :possible_hardware
+  flipped_within_heap   | :hardware        | :possible_hardware
+  passing_glitch        | :hardware        | :possible_hardware
+  null_pointer          | :software        | :probable_software
+  poisoned_pointer      | :software        | :probable_software
+  use_after_free        | :software        | :probable_software
+  type_confusion        | :software        | :probable_software
+  bad_arithmetic        | :software        | :probable_software
+  failed_check          | :software        | :probable_software
+  ran_data              | :software        | :probable_software
+  corrupted_pointer     | :software        | :inconclusive
+  stray_write           | :software        | :inconclusive
+  misleading_dump       | :software        | :inconclusive
+  disguised_flip        | :hardware        | :inconclusive
+  burst_of_errors       | :hardware        | :inconclusive
+  unseen_fault          | :hardware        | :inconclusive
 }
 
 pub data Judgment { likeliest: Cause, competing: List<Cause> }
@@ -47,8 +50,11 @@ pub fn judge(evidence: Evidence, is_widespread: Bool) -> Judgment {
   claim result.verdict() == verdict_by_table(evidence, is_widespread)
   claim if is_widespread { result.verdict() == :probable_software }
 
-  // No crash is set aside without a one-bit repair for the very thing that faulted.
-  claim if result.verdict() == :probable_hardware { has_repair_at_fault(evidence) }
+  // No crash is set aside without a one-bit repair for the very thing that faulted, which would
+  // have let the shipped instruction run.
+  claim if result.verdict() == :probable_hardware {
+    has_repair_at_fault(evidence) and runs_without_flip(evidence)
+  }
 
   // Nor is hardware suspected at all, unless some one bit or an impossible fault points to it.
   claim if result.verdict() == :possible_hardware {
@@ -62,8 +68,15 @@ pub fn judge(evidence: Evidence, is_widespread: Bool) -> Judgment {
     result.verdict() == :probable_software
   }
 
-  // A clear flip is never missed.
-  claim if not is_widespread and is_clear_flip(evidence) { result.verdict() == :probable_hardware }
+  // A clear flip is never missed. If the program would have crashed anyway, that bug competes.
+  claim if not is_widespread and is_clear_flip(evidence) {
+    if runs_without_flip(evidence) {
+      result.verdict() == :probable_hardware
+    } else {
+      result.likeliest is :needless_code_flip | :needless_pointer_flip
+        and result.competing.has(bug_without_flip(evidence))
+    }
+  }
 
   // The other side is always heard.
   claim any cause in result.competing { cause.culprit != result.likeliest.culprit }
@@ -80,7 +93,9 @@ data Facts {
   flipped_words: Size,    // Words of code with one wrong bit.
   rewritten_words: Size,  // Those with more.
   trigger: Trigger?,
+  shipped_fault: Fault?,
   pointer: Pointer?,
+  runs_if_repaired: Bool,
 }
 
 fn Facts.of(evidence: Evidence, is_widespread: Bool) -> Facts {
@@ -94,7 +109,9 @@ fn Facts.of(evidence: Evidence, is_widespread: Bool) -> Facts {
     flipped_words: changes.count(change => change.is_flip()),
     rewritten_words: changes.count(change => not change.is_flip()),
     trigger: evidence.site?.trigger,
+    shipped_fault: evidence.site?.shipped_fault,
     pointer: evidence.site?.access?.pointer,
+    runs_if_repaired: evidence.site?.access?.runs_if_repaired else false,
   }
 }
 
@@ -111,11 +128,20 @@ fn Cause.fits(self, facts: Facts) -> Bool {
   // word, so go by which kind there's more of.
   looks_patched = facts.rewritten_words > 0 and facts.rewritten_words >= facts.flipped_words
 
+  // The flip would be the likeliest cause, except that undoing it leaves the instruction faulting.
+  has_wild_flip = looks_flipped and target == :wild
+  is_flip_to_blame =
+    (faulted_on_flip and facts.shipped_fault is none) or (has_wild_flip and facts.runs_if_repaired)
+  crashes_anyway = (faulted_on_flip or has_wild_flip)
+    and not (is_flip_to_blame or facts.is_widespread or looks_patched)
+
   match self {
     :widespread_value => facts.is_widespread
     :patched_code => looks_patched
-    :flipped_instruction => faulted_on_flip
-    :flipped_pointer => looks_flipped and target == :wild
+    :flipped_pointer => has_wild_flip and not crashes_anyway
+    :flipped_instruction => faulted_on_flip and not crashes_anyway
+    :needless_code_flip => faulted_on_flip and crashes_anyway
+    :needless_pointer_flip => has_wild_flip and crashes_anyway
     :flipped_other_code => facts.flipped_words > Int(faulted_on_flip)
     :flipped_within_heap => looks_flipped and target != :wild
     :passing_glitch | :misleading_dump => facts.is_impossible
@@ -123,9 +149,11 @@ fn Cause.fits(self, facts: Facts) -> Bool {
     :poisoned_pointer => target == :poison
     :use_after_free => target is some(:freed(_))
     :type_confusion => target is some(:wrong_type(_) | :code)
-    :bad_arithmetic => target is some(:valid(_) | :inside(_) | :near(_))
-    :failed_check => trigger == :trap
+    :bad_arithmetic =>
+      target is some(:valid(_) | :inside(_) | :near(_)) or (crashes_anyway and has_wild_flip)
+    :failed_check => trigger == :trap or (crashes_anyway and facts.shipped_fault == :trap)
     :ran_data => trigger == :shipped_illegal
+      or (crashes_anyway and facts.shipped_fault == :illegal_instruction)
     :corrupted_pointer => target == :wild or trigger is none
     :stray_write => has_changed_code and not looks_patched
     :disguised_flip => has_repair and not looks_flipped
@@ -144,8 +172,11 @@ pub spec fn verdict_by_table(evidence: Evidence, is_widespread: Bool) -> Verdict
 
   if is_widespread { return :probable_software }
   if changed > 0 and (changed - flipped) * 2 >= changed { return :probable_software }
-  if has_flipped_instruction(evidence) { return :probable_hardware }
-  if target is some(:wild) and can_repair { return :probable_hardware }
+  if runs_without_flip(evidence) { return :probable_hardware }
+  if has_flipped_instruction(evidence) or (target is some(:wild) and can_repair) {
+    return :possible_hardware
+  }
+
   if flipped > 0 { return :possible_hardware }
   if target is some(:near(_) | :inside(_)) and can_repair { return :possible_hardware }
   if evidence.is_impossible() { return :possible_hardware }
@@ -172,6 +203,30 @@ spec fn has_flipped_instruction(evidence: Evidence) -> Bool {
 
 spec fn has_pointer_repair(evidence: Evidence) -> Bool {
   evidence.site?.access is some(access) and access.pointer.repairs.size > 0
+}
+
+// Whether undoing a flip in the faulting instruction, or one in a pointer that's far from any
+// object, would leave the shipped instruction with no fault.
+spec fn runs_without_flip(evidence: Evidence) -> Bool {
+  site = evidence.site else return false
+  match site.access {
+    none => has_flipped_instruction(evidence) and site.shipped_fault is none
+    some(access) =>
+      access.pointer.target == :wild and access.pointer.repairs.size > 0 and access.runs_if_repaired
+  }
+}
+
+// The bug that a healthy machine would have met, given that the shipped instruction faults there.
+spec fn bug_without_flip(evidence: Evidence) -> Cause {
+  match evidence.site?.access?.pointer.target {
+    none => if evidence.site?.shipped_fault == :trap { :failed_check } else { :ran_data }
+    some(:null) => :null_pointer
+    some(:poison) => :poisoned_pointer
+    some(:freed(_)) => :use_after_free
+    some(:wrong_type(_) | :code) => :type_confusion
+    some(:valid(_) | :inside(_) | :near(_)) => :bad_arithmetic
+    some(:wild) => if has_pointer_repair(evidence) { :bad_arithmetic } else { :corrupted_pointer }
+  }
 }
 
 spec fn is_everyday_bug(evidence: Evidence) -> Bool {
