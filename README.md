@@ -26,6 +26,7 @@ The first row that fits gives the verdict.
 | What's found | Verdict |
 |-|-|
 | A bad value, or a wrong bit in one place, that many machines share | probable software |
+| A wrong bit in a pointer that stands out over the whole batch, at any instruction | probable software |
 | Changed code, with more than one bit wrong in at least half of the changed words | probable software |
 | One wrong bit in the faulting instruction, which would have raised no fault as it was shipped | probable hardware |
 | A pointer far from any object, with a one-bit repair that lets the shipped instruction run | probable hardware |

@@ -41,14 +41,21 @@ pub fn Drawn.dump(self) -> Dump {
 
 pub data Batch { many: Int, crashes: List<Drawn> }
 
-// Only a crowd of flipped pointers at a few instructions brings the quarter rule into play.
-type Mix = varied | flipped_pointers | mostly_one_bit
+// Only a crowd of flipped pointers at a few instructions brings the quarter rule into play. The
+// batch rule needs a larger one, in which a few bits are common and nine or more are seen.
+type Mix = varied | flipped_pointers | mostly_one_bit | crowded
 
 pub fn draw(seed: u64) -> Batch {
   var rng = random.new(seed)
   image = program()
-  mix = pick([Mix.varied, :varied, :varied, :flipped_pointers, :mostly_one_bit], edit rng)
-  size = if mix == :varied { 1 + rng.below(20) } else { 12 + rng.below(20) }
+  var mix = pick([Mix.varied, :varied, :varied, :flipped_pointers, :mostly_one_bit], edit rng)
+  if rng.below(12) == 0 { mix = :crowded }
+  size = match mix {
+    :varied => 1 + rng.below(20)
+    :flipped_pointers | :mostly_one_bit => 12 + rng.below(20)
+    :crowded => 50 + rng.below(30)
+  }
+
   machines = List.filled_by(size, _ => rng.next())
   crashes = List.filled_by(size, _ => draw_crash(image, pick(machines, edit rng), mix, edit rng))
   Batch { many: 2 + rng.below(if mix == :varied { 3 } else { 1 }), crashes }
@@ -68,8 +75,14 @@ fn draw_crash(image: Image, machine: u64, mix: Mix, edit rng: Rng) -> Drawn {
     offset = busy_words[site].0
     var bit = 8 + rng.below(24)
     if mix == :mostly_one_bit and not 20 <= bit < 28 { bit = 31 }
+    if mix == :crowded { bit = 18 + min(rng.below(12), 9) }
     pointer = heap.objects[site * 2].address ^ (u32(1) << bit)
   }
+
+  damaged = if mix == :varied { pick([0, 0, 0, 0, 0, 1, 1, 2, 3, 5], edit rng) } else { 0 }
+
+  // A flipped instruction is to blame only if its pointer is good.
+  if damaged > 0 and rng.below(4) == 0 { pointer = heap.objects[Int(offset >= 4096) * 2].address }
 
   word = model.healthy_word(image, base, offset)
   var registers = [u32(0); 16]
@@ -94,7 +107,6 @@ fn draw_crash(image: Image, machine: u64, mix: Mix, edit rng: Rng) -> Drawn {
     }
   }
 
-  damaged = if mix == :varied { pick([0, 0, 0, 0, 0, 1, 1, 2, 3, 5], edit rng) } else { 0 }
   Drawn {
     crash: Crash { build: 7, machine: MachineId(machine), base, fault, pc, registers, heap },
     pages: draw_pages(image, base, offset, damaged, edit rng),

@@ -8,11 +8,19 @@ import ./repair { Bit, all_bits }
 // How many machines count as many.
 pub type Threshold = Int where it >= 2
 
+// The batch rule, for one wrong bit in pointers at any instruction. Real flips scatter over the
+// bits, so a bug's bit has to stand out from the ninth commonest. That leaves room for eight such
+// bugs.
+const min_batch_machines = 10
+const background_rank = 9
+const background_factor = 3
+
 // Addresses differ from machine to machine, so one bug can leave a different value on each. The
 // cases with a bit catch that.
 pub type Symptom =
   | pointer(value: u32)
   | pointer_bit(offset: u32, bit: Bit)
+  | batch_bit(bit: Bit)  // a pointer_bit, at any instruction
   | code_word(offset: u32, value: u32)
   | code_bit(offset: u32, bit: Bit)
   | impossible_fault(offset: u32)
@@ -30,10 +38,8 @@ pub spec fn shows(dump: Evidence, symptom: Symptom) -> Bool {
         and pointer.value == value
         and pointer.target is not :valid(_)
     }
-    :pointer_bit(offset, bit) => dump.site?.offset == offset
-      and dump.site?.access?.pointer is some(pointer)
-      and pointer.target is :wild | :near(_) | :inside(_)
-      and any repair in pointer.repairs { repair.bit == bit }
+    :pointer_bit(offset, bit) => dump.site?.offset == offset and has_wrong_bit(dump, bit)
+    :batch_bit(bit) => has_wrong_bit(dump, bit)
     :code_word(offset, value) => any change in dump.changes {
       change.offset == offset and change.dumped == value
     }
@@ -42,6 +48,13 @@ pub spec fn shows(dump: Evidence, symptom: Symptom) -> Bool {
     }
     :impossible_fault(offset) => dump.site?.offset == offset and dump.site?.trigger == :impossible
   }
+}
+
+// Whether the dump's pointer looks flipped, and has a repair at this bit.
+pub spec fn has_wrong_bit(dump: Evidence, bit: Bit) -> Bool {
+  dump.site?.access?.pointer is some(pointer)
+    and pointer.target is :wild | :near(_) | :inside(_)
+    and any repair in pointer.repairs { repair.bit == bit }
 }
 
 spec fn has_flipped_pointer(dump: Evidence, offset: u32) -> Bool {
@@ -73,11 +86,18 @@ spec fn count_with_bit(dumps: [Evidence], offset: u32, bit: Bit) -> Int {
   machines_with(dumps, :pointer_bit(offset, bit)).size()
 }
 
+pub spec fn count_in_batch(dumps: [Evidence], bit: Bit) -> Int {
+  machines_with(dumps, :batch_bit(bit)).size()
+}
+
 pub spec fn is_shared(symptom: Symptom, dumps: [Evidence], many: Int) -> Bool {
   machines = machines_with(dumps, symptom).size()
   machines >= many and match symptom {
     :pointer_bit(offset, _) => 4 * machines >= machines_flipped_at(dumps, offset).size()
       or 4 * machines >= all_bits.sum(bit => min(count_with_bit(dumps, offset, bit), machines))
+    // It's three times the ninth largest count just if no more than eight are over a third of it.
+    :batch_bit(_) =>
+      machines >= 10 and all_bits.count(bit => 3 * count_in_batch(dumps, bit) > machines) <= 8
     else => true
   }
 }
@@ -192,7 +212,14 @@ fn Fleet.is_widespread(self, symptom: Symptom) -> Bool {
 
   machines = @symptoms.count(symptom)
   if machines < @many { return false }
-  :pointer_bit(offset, _) = symptom else return true
+  match symptom {
+    :pointer_bit(offset, _) => @meets_quarter_rule(offset, machines)
+    :batch_bit(_) => @meets_batch_rule(machines)
+    :pointer(_) | :code_word(_, _) | :code_bit(_, _) | :impossible_fault(_) => true
+  }
+}
+
+fn Fleet.meets_quarter_rule(self, offset: u32, machines: Int) -> Bool {
   proof sum_same(
     all_bits,
     bit => min(@symptoms.count(:pointer_bit(offset, bit)), machines),
@@ -205,6 +232,11 @@ fn Fleet.is_widespread(self, symptom: Symptom) -> Bool {
   machines * 4 >= @flipped_pointers.count(offset)
     or machines * 4
       >= all_bits.sum(bit => min(@symptoms.count(:pointer_bit(offset, bit)), machines))
+}
+
+fn Fleet.meets_batch_rule(self, machines: Int) -> Bool {
+  rivals = all_bits.count(bit => @symptoms.count(:batch_bit(bit)) * background_factor > machines)
+  machines >= min_batch_machines and rivals < background_rank
 }
 
 fn flipped_pointer_offset(dump: Evidence) -> u32? {
@@ -225,13 +257,18 @@ fn symptoms_of(dump: Evidence) -> List<Symptom> {
     if change.repair() is some(repair) { symptoms.push(:code_bit(change.offset, repair.bit)) }
   }
 
+  if dump.site?.access?.pointer is some(pointer) and pointer.looks_flipped() {
+    for repair in pointer.repairs { symptoms.push(:batch_bit(repair.bit)) }
+  }
+
   symptoms
 }
 
 fn symptoms_of_fault(dump: Evidence) -> List<Symptom> {
   claim every symptom: Symptom {
     result.has(symptom)
-      == (shows(dump, symptom) and symptom is not :code_word(_, _) | :code_bit(_, _))
+      == (shows(dump, symptom)
+        and symptom is :pointer(_) | :pointer_bit(_, _) | :impossible_fault(_))
   }
 
   site = dump.site else return [:pointer(dump.pc)]

@@ -1,6 +1,8 @@
 import random
 import ./batches
+import ./dump { Crash, Dump }
 import ./fixtures { Case, at_add, at_far_load, at_fixup, at_load, live_tab, load_through }
+import ./heap { Heap, Object }
 
 // Returns what's widespread in the first case.
 fn widespread(cases: [Case], many: Threshold = 3) -> List<Widespread> {
@@ -63,8 +65,10 @@ test "the same wrong bit in different pointers is widespread, unless chance expl
 test "a commoner bug at the same instruction doesn't make a shared bit look like chance" {
   tagged = List.filled_by(10, machine => flipped_pointer(machine, 31))
   constant = on_machines(load_through(0x4100_0000), List.filled_by(31, i => u64(100 + i)))
-  expect widespread(tagged + constant)
-    == [Widespread { symptom: :pointer_bit(at_load, 31), machines: 10 }]
+  expect widespread(tagged + constant) == [
+    Widespread { symptom: :pointer_bit(at_load, 31), machines: 10 },
+    Widespread { symptom: :batch_bit(31), machines: 10 },
+  ]
 }
 
 test "it takes four other common bits to make a shared one look like chance" {
@@ -75,6 +79,46 @@ test "it takes four other common bits to make a shared one look like chance" {
   }
 
   expect widespread(cases) == []
+}
+
+test "a pointer counts for each of its repairs over the batch, and they come last, lowest first" {
+  // Each pointer is one bit from a Tab on either side.
+  dumps = List.filled_by(10, machine => {
+    shift = u32(machine) * 0x1000
+    tab = Object { address: live_tab + shift, size: 0x40, type_id: 0 }
+    heap =
+      Heap.of([tab, Object { ..tab, address: 0x7000_0000 + shift }]) else panic("they're in order")
+    Case {
+      ..load_through(0x5000_0000 + shift),
+      machine: u64(machine),
+      damage: [(100, 3)],
+    }.with_dump(
+      dump => evidence.gather(
+        Dump { ..dump, crash: Crash { ..dump.crash, heap } },
+        fixtures.program(),
+      )
+    )
+  })
+
+  expect Fleet.of(dumps, 3).widespread_in(dumps[0]).map(each => each.symptom) == [
+    :pointer_bit(at_load, 28),
+    :pointer_bit(at_load, 29),
+    :code_word(100, 0x1111_0002),
+    :batch_bit(28),
+    :batch_bit(29),
+  ]
+}
+
+test "pointers that don't look flipped aren't counted for the batch, and don't share its verdict" {
+  tagged = List.filled_by(10, machine => flipped_pointer(machine + 2, 30))
+  null = Case { ..load_through(0), machine: 99 }  // Bit 30 repairs it too.
+  in_code = Case { ..load_through(0x5000_0000), base: 0x5000_0000, machine: 99 }
+  expect widespread([null] + tagged) == []
+  expect widespread(tagged[1..] + [null], many: 10) == []
+  expect widespread(
+    List.filled_by(9, machine => flipped_pointer(machine, 28)) + [in_code],
+    many: 10,
+  ) == []
 }
 
 type Few = u8 where it < 4

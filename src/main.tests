@@ -7,6 +7,7 @@ import ./fixtures {
   Case, at_far_load, at_illegal, at_load, at_trap, live_tab, load_through, miswritten,
 }
 import ./heap { Heap, Object }
+import ./image { Image }
 import ./image_file
 import ./model { Outcome, Reading, Row }
 
@@ -145,10 +146,14 @@ data Scene { case: Case, objects: List<Object> }
 fn tab_at(address: u32, size: u32 = 64) -> Object { Object { address, size, type_id: 0 } }
 
 // Scans the crashes as one batch, and returns the verdicts that are printed.
-fn verdicts_of(scenes: [Scene], options: Str = "") -> List<Text> {
+fn verdicts_of(
+  scenes: [Scene],
+  image: Image = fixtures.program(),
+  options: Str = "",
+) -> List<Text> {
   var verdicts = List<Text>()
   scenarios.run(main, autostart: false, () => {
-    write_file("app", image_file.encode(fixtures.program()))
+    write_file("app", image_file.encode(image))
     for at, scene in scenes {
       heap = Heap.of(scene.objects) else panic("the objects are in order")
       file = scene.case.with_dump(dump => dump_file.encode(Dump {
@@ -214,6 +219,74 @@ test "a flip is probable hardware only if the program would have run without it"
   expect verdicts_of(scenes) == crashes.map(crash => "{crash.2} hardware")
 }
 
+// A program that starts with 16 copies of `load r1, [r2+8]`, where r2 is a Tab.
+fn many_loads() -> Image {
+  var image = fixtures.program()
+  for load in 0..16 {
+    image.pages[0].words[load] = 0x2012_0008
+    image.expected_types[u32(load * 4)] = 0
+  }
+
+  image
+}
+
+// Each machine has its own Tab, and crashes at one of those loads.
+fn wrong_bit(machine: Int, bit: Int, load: Int) -> Scene {
+  address = u32(0x4000_2000 + machine * 0x100)
+  case = Case {
+    ..load_through(address ^ (u32(1) << bit)),
+    at: u32(load % 16 * 4),
+    machine: u64(machine),
+    pages: [],
+  }
+
+  Scene { case, objects: [tab_at(address)] }
+}
+
+fn bit_all_over(machines: Int) -> List<Scene> {
+  List.filled_by(machines, at => wrong_bit(at + 1, 29, load: at + 1))
+}
+
+fn software_then_hardware(software: Size, hardware: Size) -> List<Text> {
+  List.filled(software, "probable software") + List.filled(hardware, "probable hardware")
+}
+
+test "one wrong bit at any instruction is software on ten machines" with scenarios {
+  expect verdicts_of(bit_all_over(10) + [wrong_bit(12, 26, load: 0)], many_loads())
+    == software_then_hardware(10, 1)
+}
+
+test "a machine that crashes again isn't a tenth" with scenarios {
+  again = wrong_bit(11, 29, load: 11)
+  expect verdicts_of(
+    bit_all_over(9) + [Scene { ..again, case: Case { ..again.case, machine: 1 } }],
+    many_loads(),
+  ) == software_then_hardware(0, 10)
+}
+
+test "--many applies to a bit all over the batch" with scenarios {
+  expect verdicts_of(bit_all_over(10), many_loads(), "--many 11") == software_then_hardware(0, 10)
+}
+
+test "a bit all over the batch needs three times the ninth largest count" with scenarios {
+  bits = [17, 18, 19, 20, 21, 22, 24, 25]
+  others = List.filled_by(32, at => wrong_bit(20 + at, bits[at / 4], load: at))
+  (machines, expected) =
+    each((12, software_then_hardware(12, 32)), (11, software_then_hardware(0, 43)))
+  expect verdicts_of(bit_all_over(machines) + others, many_loads()) == expected
+}
+
+test "up to eight bugs at one instruction don't hide each other" with scenarios {
+  bugs = each(5, 8, 9)
+  scenes = List.filled_by(bugs * 10, at => wrong_bit(at + 1, 28 - at / 10, load: 0))
+  expect verdicts_of(scenes, many_loads())
+    == if bugs <= 8 {
+      software_then_hardware(scenes.size, 0)
+    } else {
+      software_then_hardware(0, scenes.size)
+    }
+}
+
 // Keeps the lines of a scan that the model knows, and drops their remarks.
 fn modeled_lines(output: Str) -> List<Text> {
   var kept = List<Text>()
@@ -260,7 +333,7 @@ test "a scan matches the plain model" (seed: u64) with scenarios {
   scenarios.run(main, autostart: false, () => { _ = scan_like_the_model(seed) })
 }
 
-test "drawn batches reach every row of the table, each kind of shared value and the quarter rule"
+test "drawn batches reach every row of the table, each kind of shared value and the rules for chance"
     with scenarios {
   set_time_limit(120s)
   scenarios.run(main, autostart: false, () => {
@@ -270,12 +343,15 @@ test "drawn batches reach every row of the table, each kind of shared value and 
     expect outcomes.count(outcome => outcome.was_put_down_to_chance) >= 10
     expect outcomes.count(outcome => outcome.was_shared_though_rare) >= 10
     expect outcomes.count(outcome => outcome.has_repair_from_code) >= 10
+    expect outcomes.count(outcome => outcome.was_lost_in_background) >= 10
+    expect outcomes.count(outcome => outcome.had_line_left_out) >= 10
 
     shared =
       outcomes.flat_map(outcome => outcome.lines).filter(line => line.starts_with("widespread"))
     for kind in [
       "bad pointer",
       "instruction's pointer",
+      "at any instruction",
       "have 0x",
       "wrong at offset",
       "impossible",

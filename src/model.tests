@@ -25,6 +25,8 @@ pub data Outcome {
   was_put_down_to_chance: Bool,
   was_shared_though_rare: Bool,
   has_repair_from_code: Bool,
+  was_lost_in_background: Bool,
+  had_line_left_out: Bool,
 }
 
 type Place = good | mistyped | middle | freed | null | poison | near | code | far
@@ -184,17 +186,19 @@ fn Reading.replay(edit self, crash: Crash, image: Image) {
 
 fn hex(word: Int) -> Text { "0x{word.hex(8)}" }
 
+fn Reading.flipped_bits(self) -> List<Int> {
+  if @place is some(:far | :near | :middle) { @repair_bits } else { [] }
+}
+
 fn Reading.bad_values(self) -> List<BadValue> {
   var values = List<BadValue>()
   if @stop is :strayed | :strayed_impossibly or (@place is some(place) and place != :good) {
     values.push(BadValue { text: "the bad pointer {hex(@pointer)}" })
   }
 
-  if @place is some(:far | :near | :middle) {
-    for bit in @repair_bits {
-      text = "bit {bit} wrong in this instruction's pointer"
-      values.push(BadValue { text, offset: @offset, is_pointer_bit: true })
-    }
+  for bit in @flipped_bits() {
+    text = "bit {bit} wrong in this instruction's pointer"
+    values.push(BadValue { text, offset: @offset, is_pointer_bit: true })
   }
 
   if @stop == :impossible {
@@ -252,6 +256,13 @@ fn Reading.lines(self) -> List<Text> {
 // No dump may have more than 8 changed words, since a report would leave some out.
 pub fn scan(readings: [Reading], many: Int) -> List<Outcome> {
   sightings = readings.flat_map(each => each.bad_values().map(value => (each.machine, value)))
+  bit_counts = List.filled_by(
+    32,
+    bit => Set.of(
+      readings.filter(each => each.flipped_bits().has(bit)).map(each => each.machine)
+    ).size,
+  )
+  ninth_largest = bit_counts.sorted().reversed()[8]
   readings.map(reading => {
     var shared = List<Text>(), was_put_down_to_chance = false, was_shared_though_rare = false
     for value in reading.bad_values() {
@@ -268,6 +279,23 @@ pub fn scan(readings: [Reading], many: Int) -> List<Outcome> {
       }
     }
 
+    var was_lost_in_background = false, had_line_left_out = false
+    for bit in reading.flipped_bits() {
+      machines = bit_counts[bit]
+      if machines < 10 or machines < many { continue }
+      if machines < 3 * ninth_largest {
+        was_lost_in_background = true
+      } else if shared.any(
+        line => line.ends_with(" bit {bit} wrong in this instruction's pointer")
+      ) {
+        had_line_left_out = true
+      } else {
+        shared.push(
+          "widespread {machines} machines have bit {bit} wrong in a pointer, at any instruction"
+        )
+      }
+    }
+
     var lines = reading.lines() + shared.first_items(8)
     if shared.size > 8 { lines.push("widespread and {shared.size - 8} more") }
     row = reading.row(not shared.is_empty())
@@ -278,6 +306,8 @@ pub fn scan(readings: [Reading], many: Int) -> List<Outcome> {
       was_put_down_to_chance,
       was_shared_though_rare,
       has_repair_from_code: reading.place == :code and not reading.repair_bits.is_empty(),
+      was_lost_in_background,
+      had_line_left_out,
     }
   })
 }

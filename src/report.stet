@@ -110,13 +110,18 @@ fn Report.add_change(edit self, change: Change) {
 }
 
 fn Report.add_widespread(edit self, widespread: [Widespread]) {
-  for each in widespread.first_items(max_listed) {
+  values = widespread.filter(each => not is_repeat(each.symptom, widespread))
+  for each in values.first_items(max_listed) {
     @add("widespread", "{each.machines} machines have {describe_symptom(each.symptom)}")
   }
 
-  if widespread.size > max_listed {
-    @add("widespread", "and {widespread.size - max_listed} more")
-  }
+  if values.size > max_listed { @add("widespread", "and {values.size - max_listed} more") }
+}
+
+// A bit that's widespread at the dump's own instruction isn't listed again for the whole batch.
+fn is_repeat(symptom: Symptom, widespread: [Widespread]) -> Bool {
+  symptom is :batch_bit(bit)
+    and widespread.any(each => each.symptom is :pointer_bit(_, other) and other == bit)
 }
 
 fn Report.add_cause(edit self, label: Str, cause: Cause) {
@@ -156,6 +161,7 @@ fn describe_symptom(symptom: Symptom) -> Text {
   match symptom {
     :pointer(value) => "the bad pointer {hex(value)}"
     :pointer_bit(_, bit) => "bit {bit} wrong in this instruction's pointer"
+    :batch_bit(bit) => "bit {bit} wrong in a pointer, at any instruction"
     :code_word(offset, value) => "{hex(value)} at offset {hex(offset)}"
     :code_bit(offset, bit) => "bit {bit} wrong at offset {hex(offset)}"
     :impossible_fault(_) => "an impossible fault at this instruction"

@@ -97,6 +97,17 @@ test "a long list of widespread values is cut short" {
   expect not details_of(load_through(0), values[..8]).contains("more")
 }
 
+test "a bit that's wrong all over the batch is listed, unless it's widespread at this instruction" {
+  here =
+    List.filled_by(7, bit => Widespread { symptom: :pointer_bit(at_load, u8(bit)), machines: 3 })
+  anywhere = [u8(2), 30, 31].map(bit => Widespread { symptom: :batch_bit(bit), machines: 200 })
+  expect details_of(load_through(0), here + anywhere).lines()[12..15] == [
+    "  widespread 3 machines have bit 6 wrong in this instruction's pointer",
+    "  widespread 200 machines have bit 30 wrong in a pointer, at any instruction",
+    "  widespread and 1 more",
+  ]
+}
+
 test "a type's name can't forge a line" {
   expect details_of(load_through(freed_tab), type_names: ["A\nB"])
     .contains("is in a freed A\u{fffd}B at 0x40000040")

@@ -10,6 +10,7 @@ import ./fleet { Fleet, Symptom, Threshold }
 import ./image { Image }
 import ./image_file
 import ./instruction
+import ./repair { Bit, all_bits }
 import ./report
 import ./verdict { Verdict }
 
@@ -126,14 +127,14 @@ pub spec fn verdict_among(dumps: [Evidence], dump: Evidence, many: Int) -> Verdi
 }
 
 // Whatever else is in the batch, a bad value that many machines share is never set aside as
-// hardware. A wrong bit in different pointers is left out, since the quarter rule applies to it.
+// hardware. A wrong bit in different pointers is left out, since it has rules for chance.
 pub proof fn a_shared_bug_is_never_set_aside(
   dumps: [Evidence],
   alike: [Evidence],
   symptom: Symptom,
   many: Threshold,
 ) {
-  require symptom is not :pointer_bit(_, _), alike.size >= many
+  require symptom is not :pointer_bit(_, _) | :batch_bit(_), alike.size >= many
   require every dump in alike { dumps.has(dump) and fleet.shows(dump, symptom) }
   require every j in 0..alike.size {
     every i in 0..j { alike[i].machine != alike[j].machine }
@@ -142,6 +143,29 @@ pub proof fn a_shared_bug_is_never_set_aside(
   claim every dump in alike { verdict_among(dumps, dump, many) == :probable_software }
 
   pigeonhole(alike, dump => dump.machine, fleet.machines_with(dumps, symptom).keys())
+}
+
+// Nor is a bit that's wrong in pointers on ten or more machines, at whichever instructions and in
+// whatever order, unless nine bits each have over a third as many.
+pub proof fn a_bit_all_over_the_batch_is_never_set_aside(
+  dumps: [Evidence],
+  alike: [Evidence],
+  bit: Bit,
+  many: Threshold,
+) {
+  require alike.size >= 10, alike.size >= many
+  require every dump in alike { dumps.has(dump) and fleet.has_wrong_bit(dump, bit) }
+  require every j in 0..alike.size {
+    every i in 0..j { alike[i].machine != alike[j].machine }
+  }
+
+  require all_bits.count(each => 3 * fleet.count_in_batch(dumps, each) > alike.size) < 9
+
+  claim every dump in dumps {
+    if fleet.has_wrong_bit(dump, bit) { verdict_among(dumps, dump, many) == :probable_software }
+  }
+
+  pigeonhole(alike, dump => dump.machine, fleet.machines_with(dumps, :batch_bit(bit)).keys())
 }
 
 // A pointer that the shipped instruction can't use is counted as a bad value of its machine,
