@@ -235,6 +235,12 @@ fn Fleet.meets_quarter_rule(self, offset: u32, machines: Int) -> Bool {
 }
 
 fn Fleet.meets_batch_rule(self, machines: Int) -> Bool {
+  proof count_same(
+    all_bits,
+    bit => @symptoms.count(:batch_bit(bit)) * background_factor > machines,
+    bit => 3 * count_in_batch(@dumps, bit) > machines,
+  )
+
   rivals = all_bits.count(bit => @symptoms.count(:batch_bit(bit)) * background_factor > machines)
   machines >= min_batch_machines and rivals < background_rank
 }
@@ -257,11 +263,21 @@ fn symptoms_of(dump: Evidence) -> List<Symptom> {
     if change.repair() is some(repair) { symptoms.push(:code_bit(change.offset, repair.bit)) }
   }
 
-  if dump.site?.access?.pointer is some(pointer) and pointer.looks_flipped() {
-    for repair in pointer.repairs { symptoms.push(:batch_bit(repair.bit)) }
+  prove every symptom: Symptom {
+    if shows(dump, symptom) and symptom is not :batch_bit(_) { symptoms.has(symptom) }
   }
 
+  symptoms.append(batch_bits_of(dump))
   symptoms
+}
+
+fn batch_bits_of(dump: Evidence) -> List<Symptom> {
+  claim every symptom: Symptom {
+    result.has(symptom) == (shows(dump, symptom) and symptom is :batch_bit(_))
+  }
+
+  pointer = dump.site?.access?.pointer else return []
+  if pointer.looks_flipped() { pointer.repairs.map(repair => :batch_bit(repair.bit)) } else { [] }
 }
 
 fn symptoms_of_fault(dump: Evidence) -> List<Symptom> {

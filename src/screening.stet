@@ -166,6 +166,24 @@ pub proof fn a_bit_all_over_the_batch_is_never_set_aside(
   }
 
   pigeonhole(alike, dump => dump.machine, fleet.machines_with(dumps, :batch_bit(bit)).keys())
+  spec machines = fleet.count_in_batch(dumps, bit)
+  count_no_more(
+    all_bits,
+    each => 3 * fleet.count_in_batch(dumps, each) > machines,
+    each => 3 * fleet.count_in_batch(dumps, each) > alike.size,
+  )
+  prove fleet.is_shared(:batch_bit(bit), dumps, many)
+  prove every dump in dumps {
+    if fleet.has_wrong_bit(dump, bit) { fleet.shows(dump, :batch_bit(bit)) }
+  }
+}
+
+proof fn count_no_more(bits: [Bit], narrow: fn(Bit) -> Bool, wide: fn(Bit) -> Bool) {
+  require every bit in bits {
+    if narrow(bit) { wide(bit) }
+  }
+
+  claim bits.count(narrow) <= bits.count(wide)
 }
 
 // A pointer that the shipped instruction can't use is counted as a bad value of its machine,
