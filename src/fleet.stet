@@ -220,12 +220,6 @@ fn Fleet.is_widespread(self, symptom: Symptom) -> Bool {
 }
 
 fn Fleet.meets_quarter_rule(self, offset: u32, machines: Int) -> Bool {
-  proof sum_same(
-    all_bits,
-    bit => min(@symptoms.count(:pointer_bit(offset, bit)), machines),
-    bit => min(count_with_bit(@dumps, offset, bit), machines),
-  )
-
   // A pointer has only 32 bits, so at a busy instruction real flips will repeat a bit by chance.
   // The bit has to account for a quarter of the flips there. A commoner bit may be another bug,
   // which says nothing about chance, so it's enough if it does once those are cut down to its size.

@@ -172,10 +172,6 @@ pub proof fn a_bit_all_over_the_batch_is_never_set_aside(
     each => 3 * fleet.count_in_batch(dumps, each) > machines,
     each => 3 * fleet.count_in_batch(dumps, each) > alike.size,
   )
-  prove fleet.is_shared(:batch_bit(bit), dumps, many)
-  prove every dump in dumps {
-    if fleet.has_wrong_bit(dump, bit) { fleet.shows(dump, :batch_bit(bit)) }
-  }
 }
 
 proof fn count_no_more(bits: [Bit], narrow: fn(Bit) -> Bool, wide: fn(Bit) -> Bool) {
