@@ -90,14 +90,17 @@ pub spec fn count_in_batch(dumps: [Evidence], bit: Bit) -> Int {
   machines_with(dumps, :batch_bit(bit)).size()
 }
 
+// A count is at least three times the ninth largest just if it has no more than eight rivals.
+pub spec fn rivals_of(machines: Int, dumps: [Evidence]) -> Int {
+  all_bits.count(bit => 3 * count_in_batch(dumps, bit) > machines)
+}
+
 pub spec fn is_shared(symptom: Symptom, dumps: [Evidence], many: Int) -> Bool {
   machines = machines_with(dumps, symptom).size()
   machines >= many and match symptom {
     :pointer_bit(offset, _) => 4 * machines >= machines_flipped_at(dumps, offset).size()
       or 4 * machines >= all_bits.sum(bit => min(count_with_bit(dumps, offset, bit), machines))
-    // It's three times the ninth largest count just if no more than eight are over a third of it.
-    :batch_bit(_) =>
-      machines >= 10 and all_bits.count(bit => 3 * count_in_batch(dumps, bit) > machines) <= 8
+    :batch_bit(_) => machines >= 10 and rivals_of(machines, dumps) <= 8
     else => true
   }
 }
@@ -131,7 +134,11 @@ pub type Fleet {
   pub readonly dumps: ProofOnly<List<Evidence>>,
   symptoms: MachineCounts<Symptom>,
   flipped_pointers: MachineCounts<u32>,  // By the instruction's offset.
+  background: Int,                       // The ninth largest of the bits' counts over the batch.
 }
+  claim every machines: Int {
+    (machines >= 3 * @background) == (rivals_of(machines, @dumps) <= 8)
+  }
   claim every symptom: Symptom {
     @symptoms.count(symptom) == machines_with(@dumps, symptom).size()
   }
@@ -180,7 +187,58 @@ pub fn Fleet.of(dumps: [Evidence], many: Threshold) -> Fleet {
     same_size(flipped_pointers.machines(offset), machines_flipped_at(dumps, offset))
   }
 
-  Fleet { many, dumps: proof_only(dumps), symptoms, flipped_pointers }
+  background = background_of(symptoms)
+  prove every machines: Int {
+    (machines >= 3 * background) == (rivals_of(machines, dumps) <= 8)
+  } by {
+    count_same(
+      all_bits,
+      bit => 3 * symptoms.count(:batch_bit(bit)) > machines,
+      bit => 3 * count_in_batch(dumps, bit) > machines,
+    )
+  }
+
+  Fleet { many, dumps: proof_only(dumps), symptoms, flipped_pointers, background }
+}
+
+fn background_of(symptoms: MachineCounts<Symptom>) -> Int {
+  claim every machines: Int {
+    (machines >= 3 * result)
+      == (all_bits.count(bit => 3 * symptoms.count(:batch_bit(bit)) > machines) <= 8)
+  }
+
+  counts = all_bits.map(bit => symptoms.count(:batch_bit(bit)))
+  spec unsorted = counts
+  rising = counts.sorted()
+  at = rising.size - background_rank
+  prove every machines: Int {
+    (machines >= 3 * rising[at])
+      == (all_bits.count(bit => 3 * symptoms.count(:batch_bit(bit)) > machines) <= 8)
+  } by {
+    count_above(rising, at, machines)
+    prove rising.count(count => 3 * count > machines)
+      == unsorted.count(count => 3 * count > machines)
+    prove unsorted.count(count => 3 * count > machines)
+      == all_bits.count(bit => 3 * symptoms.count(:batch_bit(bit)) > machines)
+  }
+
+  rising[at]
+}
+
+proof fn count_above(rising: [Int], at: Int, machines: Int) {
+  require 0 <= at < rising.size
+  require every j in 0..rising.size {
+    every i in 0..j { rising[i] <= rising[j] }
+  }
+
+  claim (machines >= 3 * rising[at])
+    == (rising.count(count => 3 * count > machines) < rising.size - at)
+
+  cut = if machines >= 3 * rising[at] { at + 1 } else { at }
+  prove rising == rising[..cut] + rising[cut..]
+  count_join(rising[..cut], rising[cut..], count => 3 * count > machines)
+  count_range(rising[..cut], count => 3 * count > machines)
+  count_range(rising[cut..], count => 3 * count <= machines)
 }
 
 proof fn same_size(a: SpecSet<MachineId>, b: SpecSet<MachineId>) {
@@ -214,7 +272,7 @@ fn Fleet.is_widespread(self, symptom: Symptom) -> Bool {
   if machines < @many { return false }
   match symptom {
     :pointer_bit(offset, _) => @meets_quarter_rule(offset, machines)
-    :batch_bit(_) => @meets_batch_rule(machines)
+    :batch_bit(_) => machines >= min_batch_machines and machines >= background_factor * @background
     :pointer(_) | :code_word(_, _) | :code_bit(_, _) | :impossible_fault(_) => true
   }
 }
@@ -226,17 +284,6 @@ fn Fleet.meets_quarter_rule(self, offset: u32, machines: Int) -> Bool {
   machines * 4 >= @flipped_pointers.count(offset)
     or machines * 4
       >= all_bits.sum(bit => min(@symptoms.count(:pointer_bit(offset, bit)), machines))
-}
-
-fn Fleet.meets_batch_rule(self, machines: Int) -> Bool {
-  proof count_same(
-    all_bits,
-    bit => @symptoms.count(:batch_bit(bit)) * background_factor > machines,
-    bit => 3 * count_in_batch(@dumps, bit) > machines,
-  )
-
-  rivals = all_bits.count(bit => @symptoms.count(:batch_bit(bit)) * background_factor > machines)
-  machines >= min_batch_machines and rivals < background_rank
 }
 
 fn flipped_pointer_offset(dump: Evidence) -> u32? {

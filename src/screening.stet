@@ -159,7 +159,7 @@ pub proof fn a_bit_all_over_the_batch_is_never_set_aside(
     every i in 0..j { alike[i].machine != alike[j].machine }
   }
 
-  require all_bits.count(each => 3 * fleet.count_in_batch(dumps, each) > alike.size) < 9
+  require fleet.rivals_of(alike.size, dumps) < 9
 
   claim every dump in dumps {
     if fleet.has_wrong_bit(dump, bit) { verdict_among(dumps, dump, many) == :probable_software }
