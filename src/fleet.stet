@@ -216,8 +216,6 @@ fn background_of(symptoms: MachineCounts<Symptom>) -> Int {
       == (all_bits.count(bit => 3 * symptoms.count(:batch_bit(bit)) > machines) <= 8)
   } by {
     count_above(rising, at, machines)
-    prove rising.count(count => 3 * count > machines)
-      == unsorted.count(count => 3 * count > machines)
     prove unsorted.count(count => 3 * count > machines)
       == all_bits.count(bit => 3 * symptoms.count(:batch_bit(bit)) > machines)
   }
@@ -225,6 +223,7 @@ fn background_of(symptoms: MachineCounts<Symptom>) -> Int {
   rising[at]
 }
 
+// In a sorted list, the counts that are over a third of some number are all at the end.
 proof fn count_above(rising: [Int], at: Int, machines: Int) {
   require 0 <= at < rising.size
   require every j in 0..rising.size {
@@ -235,10 +234,7 @@ proof fn count_above(rising: [Int], at: Int, machines: Int) {
     == (rising.count(count => 3 * count > machines) < rising.size - at)
 
   cut = if machines >= 3 * rising[at] { at + 1 } else { at }
-  prove rising == rising[..cut] + rising[cut..]
-  count_join(rising[..cut], rising[cut..], count => 3 * count > machines)
   count_range(rising[..cut], count => 3 * count > machines)
-  count_range(rising[cut..], count => 3 * count <= machines)
 }
 
 proof fn same_size(a: SpecSet<MachineId>, b: SpecSet<MachineId>) {
