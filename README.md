@@ -19,7 +19,7 @@ Each dump gets a report like this one, and a line of totals comes last.
       likeliest  hardware: a bit flipped in the pointer
       competing  software: a bug overwrote the pointer
 
-`scan` takes an image, and then dumps or folders of .dump files. `--brief` prints only the verdicts. `--many N` sets how many machines have to share a bad value for software to be blamed, which is 3 by default. It exits with 1 if a dump was refused, with 2 for a bad image or command line, with 101 if its output couldn't be written, and with 102 if memory ran out.
+`scan` takes an image, and then dumps or folders of .dump files. `--brief` prints only the verdicts. `--many N` sets how many machines have to share a bad value for software to be blamed, which is 3 by default. Raise it for batches of thousands, where real flips coincide: in `sample --dumps 13000`, 28% of the flipped instructions are called software by default, and none with `--many 8`. `scan` exits with 1 if a dump was refused, with 2 for a bad image or command line, with 101 if its output couldn't be written, and with 102 if memory ran out.
 
 The first row that fits gives the verdict.
 
@@ -37,23 +37,38 @@ The first row that fits gives the verdict.
 | A null, poisoned, freed, mistyped or miscalculated pointer, one into the program's code, a failed check, or running shipped data | probable software |
 | Any other bad pointer, or a jump out of the code | inconclusive |
 
+### One wrong bit all over a batch
+A bit stands out if the machines whose pointer looks flipped at that bit are at least 10, at least `--many`, and at least three times the ninth largest count of any bit. That's the batch rule in [NOTES.md](NOTES.md). Dumps can't always tell a bug from chance, so it can be wrong both ways.
+
+A bug that spreads over many instructions can still be called probable hardware:
+- if it's on fewer than 10 machines, or fewer than `--many`, so raising that hides more
+- if nine bits each have over a third as many machines, as with nine similar bugs, or a small bug among many real flips
+- if it spoils a different bit each time
+
+Real flips can be called probable software:
+- if they have the same bit as a bug, since every dump that counted for the bit is
+- if they favor a few bits, as a weakness in one model of chip would. When eight or fewer bits are ever wrong, the ninth count is 0, and any bit with enough machines stands out
+- by chance, mostly when each bit has only a few. With 50 real flips over 12 bits, one of those bits stood out in 8 of 100 samples. With 100 flips, it did in none
+
 ## What's proved
 For any dump and image, once they've been read from their files:
 - A dumped word of code is counted as changed exactly when it differs from the shipped word with its fixup applied, at any load address. The evidence has each such word once.
 - The faulting instruction is the word at the program counter, as it was dumped, or from the image with its fixup if its page wasn't. If it's unchanged, its fault is called impossible exactly when MACHINE.md rules that fault out.
 - A pointer is examined exactly when the instruction that was shipped there would fault on it, whatever has happened to the code and whichever fault was recorded. It's that instruction's base register, and its expected type is the one that the image gives for that offset. Unless it's good, it's counted as a bad value.
-- A pointer is called good, mistyped, inside an object, freed, null, poisoned, near or far exactly when it is, going by every object in the heap. A heap is accepted exactly when its objects are in order, aren't empty and don't overlap.
+- The shipped instruction is said to fault exactly when MACHINE.md says that it would, with the dump's registers and heap. The same goes for whether one of its pointer's repairs would let it run.
+- A pointer is called good, mistyped, inside an object, freed, null, poisoned, near, in the code or far exactly when it is, going by every object in the heap and where the image was loaded. A heap is accepted exactly when its objects are in order, aren't empty and don't overlap.
 - Every repair differs from its dumped value by exactly one bit, which is the one that it names.
 - Each repair of a pointer leads to the start of a live object of the expected type, and no such repair of a bad pointer is missed.
 - Its evidence is gathered unless the dump has another build, a base where the image can't be loaded, or a page or a type that the image doesn't.
 
 For any batch of that evidence:
-- The count for each bad value is the number of different machines that have it, whatever the order of the dumps. It's widespread exactly when that's at least `--many` and, for a wrong bit in different pointers, meets the quarter rule in [NOTES.md](NOTES.md).
+- The count for each bad value is the number of different machines that have it, whatever the order of the dumps. It's widespread exactly when that's at least `--many` and, for a wrong bit in different pointers, meets the quarter rule in [NOTES.md](NOTES.md) at one instruction, or the batch rule over all of them.
 - Each dump is given one verdict to print, which is that of the first row that fits in the table above.
-- So a bad value that many machines share is always probable software, apart from that quarter rule, and a batch from just one machine never has a widespread value.
+- So a bad value that many machines share is always probable software, apart from those two rules. Every dump that counted for a bit which meets the batch rule is probable software. A batch from just one machine never has a widespread value.
 - The quarter rule holds nothing back at an instruction whose pointers have at most four different wrong bits, however common each is.
-- Probable hardware always comes with a repair of the faulting instruction or its pointer. Possible hardware always comes with a one-bit repair or an impossible fault.
-- With intact code and a fault that isn't impossible, a null, poisoned, freed or mistyped pointer is probable software.
+- Probable hardware always comes with a repair of the faulting instruction or its pointer, which would have let the shipped instruction run without a fault. Possible hardware always comes with a one-bit repair or an impossible fault.
+- If the program would have crashed without such a flip, the crash is possible hardware and that bug competes. That's proved for a dump with no widespread value, and no word of code with several wrong bits.
+- With intact code and a fault that isn't impossible, a null, poisoned, freed or mistyped pointer is probable software, and so is one in the program's code.
 - With intact code, a fault is called impossible exactly when MACHINE.md rules it out, even if the program counter is outside the image. That crash is probable or possible hardware, unless it has a widespread value.
 - Every verdict has a competing explanation from the other side, hardware or software.
 
@@ -67,9 +82,9 @@ And:
 - That each field of a file is read as MACHINE.md lays it out, that a good file is accepted, and that one with a flipped bit or a missing end is refused. A damaged file of over 16 MB is refused without being loaded, unless it comes through a pipe.
 - Finding a batch's files, keeping each one's name with its evidence, and going on past one that's refused.
 - Which explanations are listed, beyond what's proved above.
-- The text that's printed, including the names of the verdicts, the disassembly and the totals, and the command line and its exit codes.
+- The text that's printed, including the names of the verdicts, the disassembly, the totals, and which repairs and widespread values are shown in what order, and the command line and its exit codes.
 - That the causes which `sample` plants are found from its files.
 
-Whole scans of drawn batches are also compared with a plain model, src/model.tests, from their files to the verdicts, repairs, changed words, widespread values and totals that they print. The draws reach every row of the table, each kind of bad value, and the quarter rule.
+Whole scans of drawn batches are also compared with a plain model, src/model.tests, from their files to the verdicts, repairs, changed words, widespread values and totals that they print. The draws reach every row of the table, each kind of bad value, and both sides of the quarter rule and the batch rule.
 
 On four cores, with the files cached, a scan of 10,000 dumps (2.6 GB) took 0.11 s and 13 MB of memory. It holds the image, one dump for each core, and every changed word that it finds, at about 60 bytes each. So 51 MB of dumps whose code was all garbage took 0.8 GB.
