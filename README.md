@@ -67,7 +67,7 @@ For any batch of that evidence:
 - So a bad value that many machines share is always probable software, apart from those two rules. Every dump that counted for a bit which meets the batch rule is probable software. A batch from just one machine never has a widespread value.
 - The quarter rule holds nothing back at an instruction whose pointers have at most four different wrong bits, however common each is.
 - Probable hardware always comes with a repair of the faulting instruction or its pointer, which would have let the shipped instruction run without a fault. Possible hardware always comes with a one-bit repair or an impossible fault.
-- If the program would have crashed without such a flip, the crash is possible hardware and that bug competes. That's proved for a dump with no widespread value, and no word of code with several wrong bits.
+- A crash with a flip in the faulting instruction or a far pointer is possible hardware if undoing neither would have let it run, and the bug that's left competes. That's proved for a dump with no widespread value, and no word of code with several wrong bits.
 - With intact code and a fault that isn't impossible, a null, poisoned, freed or mistyped pointer is probable software, and so is one in the program's code.
 - With intact code, a fault is called impossible exactly when MACHINE.md rules it out, even if the program counter is outside the image. That crash is probable or possible hardware, unless it has a widespread value.
 - Every verdict has a competing explanation from the other side, hardware or software.
