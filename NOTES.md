@@ -9,6 +9,8 @@
 6. Every dump that can be read gets a verdict, its evidence and a competing explanation.
 7. A file that was damaged on its way here is refused. It isn't blamed on the machine's memory, and it doesn't stop the other dumps from being examined.
 8. A bit that's widespread by the batch rule, below, is never blamed on hardware, whatever the order of the dumps. One machine's crashes, however many, never make it so.
+9. `triage` counts every crash exactly once, in one bug or under one machine, and its output is the same whatever the order of the dumps.
+10. No crash is set aside if it has a widespread value, or unless undoing a flip that its report shows would have let the shipped instruction run.
 
 ## Other rules
 - A scan is for one build. A dump from another build is refused.
@@ -32,3 +34,18 @@
 - A link that leads out of its folder is refused, unless the command line names the link itself.
 - Subfolders aren't searched. A folder with no .dump files gives 0 dumps, and isn't an error.
 - `sample` only writes to a new or empty folder, and names each dump after its real cause.
+
+## Other rules of `triage`
+- It reads, refuses and judges dumps as `scan` does, with the same exit codes, and changes no file. A stuck bit changes no verdict.
+- Accepted dumps with the same bytes are one crash, under the name that's first in byte order. The rest are *copies*, and so is a file that's named a second time. A refused dump is never a copy.
+- Names are compared as they're printed, with their folders, and with U+FFFD for a control character. Refusals are listed in that order too.
+- A crash is *local* unless it has a widespread value, or is probable software because of its changed code.
+- For each machine and bit, count the different instructions at which a local crash's pointer looks flipped and has a repair at that bit. An instruction is known by its offset. The machine's bit with the highest count, or the lowest bit of those that tie, is *stuck* if its count is at least 3.
+- A crash is *set aside*, under its machine, if it's probable hardware. So is a local one whose pointer has a repair at its machine's stuck bit, if the shipped instruction would have raised no fault with that very repair. That pointer needn't look flipped.
+- Every other crash is in the first of these bugs that fits: `in bit N of pointers`, by its lowest such bit, if it has widespread values and all come from the batch rule; `outside the code`, if its pc isn't at a word of the image; and `at offset X`, by its faulting instruction.
+- Bugs go by most different machines, and then most crashes. Ties go to offsets, rising, then bits, rising, then outside the code.
+- Machines follow, by most crashes set aside, and then lowest id. One with no crash set aside isn't listed, even if it has a stuck bit.
+- `verdicts` counts those that occur, in the order of `scan`'s totals.
+- A bug's `cause` takes the first software explanation in each crash's report, skipping the one for a widespread value. It shows the commonest, or on a tie the first in byte order.
+- `dump` lines name an entry's first `--names` crashes, in byte order. `--top` limits the bugs and, separately, the machines, and a list that's cut says how many more there are. The totals count everything. Either option below 1 is a bad command line.
+- The stuck bit, copies and refused are left out where there are none. Counts have thousands commas, and a singular noun for 1.
