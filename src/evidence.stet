@@ -1,12 +1,14 @@
 // Gathers the facts from one dump. Weighing them is left to verdict.stet.
 must not panic
 
+import ./bit_set { BitSet }
 import ./code_check { Change }
 import ./dump { Crash, Dump, Fault, MachineId }
 import ./image { Image, TypeId }
 import ./instruction { Operand }
 import ./machine { Register, address_space, page_bytes, word_bytes }
 import ./pointer_check { Pointer }
+import ./repair { Bit }
 
 pub type Evidence {
   pub readonly machine: MachineId,
@@ -40,8 +42,10 @@ pub data Site {
 pub data Access {
   register: Register,
   pointer: Pointer,
-  runs_if_repaired: Bool,  // Whether one of its repairs would leave that instruction with no fault.
+  mending_bits: BitSet,  // Those of its repairs that would leave that instruction with no fault.
 }
+
+pub fn Access.runs_if_repaired(self) -> Bool { not @mending_bits.is_empty() }
 
 // Why an instruction faulted.
 pub type Trigger =
@@ -211,11 +215,14 @@ spec fn is_the_access(
   value = base_value(word, crash)
   if not is_bad_access(word, value, expected, crash, image) { return found is none }
   is_in_image = crash.base <= value < crash.base + image.pages.size * 4096
-  found is some(Access { register, pointer, runs_if_repaired })
+  found is some(Access { register, pointer, mending_bits })
     and register == instruction.base_register(word)
     and pointer_check.is_examined(pointer, value, expected, crash.heap, is_in_image)
-    and runs_if_repaired
-      == any repair in pointer.repairs { runs(word, repair.repaired, expected, crash, image) }
+    and every bit: Bit {
+      mending_bits.has(bit) == any repair in pointer.repairs {
+        repair.bit == bit and runs(word, repair.repaired, expected, crash, image)
+      }
+    }
 }
 
 // MACHINE.md's table of faults, for a machine whose code is intact.
@@ -317,9 +324,14 @@ fn find_access(word: u32, expected: TypeId?, crash: Crash, image: Image) -> Acce
   if passes_type_check and is_accessible(address_of(operand, value), crash, image) { return none }
 
   // A repair always passes the type check, but the word that it reaches may still be out of bounds.
-  runs_if_repaired =
-    pointer.repairs.any(repair => is_accessible(address_of(operand, repair.repaired), crash, image))
-  Access { register: operand.base, pointer, runs_if_repaired }
+  var mending_bits = BitSet()
+  for repair in pointer.repairs {
+    if is_accessible(address_of(operand, repair.repaired), crash, image) {
+      mending_bits.add(repair.bit)
+    }
+  }
+
+  Access { register: operand.base, pointer, mending_bits }
 }
 
 fn find_shipped_fault(word: u32, access: Access?) -> Fault? {

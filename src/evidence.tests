@@ -89,9 +89,21 @@ test "what the shipped instruction would raise is known, whatever has happened t
 }
 
 test "a repaired pointer may still overrun its object" {
-  expect access_of(load_through(0x4100_0000))?.runs_if_repaired == true
-  expect access_of(Case { at: at_far_load, r2: 0x4100_0000 })?.runs_if_repaired == false
-  expect access_of(load_through(0x4300_0000))?.runs_if_repaired == false  // It has no repair.
+  expect access_of(load_through(0x4100_0000))?.runs_if_repaired() == true
+  expect access_of(Case { at: at_far_load, r2: 0x4100_0000 })?.runs_if_repaired() == false
+  expect access_of(load_through(0x4300_0000))?.runs_if_repaired() == false  // It has no repair.
+}
+
+test "each repair is tried by itself" {
+  heap = try Heap.of([
+    Object { address: 0x4000_0000, size: 64, type_id: 0 },
+    Object { address: 0x6100_0000, size: 1028, type_id: 0 },
+  ])
+
+  crash = Crash { ..Case { at: at_far_load, r2: 0x6000_0000 }.crash(), heap }
+  access = try gather(Dump { crash, pages: [] }, fixtures.program()).site?.access
+  expect access.pointer.repairs.map(each => each.bit) == [24, 29]
+  expect repair.all_bits.filter(bit => access.mending_bits.has(bit)) == [24]
 }
 
 test "faults that the instruction can't have raised" {

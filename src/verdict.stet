@@ -111,7 +111,7 @@ fn Facts.of(evidence: Evidence, is_widespread: Bool) -> Facts {
     trigger: evidence.site?.trigger,
     shipped_fault: evidence.site?.shipped_fault,
     pointer: evidence.site?.access?.pointer,
-    runs_if_repaired: evidence.site?.access?.runs_if_repaired else false,
+    runs_if_repaired: evidence.site?.access?.runs_if_repaired() else false,
   }
 }
 
@@ -211,8 +211,9 @@ spec fn runs_without_flip(evidence: Evidence) -> Bool {
   site = evidence.site else return false
   match site.access {
     none => has_flipped_instruction(evidence) and site.shipped_fault is none
-    some(access) =>
-      access.pointer.target == :wild and access.pointer.repairs.size > 0 and access.runs_if_repaired
+    some(access) => access.pointer.target == :wild
+      and access.pointer.repairs.size > 0
+      and access.runs_if_repaired()
   }
 }
 
