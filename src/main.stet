@@ -1,4 +1,5 @@
 // flipscreen scan IMAGE DUMP... [--many N] [--brief]
+// flipscreen triage IMAGE DUMP... [--many N] [--top N] [--names N]
 // flipscreen sample --out FOLDER [--dumps N] [--pages N] [--seed N]
 //
 // Exits with 1 if a dump was refused, and with 2 if the command couldn't be carried out at all.
@@ -7,19 +8,29 @@ import io
 import random
 import ./fleet { Threshold }
 import ./image_file
+import ./ranking
 import ./sample
 import ./screening { Batch, Refusal }
+import ./triage
+import ./triage_report { Limit }
 
 // Screens crash dumps for signs of faulty memory.
 type Command =
   | scan(image: cli.File, dumps: Dumps, ScanOptions)  // judge each dump, or each .dump in a folder
-  | sample(SampleOptions)                             // make up an image and dumps to try it on
+  | triage(image: cli.File, dumps: Dumps, TriageOptions)  // rank the bugs and failing machines
+  | sample(SampleOptions)  // make up an image and dumps to try it on
 
 type Dumps = List<cli.File> where it.size > 0
 
 data ScanOptions {
   many: Threshold = 3,  // blame software for a bad value that N machines share
   brief: Bool,          // print only the verdicts
+}
+
+data TriageOptions {
+  many: Threshold = 3,  // blame software for a bad value that N machines share
+  top: Limit = 20,      // list at most N bugs, and N machines
+  names: Limit = 1,     // name at most N dumps for each
 }
 
 data SampleOptions {
@@ -31,6 +42,7 @@ data SampleOptions {
 
 Command is cli.Cli
 ScanOptions is cli.Cli { many as "--many N" }
+TriageOptions is cli.Cli { many as "--many N", top as "--top N", names as "--names N" }
 SampleOptions is cli.Cli { out as "--out FOLDER" }
 
 fn scan(image_path: Path, dump_paths: [Path], options: ScanOptions) -> u8 {
@@ -44,6 +56,24 @@ fn scan(image_path: Path, dump_paths: [Path], options: ScanOptions) -> u8 {
   batch = Batch.read(dump_paths, image)
   for refusal in batch.refusals { print_refusal(refusal) }
   batch.print(image, options.many, options.brief)
+  if batch.refusals.is_empty() { 0 } else { 1 }
+}
+
+fn run_triage(image_path: Path, dump_paths: [Path], options: TriageOptions) -> u8 {
+  claim never uses files except [files.read]
+
+  image = screening.read_image(image_path) catch refusal {
+    print_refusal(refusal)
+    return 2
+  }
+
+  batch = Batch.read(dump_paths, image)
+  for refusal in batch.refusals.sorted_by(each => (each.name[..], each.reason[..])) {
+    print_refusal(refusal)
+  }
+
+  entries = ranking.rank(triage.place_all(batch.names, batch.dumps, options.many))
+  Console.print(triage_report.text(entries, options.top, options.names, batch.refusals.size))
   if batch.refusals.is_empty() { 0 } else { 1 }
 }
 
@@ -69,6 +99,8 @@ fn main() -> u8 {
   command = cli.read<Command>("flipscreen") catch e { return cli.report(e) }
   match command {
     :scan(image, dumps, options) => scan(image.path(), dumps.map(dump => dump.path()), options)
+    :triage(image, dumps, options) =>
+      run_triage(image.path(), dumps.map(dump => dump.path()), options)
     :sample(options) => {
       write_sample(options.out.path(), options) catch e { return io.report(2, "flipscreen: {e}") }
       0

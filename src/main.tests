@@ -1,7 +1,7 @@
 // These tests run the real main on a simulated machine.
 import server/scenarios { CommandResult, run_command, write_file }
 import ./batches
-import ./dump { Crash, Dump }
+import ./dump { CodePage, Crash, Dump }
 import ./dump_file
 import ./fixtures {
   Case, at_far_load, at_illegal, at_load, at_trap, live_tab, load_through, miswritten,
@@ -145,6 +145,11 @@ data Scene { case: Case, objects: List<Object> }
 
 fn tab_at(address: u32, size: u32 = 64) -> Object { Object { address, size, type_id: 0 } }
 
+fn Scene.file(self) -> List<u8> {
+  heap = Heap.of(@objects) else panic("the objects are in order")
+  @case.with_dump(dump => dump_file.encode(Dump { ..dump, crash: Crash { ..dump.crash, heap } }))
+}
+
 // Scans the crashes as one batch, and returns the verdicts that are printed.
 fn verdicts_of(
   scenes: [Scene],
@@ -154,15 +159,7 @@ fn verdicts_of(
   var verdicts = List<Text>()
   scenarios.run(main, autostart: false, () => {
     write_file("app", image_file.encode(image))
-    for at, scene in scenes {
-      heap = Heap.of(scene.objects) else panic("the objects are in order")
-      file = scene.case.with_dump(dump => dump_file.encode(Dump {
-        ..dump,
-        crash: Crash { ..dump.crash, heap },
-      }))
-
-      write_file("in/{at.zero_pad(3)}.dump", file)
-    }
+    for at, scene in scenes { write_file("in/{at.zero_pad(3)}.dump", scene.file()) }
 
     run = run_command("scan app in --brief {options}")
     expect run.exit_code == 0 and run.stderr == ""
@@ -358,5 +355,198 @@ test "drawn batches reach every row of the table, each kind of shared value and 
     ] {
       expect shared.count(line => line.contains(kind)) >= 10
     }
+  })
+}
+
+// After its 16 loads, this program has a trap, and a load that overruns its Tab.
+const at_late_trap = 0x40
+const at_overrun = 0x44
+
+fn triaged_program() -> Image {
+  var image = many_loads()
+  image.pages[0].words[at_late_trap / 4] = 0x3f00_0007
+  image.pages[0].words[at_overrun / 4] = 0x2012_0040
+  image.expected_types[at_overrun] = 0
+  image
+}
+
+fn with_triaged_program(scene: fn()) {
+  scenarios.run(main, autostart: false, () => {
+    write_file("app", image_file.encode(triaged_program()))
+    scene()
+  })
+}
+
+// Writes a crash of that program, with its first page if that's damaged.
+fn write_crash(name: Str, case: Case, objects: [Object] = []) {
+  var code = List<u8>()
+  for word in triaged_program().pages[0].words { code.put_le32(word) }
+  for (offset, bits) in case.damage { code.store_le32(offset, code.load_le32(offset) ^ bits) }
+  heap = Heap.of(objects) else panic("the objects are in order")
+  pages: List<CodePage> = if case.damage.is_empty() {
+    []
+  } else {
+    [CodePage { number: 0, bytes: code }]
+  }
+
+  write_file("{name}.dump", dump_file.encode(Dump { crash: Crash { ..case.crash(), heap }, pages }))
+}
+
+fn load_on(machine: u64, at: u32, pointer: u32) -> Case {
+  Case { ..load_through(pointer), machine, at }
+}
+
+// Writes a crash whose pointer is one bit from a Tab.
+fn write_flip(name: Str, machine: u64, at: u32, tab: u32, bit: Int) {
+  write_crash(name, load_on(machine, at, tab ^ (u32(1) << bit)), [tab_at(tab)])
+}
+
+fn freed_at(address: u32) -> Object { Object { ..tab_at(address), is_live: false } }
+
+fn triage_lines(arguments: Str) -> List<Text> {
+  run = run_command("triage app {arguments}")
+  expect run.exit_code == 0 and run.stderr == "" and run.stdout.ends_with("\n")
+  run.stdout.lines().map(line => "{line}")
+}
+
+test "triage ranks the bugs and then the machines, and --top cuts each list" with scenarios {
+  with_triaged_program(() => {
+    write_crash("d/trap-1", Case { at: at_late_trap, machine: 1 })
+    write_crash("d/trap-2", Case { at: at_late_trap, machine: 2 })
+    write_crash("d/trap-3", Case { at: at_late_trap, machine: 3, damage: [(at_late_trap, 0x10)] })
+    for run in 1..=5 {
+      case = Case { ..load_on(4, 0, live_tab), base: u32(run * 4096) }
+      write_crash("d/loop-{run}", case, [freed_at(live_tab)])
+    }
+
+    write_crash("d/mixed-1", load_on(5, 8, 0))
+    write_crash("d/mixed-2", load_on(6, 8, 0x4000_0100), [freed_at(0x4000_0100)])
+    write_crash("d/stray-1", Case { at: 0x2000, fault: :bad_access(0x0040_3000), machine: 7 })
+    write_crash("d/stray-2", Case { at: 0x3000, fault: :bad_access(0x0040_4000), machine: 8 })
+    write_flip("d/flip-1", 9, at: 8, tab: 0x4021_0000, bit: 26)
+    write_flip("d/flip-2", 10, at: 12, tab: 0x4022_0000, bit: 27)
+    write_flip("d/flip-3", 10, at: 16, tab: 0x4023_0000, bit: 28)
+    write_flip("d/flip-4", 1, at: 20, tab: 0x4024_0000, bit: 29)
+    expect triage_lines("d") == [
+      "bug at offset 0x00000040: 3 machines, 3 crashes",
+      "  verdicts   1 possible hardware, 2 probable software",
+      "  cause      the program failed one of its own checks (3 of 3)",
+      "  dump       d/trap-1.dump",
+      "bug at offset 0x00000008: 2 machines, 2 crashes",
+      "  verdicts   2 probable software",
+      "  cause      the program used an object after freeing it (1 of 2)",
+      "  dump       d/mixed-1.dump",
+      "bug outside the code: 2 machines, 2 crashes",
+      "  verdicts   2 inconclusive",
+      "  cause      a bug overwrote the pointer (2 of 2)",
+      "  dump       d/stray-1.dump",
+      "bug at offset 0x00000000: 1 machine, 5 crashes",
+      "  verdicts   5 probable software",
+      "  cause      the program used an object after freeing it (5 of 5)",
+      "  dump       d/loop-1.dump",
+      "machine 000000000000000a: 2 crashes",
+      "  verdicts   2 probable hardware",
+      "  dump       d/flip-2.dump",
+      "machine 0000000000000001: 1 crash",
+      "  verdicts   1 probable hardware",
+      "  dump       d/flip-4.dump",
+      "machine 0000000000000009: 1 crash",
+      "  verdicts   1 probable hardware",
+      "  dump       d/flip-1.dump",
+      "16 crashes: 12 in 4 bugs, 4 set aside on 3 machines",
+    ]
+    expect triage_lines("d --top 2 --names 2") == [
+      "bug at offset 0x00000040: 3 machines, 3 crashes",
+      "  verdicts   1 possible hardware, 2 probable software",
+      "  cause      the program failed one of its own checks (3 of 3)",
+      "  dump       d/trap-1.dump",
+      "  dump       d/trap-2.dump",
+      "bug at offset 0x00000008: 2 machines, 2 crashes",
+      "  verdicts   2 probable software",
+      "  cause      the program used an object after freeing it (1 of 2)",
+      "  dump       d/mixed-1.dump",
+      "  dump       d/mixed-2.dump",
+      "and 2 more bugs",
+      "machine 000000000000000a: 2 crashes",
+      "  verdicts   2 probable hardware",
+      "  dump       d/flip-2.dump",
+      "  dump       d/flip-3.dump",
+      "machine 0000000000000001: 1 crash",
+      "  verdicts   1 probable hardware",
+      "  dump       d/flip-4.dump",
+      "and 1 more machine",
+      "16 crashes: 12 in 4 bugs, 4 set aside on 3 machines",
+    ]
+    expect triage_lines("d --top 4") == triage_lines("d")
+    expect triage_lines("d --top {Int.max_value()} --names {Int.max_value()}")
+      == triage_lines("d --names 5")
+  })
+}
+
+test "a bit is the bug, except where its crashes also share an instruction" with scenarios {
+  with_triaged_program(() => {
+    for id in 1..=10 {
+      (name, at) = if id <= 7 { ("spread-{id}", id * 4) } else { ("together-{id - 7}", 0) }
+      write_flip("d/{name}", u64(id), u32(at), tab: u32(0x4020_0000 + id * 0x1_0000), bit: 29)
+    }
+
+    write_flip("d/bit26", 11, at: 4, tab: 0x402b_0000, bit: 26)
+    expect triage_lines("d") == [
+      "bug in bit 29 of pointers: 7 machines, 7 crashes",
+      "  verdicts   7 probable software",
+      "  cause      a bug overwrote the pointer (7 of 7)",
+      "  dump       d/spread-1.dump",
+      "bug at offset 0x00000000: 3 machines, 3 crashes",
+      "  verdicts   3 probable software",
+      "  cause      a bug overwrote the pointer (3 of 3)",
+      "  dump       d/together-1.dump",
+      "machine 000000000000000b: 1 crash",
+      "  verdicts   1 probable hardware",
+      "  dump       d/bit26.dump",
+      "11 crashes: 10 in 2 bugs, 1 set aside on 1 machine",
+    ]
+    expect triage_lines("d --many 11").last()
+      == "11 crashes: 0 in 0 bugs, 11 set aside on 11 machines"
+  })
+}
+
+test "triage lists 20 machines by default" with scenarios {
+  with_triaged_program(() => {
+    for id in 1..=21 { write_flip("d/{id}", u64(id), at: 0, tab: live_tab, bit: 26) }
+    expect triage_lines("d --many 22")[20 * 3] == "and 1 more machine"
+  })
+}
+
+test "triage of an empty folder prints only its totals" with scenarios {
+  with_triaged_program(() => {
+    write_file("empty/notes.txt", "No crashes today.\n")
+    expect triage_lines("empty") == ["0 crashes: 0 in 0 bugs, 0 set aside on 0 machines"]
+  })
+}
+
+test "triage exits with 2 for a bad image or command line" with scenarios {
+  with_three_dumps(() => {
+    for (arguments, complaint) in [
+      ("app in --top 0", "top"),
+      ("app in --names 0", "names"),
+      ("app in --many 1", "many"),
+      ("app", "DUMP"),
+      ("in/1.dump in", "wrong kind of file"),
+    ] {
+      run = run_command("triage {arguments}")
+      expect run.exit_code == 2 and run.stdout == "" and run.stderr.contains(complaint)
+    }
+  })
+}
+
+test "triage goes on past refused dumps, and lists them in one order" with scenarios {
+  with_three_dumps(() => {
+    run = run_command("triage app {each("gone in app", "app in gone")}")
+    expect run.exit_code == 1
+    expect run.stdout.ends_with("3 in 1 bug, 0 set aside on 0 machines; 2 more refused\n")
+    expect run.stderr.lines() == [
+      "flipscreen: app: it's the wrong kind of file",
+      "flipscreen: gone: no such file or folder",
+    ]
   })
 }

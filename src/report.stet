@@ -52,9 +52,11 @@ pub fn summary(verdicts: [Verdict], refused: Size) -> Text {
   if refused == 0 { line } else { "{line}; {refused} more refused" }
 }
 
+pub fn row(label: Str, line: Str) -> Text { "  {label.pad_end(10)} {line}\n" }
+
 type Report { type_names: [Text], text: Text = "" }
 
-fn Report.add(edit self, label: Str, line: Str) { @text.add("  {label.pad_end(10)} {line}\n") }
+fn Report.add(edit self, label: Str, line: Str) { @text.add(row(label, line)) }
 
 fn Report.add_site(edit self, site: Site) {
   source = if site.was_dumped { "" } else { " (from the image, since its page wasn't dumped)" }
@@ -168,7 +170,7 @@ fn describe_symptom(symptom: Symptom) -> Text {
   }
 }
 
-table explain(cause: Cause) -> Str {
+pub table explain(cause: Cause) -> Str {
   :widespread_value      => "chips fail independently, so many machines failing alike share a bug"
   :patched_code          => "a hook, a debugger or a stray write overwrote the code"
   :flipped_instruction   => "a bit flipped in the faulting instruction"

@@ -22,8 +22,8 @@ pub data Refusal { name: Text, reason: Text }
 
 // A dump's file is dropped as soon as its evidence is gathered, so a batch can exceed the memory.
 pub type Batch {
-  names: List<Text> = [],
-  dumps: List<Evidence> = [],
+  pub readonly names: List<Text> = [],
+  pub readonly dumps: List<Evidence> = [],
   pub readonly refusals: List<Refusal> = [],
 }
 
