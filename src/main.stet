@@ -67,13 +67,15 @@ fn run_triage(image_path: Path, dump_paths: [Path], options: TriageOptions) -> u
     return 2
   }
 
-  batch = Batch.read(dump_paths, image)
+  batch = Batch.read(dump_paths, image, drops_copies: true)
   for refusal in batch.refusals.sorted_by(each => (each.name[..], each.reason[..])) {
     print_refusal(refusal)
   }
 
   entries = ranking.rank(triage.place_all(batch.names, batch.dumps, options.many))
-  Console.print(triage_report.text(entries, options.top, options.names, batch.refusals.size))
+  Console.print(
+    triage_report.text(entries, options.top, options.names, batch.copies, batch.refusals.size)
+  )
   if batch.refusals.is_empty() { 0 } else { 1 }
 }
 

@@ -550,3 +550,38 @@ test "triage goes on past refused dumps, and lists them in one order" with scena
     ]
   })
 }
+
+test "copies are one crash, under the name that's first" with scenarios {
+  with_triaged_program(() => {
+    write_crash("monday/b", Case { at: at_late_trap })
+    write_crash("tuesday/a", Case { at: at_late_trap })
+    write_crash("tuesday/again", Case { at: at_late_trap, r2: 1 })
+    write_file("tuesday/cut.dump", "WDMP")
+    run = run_command("triage app tuesday monday monday/b.dump --names 5")
+    expect run.exit_code == 1 and run.stderr.contains("cut.dump")
+    expect run.stdout.lines() == [
+      "bug at offset 0x00000040: 1 machine, 2 crashes",
+      "  verdicts   2 probable software",
+      "  cause      the program failed one of its own checks (2 of 2)",
+      "  dump       monday/b.dump",
+      "  dump       tuesday/again.dump",
+      "2 crashes: 2 in 1 bug, 0 set aside on 0 machines; 2 copies; 1 more refused",
+    ]
+    expect triage_lines("tuesday/a.dump monday/").last()
+      == "1 crash: 1 in 1 bug, 0 set aside on 0 machines; 1 copy"
+    expect run_command("triage app tuesday/cut.dump tuesday/cut.dump").stdout
+      == "0 crashes: 0 in 0 bugs, 0 set aside on 0 machines; 2 more refused\n"
+  })
+}
+
+test "dumps with the same size, checksum and evidence needn't be copies" with scenarios {
+  with_three_dumps(() => {
+    // This puts CRC-32's polynomial in r14 and r15.
+    first = file_of(Case { pages: [] })
+    var second = copy first
+    second.store_le64(first.size - 56, 0x1_db71_0641)
+    write_file("twins/1.dump", first)
+    write_file("twins/2.dump", second)
+    expect triage_lines("twins").last() == "2 crashes: 2 in 1 bug, 0 set aside on 0 machines"
+  })
+}

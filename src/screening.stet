@@ -2,6 +2,7 @@
 import cores
 import io
 import printf
+import sha256
 import ./dump { Crash, Dump }
 import ./dump_file
 import ./envelope { Damage }
@@ -25,6 +26,7 @@ pub type Batch {
   pub readonly names: List<Text> = [],
   pub readonly dumps: List<Evidence> = [],
   pub readonly refusals: List<Refusal> = [],
+  pub readonly copies: Int = 0,  // How many dumps were dropped as repeats.
 }
 
 pub fn read_image(path: Path) -> Image fails Refusal {
@@ -32,16 +34,21 @@ pub fn read_image(path: Path) -> Image fails Refusal {
   image_file.decode(file) catch damage { fail refusal(path, damage.message) }
 }
 
-// Each path is a dump, or a folder whose .dump files are to be read.
-pub fn Batch.read(paths: [Path], image: Image) -> Batch {
+// Each path is a dump, or a folder whose .dump files are to be read. With `drops_copies`, dumps
+// that have the same bytes are kept once, under the name that's first in byte order.
+pub fn Batch.read(paths: [Path], image: Image, drops_copies: Bool = false) -> Batch {
   var batch = Batch {}, files = List<Path>()
   for path in paths {
     files.append(dump_files(path)) catch e { batch.refusals.push(refusal(path, "{e.reason}")) }
   }
 
-  for at, outcome in cores.map(files, file => examine(file, image)) {
+  if drops_copies { files.sort_by(file => name_of(file)) }
+  var seen = Set<Digest>()
+  for at, outcome in cores.map(files, file => examine(file, image, drops_copies)) {
     match outcome {
-      :examined(found) => {
+      :examined(_, some(digest)) if seen.has(digest) => batch.copies += 1
+      :examined(found, digest) => {
+        if digest is some(new) { seen.add(new) }
         batch.names.push(name_of(files[at]))
         batch.dumps.push(found)
       }
@@ -62,12 +69,17 @@ fn dump_files(path: Path) -> List<Path> {
   files
 }
 
-type Outcome = examined(Evidence) | refused(reason: Text)
+// Stands in for a dump's bytes, which aren't kept. Its own checksum won't do, since in a large
+// batch different dumps share one by chance.
+type Digest = [u8; 32]
 
-fn examine(path: Path, image: Image) -> Outcome {
+type Outcome = examined(Evidence, Digest?) | refused(reason: Text)
+
+fn examine(path: Path, image: Image, needs_digest: Bool = false) -> Outcome {
   file = read_file(path, dump_file.magic) catch refused { return :refused(refused.reason) }
   dump = dump_file.decode(file) catch damage { return :refused(damage.message) }
-  :examined(evidence.gather(dump, image) catch mismatch { return :refused(mismatch.message) })
+  found = evidence.gather(dump, image) catch mismatch { return :refused(mismatch.message) }
+  :examined(found, if needs_digest { sha256.sha256(file) } else { none })
 }
 
 fn read_file(path: Path, magic: Str) -> List<u8> fails Refusal {

@@ -8,12 +8,12 @@ import ./verdict { Verdict }
 pub type Limit = Int where it >= 1
 
 // Lists the `top` bugs and the `top` machines, and names the first `names` crashes of each.
-pub fn text(entries: [Entry], top: Limit, names: Limit, refused: Size) -> Text {
+pub fn text(entries: [Entry], top: Limit, names: Limit, copies: Int, refused: Size) -> Text {
   bugs = entries.filter(entry => entry.is_bug())
   machines = entries.filter(entry => not entry.is_bug())
   list(bugs, "bug", top, names)
     + list(machines, "machine", top, names)
-    + summary(bugs, machines, refused)
+    + summary(bugs, machines, copies, refused)
 }
 
 fn list(entries: [Entry], noun: Str, top: Limit, names: Limit) -> Text {
@@ -70,12 +70,13 @@ fn commonest_cause(crashes: [Placed]) -> Text {
   "{commonest.0} ({commonest.1.with_commas()} of {crashes.size.with_commas()})"
 }
 
-fn summary(bugs: [Entry], machines: [Entry], refused: Size) -> Text {
+fn summary(bugs: [Entry], machines: [Entry], copies: Int, refused: Size) -> Text {
   in_bugs = bugs.sum(entry => entry.crashes.size)
   set_aside = machines.sum(entry => entry.crashes.size)
   var line = "{count_crashes(in_bugs + set_aside)}: "
   line.add("{in_bugs.with_commas()} in {bugs.size.with_noun("bug")}, ")
   line.add("{set_aside.with_commas()} set aside on {machines.size.with_noun("machine")}")
+  if copies > 0 { line.add("; {copies.with_noun("copy", "copies")}") }
   if refused > 0 { line.add("; {refused.with_commas()} more refused") }
   line
 }

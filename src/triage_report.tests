@@ -16,7 +16,7 @@ test "every count has thousands commas" {
     + List.filled_by(1002, at => crash_in(:at_offset(u32(at * 4)), at))
     + List.filled(1003, crash_in(:set_aside(MachineId(5)), 5))
     + List.filled_by(1004, at => crash_in(:set_aside(MachineId(u64(at + 6))), at + 6))
-  expect text(ranking.rank(crashes), top: 1, names: 3, refused: 1006).lines() == [
+  expect text(ranking.rank(crashes), top: 1, names: 3, copies: 1007, refused: 1006).lines() == [
     "bug outside the code: 1,001 machines, 1,001 crashes",
     "  verdicts   1,001 inconclusive",
     "  cause      a bug overwrote the pointer (1,001 of 1,001)",
@@ -30,6 +30,6 @@ test "every count has thousands commas" {
     "  dump       5.dump",
     "  dump       5.dump",
     "and 1,004 more machines",
-    "4,010 crashes: 2,003 in 1,003 bugs, 2,007 set aside on 1,005 machines; 1,006 more refused",
+    "4,010 crashes: 2,003 in 1,003 bugs, 2,007 set aside on 1,005 machines; 1,007 copies; 1,006 more refused",
   ]
 }
