@@ -585,3 +585,94 @@ test "dumps with the same size, checksum and evidence needn't be copies" with sc
     expect triage_lines("twins").last() == "2 crashes: 2 in 1 bug, 0 set aside on 0 machines"
   })
 }
+
+// Writes a crash of machine 5, whose pointer is one bit from a Tab and leads to another object.
+fn write_flip_onto(name: Str, at: u32, tab: u32, bit: Int, is_freed: Bool = false) {
+  address = tab ^ (u32(1) << bit)
+  other = if is_freed { freed_at(address) } else { Object { ..tab_at(address), type_id: 1 } }
+  write_crash(name, load_on(5, at, address), [tab_at(tab), other])
+}
+
+test "a stuck bit sets aside the local crashes that it explains" with scenarios {
+  with_triaged_program(() => {
+    write_flip("d/near-1", 5, at: 0, tab: 0x4021_0000, bit: 9)
+    write_flip("d/near-2", 5, at: 4, tab: 0x4022_0000, bit: 9)
+    write_flip("d/near-3", 5, at: 8, tab: 0x4023_0000, bit: 9)
+    write_flip("d/near-4", 5, at: 4, tab: 0x4024_0000, bit: 9)
+    write_flip_onto("d/onto-freed", at: 12, tab: 0x4025_0000, bit: 9, is_freed: true)
+    write_flip_onto("d/onto-timer", at: 12, tab: 0x4026_0000, bit: 9)
+    write_flip_onto("d/other-bit", at: 12, tab: 0x4027_0000, bit: 10)
+    write_crash(
+      "d/overruns-anyway",
+      Case { ..load_on(5, at_overrun, 0x4028_0200), fault: :bad_access(0x4028_0240) },
+      [tab_at(0x4028_0000), Object { ..tab_at(0x4028_0200), type_id: 1 }],
+    )
+    patched = Case { ..load_on(5, 16, 0x4029_0200), damage: [(256, 3)] }
+    write_crash("d/patched", patched, [tab_at(0x4029_0000)])
+    expect triage_lines("d") == [
+      "bug at offset 0x0000000c: 1 machine, 1 crash",
+      "  verdicts   1 probable software",
+      "  cause      the program took one type of object for another (1 of 1)",
+      "  dump       d/other-bit.dump",
+      "bug at offset 0x00000010: 1 machine, 1 crash",
+      "  verdicts   1 probable software",
+      "  cause      a hook, a debugger or a stray write overwrote the code (1 of 1)",
+      "  dump       d/patched.dump",
+      "bug at offset 0x00000044: 1 machine, 1 crash",
+      "  verdicts   1 probable software",
+      "  cause      the program took one type of object for another (1 of 1)",
+      "  dump       d/overruns-anyway.dump",
+      "machine 0000000000000005: 6 crashes, bit 9 stuck",
+      "  verdicts   4 possible hardware, 2 probable software",
+      "  dump       d/near-1.dump",
+      "9 crashes: 3 in 3 bugs, 6 set aside on 1 machine",
+    ]
+
+    // These make near-3's pointer widespread, which leaves only two instructions.
+    write_crash("others/1", load_on(6, 8, 0x4023_0200))
+    write_crash("others/2", load_on(7, 8, 0x4023_0200))
+    expect triage_lines("d others --top 3") == [
+      "bug at offset 0x00000008: 3 machines, 3 crashes",
+      "  verdicts   3 probable software",
+      "  cause      a bug overwrote the pointer (2 of 3)",
+      "  dump       d/near-3.dump",
+      "bug at offset 0x0000000c: 1 machine, 3 crashes",
+      "  verdicts   3 probable software",
+      "  cause      the program took one type of object for another (2 of 3)",
+      "  dump       d/onto-freed.dump",
+      "bug at offset 0x00000004: 1 machine, 2 crashes",
+      "  verdicts   2 possible hardware",
+      "  cause      the program worked out an address wrongly, or overran an object (2 of 2)",
+      "  dump       d/near-2.dump",
+      "and 3 more bugs",
+      "11 crashes: 11 in 6 bugs, 0 set aside on 0 machines",
+    ]
+  })
+}
+
+test "a stuck bit doesn't explain a crash that only another repair would mend" with scenarios {
+  with_triaged_program(() => {
+    for load in 0..3 {
+      write_flip("d/{load}", 5, u32(load * 4), tab: live_tab, bit: 9)
+    }
+
+    write_crash(
+      "d/overrun",
+      Case { ..load_on(5, at_overrun, 0x4000_0200), fault: :bad_access(0x4000_0240) },
+      [tab_at(live_tab), tab_at(0x4000_0600, size: 128)],
+    )
+    expect triage_lines("d").last() == "4 crashes: 1 in 1 bug, 3 set aside on 1 machine"
+  })
+}
+
+test "a machine with a stuck bit isn't listed if it has no crash set aside" with scenarios {
+  with_triaged_program(() => {
+    for load in 0..3 {
+      write_crash("d/{load}", load_on(5, u32(load * 4), 0x4000_0200), [tab_at(live_tab, size: 8)])
+    }
+
+    lines = triage_lines("d")
+    expect lines.last() == "3 crashes: 3 in 3 bugs, 0 set aside on 0 machines"
+    expect not lines.any(line => line.starts_with("machine"))
+  })
+}

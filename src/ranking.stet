@@ -17,13 +17,13 @@ pub fn rank(crashes: [Placed]) -> List<Entry> {
   )
 }
 
-pub fn Entry.is_bug(self) -> Bool { @place is not :set_aside(_) }
+pub fn Entry.is_bug(self) -> Bool { @place is not :set_aside(_, _) }
 
 fn tie_order(place: Place) -> (Int, u64) {
   match place {
     :at_offset(offset) => (0, u64(offset))
     :in_bit(bit) => (1, u64(bit))
     :outside_code => (2, 0)
-    :set_aside(machine) => (3, u64(machine))
+    :set_aside(machine, _) => (3, u64(machine))
   }
 }

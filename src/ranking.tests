@@ -11,7 +11,7 @@ fn crash_in(place: Place, machine: u64) -> Placed {
   }
 }
 
-fn aside(machine: u64) -> Place { :set_aside(MachineId(machine)) }
+fn aside(machine: u64) -> Place { :set_aside(MachineId(machine), none) }
 
 test "entries go by kind, machines, crashes and then place, whatever the order of the crashes" (
   seed: u64,

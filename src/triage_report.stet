@@ -49,7 +49,8 @@ fn heading(entry: Entry) -> Text {
     :at_offset(offset) => "bug at offset {hex(offset)}: {counts}"
     :in_bit(bit) => "bug in bit {bit} of pointers: {counts}"
     :outside_code => "bug outside the code: {counts}"
-    :set_aside(id) => "machine {u64(id).hex(16)}: {crashes}"
+    :set_aside(id, none) => "machine {u64(id).hex(16)}: {crashes}"
+    :set_aside(id, some(bit)) => "machine {u64(id).hex(16)}: {crashes}, bit {bit} stuck"
   }
 }
 

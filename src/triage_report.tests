@@ -14,8 +14,8 @@ fn crash_in(place: Place, machine: Int) -> Placed {
 test "every count has thousands commas" {
   crashes = List.filled_by(1001, at => crash_in(:outside_code, at))
     + List.filled_by(1002, at => crash_in(:at_offset(u32(at * 4)), at))
-    + List.filled(1003, crash_in(:set_aside(MachineId(5)), 5))
-    + List.filled_by(1004, at => crash_in(:set_aside(MachineId(u64(at + 6))), at + 6))
+    + List.filled(1003, crash_in(:set_aside(MachineId(5), 0), 5))
+    + List.filled_by(1004, at => crash_in(:set_aside(MachineId(u64(at + 6)), none), at + 6))
   expect text(ranking.rank(crashes), top: 1, names: 3, copies: 1007, refused: 1006).lines() == [
     "bug outside the code: 1,001 machines, 1,001 crashes",
     "  verdicts   1,001 inconclusive",
@@ -24,7 +24,7 @@ test "every count has thousands commas" {
     "  dump       1.dump",
     "  dump       10.dump",
     "and 1,002 more bugs",
-    "machine 0000000000000005: 1,003 crashes",
+    "machine 0000000000000005: 1,003 crashes, bit 0 stuck",
     "  verdicts   1,003 inconclusive",
     "  dump       5.dump",
     "  dump       5.dump",
