@@ -61,6 +61,57 @@ pub fn draw(seed: u64) -> Batch {
   Batch { many: 2 + rng.below(if mix == :varied { 3 } else { 1 }), crashes }
 }
 
+// Adds up to three machines that keep spoiling a few bits, at any access site.
+pub fn draw_with_failing_machines(seed: u64) -> Batch {
+  var batch = draw(seed), rng = random.stream(seed, 1)
+  image = program()
+  for _ in 0..rng.below(4) {
+    machine = pick([rng.next(), u64(batch.crashes[0].crash.machine)], edit rng)
+    bits = List.filled_by(1 + rng.below(2), _ => pick([9, 10, 11, 20], edit rng))
+    for _ in 0..4 + rng.below(12) {
+      batch.crashes.push(draw_spoiled_pointer(image, machine, pick(bits, edit rng), edit rng))
+    }
+  }
+
+  batch
+}
+
+fn draw_spoiled_pointer(image: Image, machine: u64, bit: Int, edit rng: Rng) -> Drawn {
+  base: u32 = 0x2012_0000  // Here all four sites hold an access.
+  offset = pick(busy_words[..4], edit rng).0
+  meant = Object {
+    address: u32(0x4000_0000 + rng.below(40) * 0x1000),
+    size: pick([u32(0x40), 0x40, 0x44, 8], edit rng),
+    type_id: u16(offset / 4096),
+  }
+
+  // It may land on a freed or mistyped object, or have a second repair.
+  pointer = meant.address + (u32(1) << bit)
+  others: List<List<Object>> = [
+    [],
+    [],
+    [],
+    [Object { ..meant, address: pointer, is_live: false }],
+    [Object { ..meant, address: pointer, type_id: 1 - meant.type_id }],
+    [Object { ..meant, address: pointer + 0x100, size: 0x44 }],
+  ]
+
+  heap = Heap.of([meant] + pick(others, edit rng)) else panic("they're in order")
+  fault = Fault.bad_access(pointer + (u32(model.healthy_word(image, base, offset)) & 0xffff))
+  Drawn {
+    crash: Crash {
+      build: 7,
+      machine: MachineId(machine),
+      base,
+      fault,
+      pc: base + offset,
+      registers: [pointer; 16],
+      heap,
+    },
+    pages: draw_pages(image, base, offset, damaged: Int(rng.below(5) == 0), edit rng),
+  }
+}
+
 fn pick<T: Copy + Owned>(choices: [T], edit rng: Rng) -> T { choices[rng.below(choices.size)] }
 
 fn draw_crash(image: Image, machine: u64, mix: Mix, edit rng: Rng) -> Drawn {

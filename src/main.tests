@@ -1,4 +1,5 @@
 // These tests run the real main on a simulated machine.
+import random
 import server/scenarios { CommandResult, run_command, write_file }
 import ./batches
 import ./dump { CodePage, Crash, Dump }
@@ -10,6 +11,7 @@ import ./heap { Heap, Object }
 import ./image { Image }
 import ./image_file
 import ./model { Outcome, Reading, Row }
+import ./triage_model { Upload }
 
 fn file_of(case: Case) -> List<u8> { case.with_dump(dump => dump_file.encode(dump)) }
 
@@ -674,5 +676,65 @@ test "a machine with a stuck bit isn't listed if it has no crash set aside" with
     lines = triage_lines("d")
     expect lines.last() == "3 crashes: 3 in 3 bugs, 0 set aside on 0 machines"
     expect not lines.any(line => line.starts_with("machine"))
+  })
+}
+
+// Returns the first software explanation in one report of a scan, but for a widespread value's.
+fn software_explanation(report: Str) -> Text {
+  explanations = report.lines().filter_map(line => line.cut_text("  software: ").1)
+  explanations.first_where(text => not text.starts_with("chips fail independently"))
+    else panic("the report has no software explanation")
+}
+
+// Triages a drawn batch, with some copies and in two orders, and returns the model's answer.
+fn triage_like_the_model(seed: u64) -> triage_model.Answer {
+  image = batches.program()
+  batch = batches.draw_with_failing_machines(seed)
+  var rng = random.stream(seed, 2), crashes = copy batch.crashes
+  for _ in 0..rng.below(4) { crashes.push(batch.crashes[rng.below(batch.crashes.size)]) }
+  rng.shuffle(edit crashes)
+
+  var names = List.filled_by(crashes.size, at => "{seed}/{at}.dump")
+  files = crashes.map(drawn => dump_file.encode(drawn.dump()))
+  write_file("app", image_file.encode(image))
+  for at, name in names { write_file(name, files[at]) }
+  scanned = run_command("scan app {names.join(" ")} --many {batch.many}").stdout
+  reports = scanned.split_text("\n\n").list()
+  uploads = List.filled_by(crashes.size, at => Upload {
+    name: names[at],
+    file: files[at],
+    reading: Reading.of(crashes[at].dump(), image),
+    explanation: software_explanation(reports[at]),
+  })
+
+  top = if rng.below(3) == 0 { 1 + rng.below(4) } else { 99 }
+  most_names = if rng.below(3) == 0 { 1 + rng.below(4) } else { 999 }
+  answer = triage_model.triage(uploads, batch.many, top, most_names)
+  options = "--many {batch.many} --top {top} --names {most_names}"
+  expect triage_lines("{seed} {options}") == answer.lines
+  rng.shuffle(edit names)
+  expect triage_lines("{names.join(" ")} {options}") == answer.lines
+  answer
+}
+
+test "triage matches the plain model, whatever the order of the dumps" (seed: u64) with scenarios {
+  set_time_limit(120s)
+  scenarios.run(main, autostart: false, () => { _ = triage_like_the_model(seed) })
+}
+
+test "drawn batches reach each kind of entry, and each side of the rules on stuck bits"
+    with scenarios {
+  set_time_limit(120s)
+  scenarios.run(main, autostart: false, () => {
+    answers = List.filled_by(120, seed => triage_like_the_model(u64(seed)))
+    for words in [
+      "at offset", "in bit", "outside the code", "stuck", "more bug", "more machine", "cop",
+    ] {
+      expect answers.count(answer => answer.lines.any(line => line.contains(words))) >= 5
+    }
+
+    for turn in triage_model.Turn.all {
+      expect answers.count(answer => answer.turns.has(turn)) >= 5
+    }
   })
 }

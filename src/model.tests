@@ -22,6 +22,7 @@ pub table Row         | verdict: Str {
 pub data Outcome {
   row: Row,
   lines: List<Text>,
+  shared: List<Text>,  // The lines on widespread values, however many there are.
   was_put_down_to_chance: Bool,
   was_shared_though_rare: Bool,
   has_repair_from_code: Bool,
@@ -36,8 +37,8 @@ data BadValue { text: Text, offset: Int? = none, is_pointer_bit: Bool = false }
 
 // What one dump shows by itself.
 pub type Reading {
-  machine: u64,
-  offset: Int,
+  pub readonly machine: u64,
+  pub readonly offset: Int,
   page_count: Int,
   changed: List<Word>,
   stop: Stop = :strayed,
@@ -45,7 +46,7 @@ pub type Reading {
   place: Place? = none,
   repair_bits: List<Int> = [],
   runs_as_shipped: Bool = false,
-  runs_with_a_repair: Bool = false,
+  pub readonly bits_that_run: List<Int> = [],
 }
 
 pub const crashes_anyway = "the program would have crashed there without the flip"
@@ -179,14 +180,16 @@ fn Reading.replay(edit self, crash: Crash, image: Image) {
       @repair_bits.push(bit)
       var repaired = crash
       repaired.registers[(word >> 16) & 15] ^= u32(1) << bit
-      if runs(@offset, repaired, image) { @runs_with_a_repair = true }
+      if runs(@offset, repaired, image) { @bits_that_run.push(bit) }
     }
   }
 }
 
 fn hex(word: Int) -> Text { "0x{word.hex(8)}" }
 
-fn Reading.flipped_bits(self) -> List<Int> {
+pub fn Reading.has_strayed(self) -> Bool { @stop is :strayed | :strayed_impossibly }
+
+pub fn Reading.flipped_bits(self) -> List<Int> {
   if @place is some(:far | :near | :middle) { @repair_bits } else { [] }
 }
 
@@ -222,7 +225,7 @@ fn Reading.row(self, is_shared: Bool) -> Row {
   if not @changed.is_empty() and flips.size * 2 <= @changed.size { return :patched_code }
   is_instruction_flipped = flips.any(word => word.offset == @offset)
   if is_instruction_flipped and @runs_as_shipped { return :flip_in_instruction }
-  if @runs_with_a_repair and @place == :far { return :flip_in_far_pointer }
+  if not @bits_that_run.is_empty() and @place == :far { return :flip_in_far_pointer }
   if is_instruction_flipped or (can_repair and @place == :far) { return :needless_flip }
   if not flips.is_empty() { return :flip_elsewhere }
   if can_repair and @place is some(:near | :middle) { return :flip_near_object }
@@ -303,6 +306,7 @@ pub fn scan(readings: [Reading], many: Int) -> List<Outcome> {
     Outcome {
       row,
       lines,
+      shared,
       was_put_down_to_chance,
       was_shared_though_rare,
       has_repair_from_code: reading.place == :code and not reading.repair_bits.is_empty(),

@@ -1,0 +1,154 @@
+// A slow, plain triage, written from NOTES.md on top of the plain scan. Like that, it calls none of
+// the program's functions.
+import ./model { Outcome, Reading }
+
+// `explanation` is the first software one in the dump's report, skipping a widespread value's.
+pub data Upload { name: Text, file: List<u8>, reading: Reading, explanation: Text }
+
+// The turns that the rules on stuck bits can take, so that a test can tell that each was tried.
+pub type Turn = bits_tied | did_not_look_flipped | was_widespread | was_patched | would_not_run
+
+pub data Answer { lines: List<Text>, turns: List<Turn> }
+
+data Crash { upload: Upload, outcome: Outcome }
+
+fn Crash.machine(self) -> u64 { @upload.reading.machine }
+fn Crash.is_local(self) -> Bool { @outcome.row is not :shared_value | :patched_code }
+
+// Returns all the bits that tie to be the machine's stuck one, lowest first.
+fn stuck_bits(machine: u64, crashes: [Crash]) -> List<Int> {
+  var offsets = List.filled(32, List<Int>())
+  for crash in crashes {
+    if crash.machine() != machine or not crash.is_local() { continue }
+    reading = crash.upload.reading
+    for bit in reading.flipped_bits() { offsets[bit].push_unique(reading.offset) }
+  }
+
+  List
+    .filled_by(32, bit => bit)
+    .filter(bit => offsets[bit].size >= 3 and offsets.all(other => other.size <= offsets[bit].size))
+}
+
+// A heading without its counts. Within bugs, and within machines, ties go by `tie`.
+data Title { text: Text, tie: Text, ending: Text = "" }
+
+fn title_of(crash: Crash, crashes: [Crash], edit turns: List<Turn>) -> Title {
+  reading = crash.upload.reading
+  var is_set_aside = crash.outcome.row.verdict == "probable hardware", ending = ""
+  stuck = stuck_bits(crash.machine(), crashes)
+  if stuck.size > 1 { turns.push(:bits_tied) }
+  if stuck.first() is some(bit) {
+    ending = ", bit {bit} stuck"
+    if not reading.bits_that_run.has(bit) {
+      if reading.flipped_bits().has(bit) { turns.push(:would_not_run) }
+    } else if crash.is_local() {
+      is_set_aside = true
+      if reading.flipped_bits().is_empty() { turns.push(:did_not_look_flipped) }
+    } else {
+      turns.push(if crash.outcome.row == :patched_code { :was_patched } else { :was_widespread })
+    }
+  }
+
+  id = crash.machine().hex(16)
+  if is_set_aside { return Title { text: "machine {id}", tie: id, ending } }
+
+  shared = crash.outcome.shared
+  if shared.all(line => line.ends_with("at any instruction")) {
+    for bit in 0..32 {
+      if shared.any(line => line.contains(" bit {bit} ")) {
+        return Title { text: "bug in bit {bit} of pointers", tie: "b{bit.zero_pad(2)}" }
+      }
+    }
+  }
+
+  if reading.has_strayed() { return Title { text: "bug outside the code", tie: "c" } }
+  Title { text: "bug at offset 0x{reading.offset.hex(8)}", tie: "a{reading.offset.hex(8)}" }
+}
+
+data Group { title: Title, crashes: List<Crash> }
+
+fn Group.is_bug(self) -> Bool { @title.text.starts_with("bug") }
+fn Group.machines(self) -> Int { Set.of(@crashes.map(crash => crash.machine())).size }
+
+fn Group.goes_before(self, other: Group) -> Bool {
+  if @is_bug() and @machines() != other.machines() { return @machines() > other.machines() }
+  if @crashes.size != other.crashes.size { return @crashes.size > other.crashes.size }
+  @title.tie < other.title.tie
+}
+
+// No count in a drawn batch reaches 1,000.
+fn counted(count: Int, one: Str, several: Str) -> Text {
+  "{count} {if count == 1 { one } else { several }}"
+}
+
+fn Group.lines(self, most_names: Int) -> List<Text> {
+  machines = if @is_bug() { "{counted(@machines(), "machine", "machines")}, " } else { "" }
+  crashes = counted(@crashes.size, "crash", "crashes")
+  var lines: List<Text> = ["{@title.text}: {machines}{crashes}{@title.ending}"]
+
+  var verdicts = List<Text>()
+  for verdict in ["probable hardware", "possible hardware", "inconclusive", "probable software"] {
+    count = @crashes.count(crash => crash.outcome.row.verdict == verdict)
+    if count > 0 { verdicts.push("{count} {verdict}") }
+  }
+
+  lines.push("  verdicts   {verdicts.join(", ")}")
+
+  var cause = "", most = 0
+  explanations = @crashes.map(crash => crash.upload.explanation)
+  for text in explanations.sorted() {
+    count = explanations.count(other => other == text)
+    if count > most { (cause, most) = (text, count) }
+  }
+
+  if @is_bug() {
+    lines.push("  cause      {cause} ({most} of {@crashes.size})")
+  }
+
+  for at, name in @crashes.map(crash => crash.upload.name).sorted() {
+    if at < most_names { lines.push("  dump       {name}") }
+  }
+
+  lines
+}
+
+pub fn triage(uploads: [Upload], many: Int, top: Int, most_names: Int) -> Answer {
+  kept = uploads.filter(
+    upload => not uploads.any(other => other.file == upload.file and other.name < upload.name)
+  )
+  outcomes = model.scan(kept.map(upload => upload.reading), many)
+  crashes = List.filled_by(kept.size, at => Crash { upload: kept[at], outcome: outcomes[at] })
+
+  var groups = List<Group>(), turns = List<Turn>()
+  for crash in crashes {
+    title = title_of(crash, crashes, edit turns)
+    match groups.find_where(group => group.title == title) {
+      some(at) => groups[at].crashes.push(crash)
+      none => groups.push(Group { title, crashes: [crash] })
+    }
+  }
+
+  var lines = List<Text>(), totals = List<(Int, Text)>()
+  for noun in ["bug", "machine"] {
+    var listed = groups.filter(group => group.title.text.starts_with(noun))
+    listed.sort_with((a, b) => a.goes_before(b))
+    for at, group in listed {
+      if at < top { lines.append(group.lines(most_names)) }
+    }
+
+    left = listed.size - top
+    if left > 0 {
+      lines.push("and {counted(left, "more {noun}", "more {noun}s")}")
+    }
+
+    totals.push((listed.sum(group => group.crashes.size), counted(listed.size, noun, "{noun}s")))
+  }
+
+  copies = uploads.size - kept.size
+  all = counted(kept.size, "crash", "crashes")
+  ending = if copies == 0 { "" } else { "; {counted(copies, "copy", "copies")}" }
+  lines.push(
+    "{all}: {totals[0].0} in {totals[0].1}, {totals[1].0} set aside on {totals[1].1}{ending}"
+  )
+  Answer { lines, turns }
+}
