@@ -50,6 +50,22 @@ test "$(grep -c 'flipped_.*dump: p.* hardware$' out)" = 300
 test "$(grep -c 'dump: p.* hardware$' out)" = 300
 expect_text out '1,300 dumps: 200 probable hardware'
 
+# A night's 20,000 dumps are each counted once, even if they're all uploaded again.
+expect_exit 0 "$PROGRAM" sample --out night --dumps 20000 --pages 2
+expect_exit 0 "$PROGRAM" scan night/app.image night --brief --many 30
+hardware=$(grep -c 'dump: probable hardware$' out)
+expect_exit 0 "$PROGRAM" triage night/app.image night night --many 30 --top 20000 --names 20000
+expect_text out '20,000 crashes: '
+expect_text out '; 20,000 copies'
+test "$(grep -c '^machine ' out)" = "$hardware"
+test "$(grep -c '^  dump ' out)" = 20000
+test "$(grep '^  dump ' out | sort -u | grep -c .)" = 20000
+
+# A pipe can be read only once, and what comes through it can still be a copy.
+cat wide/*.dump | expect_exit 0 "$PROGRAM" triage wide/app.image wide /dev/stdin
+expect_text out '  dump       /dev/stdin'
+expect_text out '1 crash: 0 in 0 bugs, 1 set aside on 1 machine; 1 copy'
+
 expect_exit 2 "$PROGRAM" scan missing dumps
 expect_text err 'no such file or folder'
 
