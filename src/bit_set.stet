@@ -5,10 +5,26 @@ import ./repair { Bit }
 
 pub type BitSet { mask: u32 = 0 }
 
-pub fn BitSet.new() -> BitSet { BitSet {} }
-pub fn BitSet.add(edit self, bit: Bit) { @mask |= u32(1) << bit }
+pub fn BitSet.new() -> BitSet {
+  claim every bit: Bit { not result.has(bit) }
+
+  BitSet {}
+}
+
+pub fn BitSet.add(edit self, bit: Bit) {
+  claim every each: Bit { @has(each) == ((old self).has(each) or each == bit) }
+
+  @mask |= u32(1) << bit
+}
+
 pub fn BitSet.has(self, bit: Bit) -> Bool { ((@mask >> bit) & 1) == 1 }
-pub fn BitSet.is_empty(self) -> Bool { @mask == 0 }
+
+pub fn BitSet.is_empty(self) -> Bool {
+  claim result == every bit: Bit { not @has(bit) }
+
+  prove if @mask != 0 { @has(u8(@mask.trailing_zeros())) }
+  @mask == 0
+}
 
 test "a set has just the bits that were added" (bits: List<Bit>) {
   var set = BitSet()

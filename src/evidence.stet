@@ -325,7 +325,13 @@ fn find_access(word: u32, expected: TypeId?, crash: Crash, image: Image) -> Acce
 
   // A repair always passes the type check, but the word that it reaches may still be out of bounds.
   var mending_bits = BitSet()
-  for repair in pointer.repairs {
+  for done, repair in pointer.repairs {
+    invariant every bit: Bit {
+      mending_bits.has(bit) == any tried in pointer.repairs[..done] {
+        tried.bit == bit and runs(word, tried.repaired, expected, crash, image)
+      }
+    }
+
     if is_accessible(address_of(operand, repair.repaired), crash, image) {
       mending_bits.add(repair.bit)
     }
