@@ -1,5 +1,6 @@
 // Counts the machines on which each bad value appears. Memory chips fail independently, so when
 // many machines go wrong in just the same way, the software that they share is the likely cause.
+import ./different
 import ./dump { MachineId }
 import ./evidence { Evidence }
 import ./machine_counts { MachineCounts }
@@ -178,13 +179,13 @@ pub fn Fleet.of(dumps: [Evidence], many: Threshold) -> Fleet {
   prove every symptom: Symptom {
     symptoms.count(symptom) == machines_with(dumps, symptom).size()
   } by {
-    same_size(symptoms.machines(symptom), machines_with(dumps, symptom))
+    different.same_size(symptoms.machines(symptom), machines_with(dumps, symptom))
   }
 
   prove every offset: u32 {
     flipped_pointers.count(offset) == machines_flipped_at(dumps, offset).size()
   } by {
-    same_size(flipped_pointers.machines(offset), machines_flipped_at(dumps, offset))
+    different.same_size(flipped_pointers.machines(offset), machines_flipped_at(dumps, offset))
   }
 
   background = background_of(symptoms)
@@ -235,11 +236,6 @@ proof fn count_above(rising: [Int], at: Int, machines: Int) {
 
   cut = if machines >= 3 * rising[at] { at + 1 } else { at }
   count_range(rising[..cut], count => 3 * count > machines)
-}
-
-proof fn same_size(a: SpecSet<MachineId>, b: SpecSet<MachineId>) {
-  require every machine: MachineId { a.has(machine) == b.has(machine) }
-  claim a.size() == b.size()
 }
 
 // Returns those of a dump's symptoms that many machines have.
