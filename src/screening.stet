@@ -131,11 +131,13 @@ pub fn Batch.print(self, image: Image, many: Threshold, is_brief: Bool) {
 fn print_verdict(name: Str, given: Verdict) { Console.print("{name}: {given.label}") }
 
 pub spec fn verdict_among(dumps: [Evidence], dump: Evidence, many: Int) -> Verdict {
-  is_widespread = any symptom: Symptom {
+  verdict.verdict_by_table(dump, has_widespread_value(dumps, dump, many))
+}
+
+pub spec fn has_widespread_value(dumps: [Evidence], dump: Evidence, many: Int) -> Bool {
+  any symptom: Symptom {
     fleet.shows(dump, symptom) and fleet.is_shared(symptom, dumps, many)
   }
-
-  verdict.verdict_by_table(dump, is_widespread)
 }
 
 // Whatever else is in the batch, a bad value that many machines share is never set aside as
@@ -248,7 +250,7 @@ pub proof fn only_a_flip_that_mattered_is_set_aside(
   }
 }
 
-spec fn has_flip_that_mattered(site: Site, crash: Crash, image: Image) -> Bool {
+pub spec fn has_flip_that_mattered(site: Site, crash: Crash, image: Image) -> Bool {
   page = image.pages.get(site.offset / 4096) else return false
   shipped = page.loaded_word(site.offset % 4096 / 4, crash.base)
   expected = image.expected_types.get(site.offset)

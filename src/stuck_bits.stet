@@ -44,6 +44,21 @@ pub spec fn is_stuck(flips: [Flip], machine: MachineId, bit: Bit) -> Bool {
   }
 }
 
+pub proof fn only_the_set_matters(a: [Flip], b: [Flip]) {
+  require every flip: Flip { a.has(flip) == b.has(flip) }
+  claim every machine: MachineId {
+    every bit: Bit { is_stuck(a, machine, bit) == is_stuck(b, machine, bit) }
+  }
+
+  prove every machine: MachineId {
+    every bit: Bit {
+      instructions_with(a, machine, bit).size() == instructions_with(b, machine, bit).size()
+    }
+  } by {
+    different.same_size(instructions_with(a, machine, bit), instructions_with(b, machine, bit))
+  }
+}
+
 // Returns the stuck bit of each machine that has one.
 pub fn find(flips: [Flip]) -> Map<MachineId, Bit> {
   claim every machine: MachineId {

@@ -1,9 +1,11 @@
 // Decides where each crash of a batch is counted: in a bug, or set aside under its machine.
 import ./dump { MachineId }
 import ./evidence { Evidence }
-import ./fleet { Fleet, Threshold, Widespread }
+import ./fleet { Fleet, Symptom, Threshold, Widespread }
 import ./repair { Bit }
-import ./stuck_bits
+import ./screening { has_widespread_value, verdict_among }
+import ./stuck_bits { Flip }
+import ./triage_rules
 import ./verdict { Cause, Judgment, Verdict }
 
 pub type Place =
@@ -18,16 +20,42 @@ pub data Placed { name: Text, machine: MachineId, verdict: Verdict, cause: Cause
 pub fn place_all(names: [Text], dumps: [Evidence], many: Threshold) -> List<Placed> {
   require names.size == dumps.size
 
+  // Each dump is placed once, by NOTES.md's rules, and keeps the verdict that a scan would give it.
+  claim result.size == dumps.size
+  claim every at, placed in result {
+    placed.name == names[at]
+      and placed.machine == dumps[at].machine
+      and placed.verdict == verdict_among(dumps, dumps[at], many)
+  }
+
+  claim every at, placed in result {
+    triage_rules.is_the_place(placed.place, dumps, dumps[at], many)
+  }
+
   machines = Fleet.of(dumps, many)
   findings = dumps.map(dump => Finding.of(dump, machines))
-  local = List.filled_by(dumps.size, at => at).filter(at => findings[at].is_local)
-  stuck = stuck_bits.find(local.flat_map(at => stuck_bits.flips_in(dumps[at])))
+  flips = local_flips(dumps, findings)
+  stuck = stuck_bits.find(flips)
+  prove every at in 0..dumps.size { is_the_finding(findings[at], dumps, dumps[at], many) }
+  prove every flip: Flip {
+    flips.has(flip) == triage_rules.local_flips(dumps, many).has(flip)
+  }
+
+  prove every machine: MachineId {
+    every bit: Bit {
+      stuck_bits.is_stuck(flips, machine, bit) == triage_rules.is_stuck(dumps, many, machine, bit)
+    }
+  } by {
+    stuck_bits.only_the_set_matters(flips, triage_rules.local_flips(dumps, many))
+  }
+
+  batch: ProofOnly<Fleet> = proof_only(machines)
   List.filled_by(dumps.size, at => Placed {
     name: names[at],
     machine: dumps[at].machine,
     verdict: findings[at].verdict,
     cause: findings[at].cause,
-    place: place_of(dumps[at], findings[at], stuck.get(dumps[at].machine)),
+    place: place_of(dumps[at], findings[at], stuck.get(dumps[at].machine), batch),
   })
 }
 
@@ -35,6 +63,8 @@ pub fn place_all(names: [Text], dumps: [Evidence], many: Threshold) -> List<Plac
 data Finding { verdict: Verdict, cause: Cause, is_local: Bool, batch_bit: Bit? }
 
 fn Finding.of(dump: Evidence, machines: Fleet) -> Finding {
+  claim is_the_finding(result, machines.dumps, dump, machines.many)
+
   widespread = machines.widespread_in(dump)
   judgment = verdict.judge(dump, not widespread.is_empty())
   Finding {
@@ -45,17 +75,41 @@ fn Finding.of(dump: Evidence, machines: Fleet) -> Finding {
   }
 }
 
-// A widespread value says that there's a bug, but not which, so it's skipped.
+spec fn is_the_finding(finding: Finding, dumps: [Evidence], dump: Evidence, many: Int) -> Bool {
+  finding.verdict == verdict_among(dumps, dump, many)
+    and finding.is_local == triage_rules.is_local(dumps, dump, many)
+    and every bit: Bit {
+      (finding.batch_bit == bit) == triage_rules.is_in_bit(dumps, dump, many, bit)
+    }
+}
+
 fn software_cause(judgment: Judgment) -> Cause {
+  proved require judgment.likeliest.names_a_bug()
+    or any cause in judgment.competing { cause.names_a_bug() }
+
   causes = [judgment.likeliest] + judgment.competing
-  causes.first_where(cause => cause.culprit == :software and cause != :widespread_value)
+  causes.first_where(cause => cause.names_a_bug())
     else panic("every fault has a software explanation of its own")
 }
 
 // Returns none unless there are widespread values, and they all come from the batch rule.
 fn lowest_batch_bit(widespread: [Widespread]) -> Bit? {
+  claim every bit: Bit {
+    (result == bit)
+      == (widespread.any(each => each.symptom == :batch_bit(bit))
+        and every each in widespread { each.symptom is :batch_bit(other) and other >= bit })
+  }
+
   var lowest: Bit? = none
-  for each in widespread {
+  for done, each in widespread {
+    invariant match lowest {
+      none => done == 0
+      some(least) => widespread[..done].any(seen => seen.symptom == :batch_bit(least))
+        and every seen in widespread[..done] {
+          seen.symptom is :batch_bit(other) and other >= least
+        }
+    }
+
     :batch_bit(bit) = each.symptom else return none
     lowest = min(bit, lowest else bit)
   }
@@ -63,7 +117,36 @@ fn lowest_batch_bit(widespread: [Widespread]) -> Bit? {
   lowest
 }
 
-fn place_of(dump: Evidence, finding: Finding, stuck_bit: Bit?) -> Place {
+fn local_flips(dumps: [Evidence], findings: [Finding]) -> List<Flip> {
+  require findings.size == dumps.size
+  claim every flip: Flip {
+    result.has(flip) == any at in 0..dumps.size {
+      findings[at].is_local and stuck_bits.has_flip(dumps[at], flip)
+    }
+  }
+
+  var flips = List<Flip>()
+  for done, dump in dumps {
+    invariant every flip: Flip {
+      flips.has(flip) == any at in 0..done {
+        findings[at].is_local and stuck_bits.has_flip(dumps[at], flip)
+      }
+    }
+
+    if findings[done].is_local { flips.append(stuck_bits.flips_in(dump)) }
+  }
+
+  flips
+}
+
+fn place_of(dump: Evidence, finding: Finding, stuck_bit: Bit?, batch: ProofOnly<Fleet>) -> Place {
+  proved require is_the_finding(finding, batch.dumps, dump, batch.many)
+  proved require every bit: Bit {
+    (stuck_bit == bit) == triage_rules.is_stuck(batch.dumps, batch.many, dump.machine, bit)
+  }
+
+  claim triage_rules.is_the_place(result, batch.dumps, dump, batch.many)
+
   is_mended =
     stuck_bit is some(bit) and dump.site?.access is some(access) and access.mending_bits.has(bit)
   if finding.verdict == :probable_hardware or (finding.is_local and is_mended) {

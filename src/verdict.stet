@@ -42,6 +42,9 @@ pub table Cause         | culprit: Culprit | verdict: Verdict {
   unseen_fault          | :hardware        | :inconclusive
 }
 
+// A widespread value says that there's a bug, but not which.
+pub fn Cause.names_a_bug(self) -> Bool { @culprit == :software and self != :widespread_value }
+
 pub data Judgment { likeliest: Cause, competing: List<Cause> }
 
 pub fn Judgment.verdict(self) -> Verdict { @likeliest.verdict }
@@ -80,6 +83,10 @@ pub fn judge(evidence: Evidence, is_widespread: Bool) -> Judgment {
 
   // The other side is always heard.
   claim any cause in result.competing { cause.culprit != result.likeliest.culprit }
+
+  // Triage relies on these. A fault always has a software explanation of its own.
+  claim (result.likeliest == :patched_code) == (not is_widespread and has_patched_code(evidence))
+  claim result.likeliest.names_a_bug() or any cause in result.competing { cause.names_a_bug() }
 
   facts = Facts.of(evidence, is_widespread)
   causes = Cause.all.filter(cause => cause.fits(facts))
@@ -164,14 +171,13 @@ fn Cause.fits(self, facts: Facts) -> Bool {
 
 // README.md's table, a row at a time.
 pub spec fn verdict_by_table(evidence: Evidence, is_widespread: Bool) -> Verdict {
-  changed = evidence.changes.size
   flipped = evidence.changes.count(change => has_one_wrong_bit(change))
   trigger = evidence.site?.trigger
   target = evidence.site?.access?.pointer.target
   can_repair = has_pointer_repair(evidence)
 
   if is_widespread { return :probable_software }
-  if changed > 0 and (changed - flipped) * 2 >= changed { return :probable_software }
+  if has_patched_code(evidence) { return :probable_software }
   if runs_without_flip(evidence) { return :probable_hardware }
   if has_flipped_instruction(evidence) or (target is some(:wild) and can_repair) {
     return :possible_hardware
@@ -187,6 +193,13 @@ pub spec fn verdict_by_table(evidence: Evidence, is_widespread: Bool) -> Verdict
   if target is some(:valid(_) | :near(_) | :inside(_)) { return :probable_software }
   if trigger is some(:trap | :shipped_illegal) { return :probable_software }
   :inconclusive
+}
+
+// The table's row for changed code.
+pub spec fn has_patched_code(evidence: Evidence) -> Bool {
+  changed = evidence.changes.size
+  changed > 0
+    and (changed - evidence.changes.count(change => has_one_wrong_bit(change))) * 2 >= changed
 }
 
 spec fn has_one_wrong_bit(change: Change) -> Bool {
