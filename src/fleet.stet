@@ -106,6 +106,40 @@ pub spec fn is_shared(symptom: Symptom, dumps: [Evidence], many: Int) -> Bool {
   }
 }
 
+// The order of the dumps, and any repeats, make no difference to what's widespread.
+pub proof fn only_the_set_matters(a: [Evidence], b: [Evidence], many: Int) {
+  require every dump in a { b.has(dump) }, every dump in b { a.has(dump) }
+  claim every symptom: Symptom { is_shared(symptom, a, many) == is_shared(symptom, b, many) }
+
+  prove every symptom: Symptom {
+    machines_with(a, symptom).size() == machines_with(b, symptom).size()
+  } by {
+    different.same_size(machines_with(a, symptom), machines_with(b, symptom))
+  }
+
+  prove every offset: u32 {
+    machines_flipped_at(a, offset).size() == machines_flipped_at(b, offset).size()
+  } by {
+    different.same_size(machines_flipped_at(a, offset), machines_flipped_at(b, offset))
+  }
+
+  prove every symptom: Symptom { is_shared(symptom, a, many) == is_shared(symptom, b, many) } by {
+    machines = machines_with(a, symptom).size()
+    count_same(
+      all_bits,
+      bit => 3 * count_in_batch(a, bit) > machines,
+      bit => 3 * count_in_batch(b, bit) > machines,
+    )
+    if symptom is :pointer_bit(offset, _) {
+      sum_same(
+        all_bits,
+        bit => min(count_with_bit(a, offset, bit), machines),
+        bit => min(count_with_bit(b, offset, bit), machines),
+      )
+    }
+  }
+}
+
 // Real flips scatter over a pointer's bits. Where only a few bits are ever wrong, one that many
 // machines share isn't put down to chance, however many machines have the others.
 pub proof fn a_few_bugs_never_hide_each_other(

@@ -1,8 +1,10 @@
 // NOTES.md's rules on where a crash is counted, for the claims of triage.stet, and what follows
 // from them.
-import ./dump { MachineId }
+import ./different
+import ./dump { Dump, MachineId }
 import ./evidence { Evidence }
 import ./fleet { Symptom }
+import ./image { Image }
 import ./repair { Bit, all_bits }
 import ./screening { has_widespread_value, verdict_among }
 import ./stuck_bits { Flip }
@@ -67,5 +69,80 @@ pub spec fn is_the_place(place: Place, dumps: [Evidence], dump: Evidence, many: 
     :in_bit(bit) => is_in_bit(dumps, dump, many, bit)
     :outside_code => not is_in_a_bit and dump.site is none
     :at_offset(offset) => not is_in_a_bit and dump.site?.offset == offset
+  }
+}
+
+// Whatever else is in the batch, a crash is set aside only if it has no widespread value, and a
+// healthy machine would have got past that instruction: as it was shipped, or with one of its
+// pointer's repairs.
+pub proof fn a_bug_is_never_set_aside(
+  dump: Dump,
+  image: Image,
+  found: Evidence,
+  dumps: [Evidence],
+  many: fleet.Threshold,
+  place: Place,
+) {
+  require evidence.is_the_site(found.site, dump, image), is_the_place(place, dumps, found, many)
+
+  claim if place is :set_aside(_, _) {
+    not has_widespread_value(dumps, found, many)
+      and found.site is some(site)
+      and screening.has_flip_that_mattered(site, dump.crash, image)
+  }
+
+  screening.only_a_flip_that_mattered_is_set_aside(dump, image, found, dumps, many)
+}
+
+// A bit that the batch rule blames on software isn't called stuck, on any machine.
+pub proof fn a_bit_all_over_the_batch_is_never_stuck(
+  dumps: [Evidence],
+  many: Int,
+  machine: MachineId,
+  bit: Bit,
+) {
+  require fleet.is_shared(:batch_bit(bit), dumps, many)
+  claim not is_stuck(dumps, many, machine, bit)
+
+  prove every dump in dumps {
+    if fleet.has_wrong_bit(dump, bit) { fleet.shows(dump, :batch_bit(bit)) }
+  }
+
+  different.same_size(
+    stuck_bits.instructions_with(local_flips(dumps, many), machine, bit),
+    SpecSet<u32>(),
+  )
+}
+
+// A crash has the same verdict and the same place in any two batches that hold the same dumps,
+// whatever their order, and however often each is repeated.
+pub proof fn order_and_copies_change_nothing(
+  a: [Evidence],
+  b: [Evidence],
+  dump: Evidence,
+  many: Int,
+  in_a: Place,
+  in_b: Place,
+) {
+  require every each in a { b.has(each) }, every each in b { a.has(each) }
+  require is_the_place(in_a, a, dump, many), is_the_place(in_b, b, dump, many)
+
+  claim verdict_among(a, dump, many) == verdict_among(b, dump, many)
+  claim in_a == in_b
+
+  fleet.only_the_set_matters(a, b, many)
+  prove every each: Evidence {
+    has_widespread_value(a, each, many) == has_widespread_value(b, each, many)
+  }
+
+  prove every each: Evidence { is_local(a, each, many) == is_local(b, each, many) }
+  stuck_bits.only_the_set_matters(local_flips(a, many), local_flips(b, many))
+  prove every bit: Bit {
+    is_stuck(a, many, dump.machine, bit) == is_stuck(b, many, dump.machine, bit)
+  }
+
+  prove is_set_aside(a, dump, many) == is_set_aside(b, dump, many)
+  prove every bit: Bit {
+    is_in_bit(a, dump, many, bit) == is_in_bit(b, dump, many, bit)
   }
 }
