@@ -3,9 +3,7 @@
 pub fn count<K: Key + Plain>(values: [K]) -> Int {
   claim result == SpecSet.of(values).size()
 
-  set = Set.of(values)
-  proof same_size(SpecSet.of(set.keys()), SpecSet.of(values))
-  set.size
+  Set.of(values).size
 }
 
 pub proof fn same_size<K: Key>(a: SpecSet<K>, b: SpecSet<K>) {

@@ -80,12 +80,6 @@ pub fn find(flips: [Flip]) -> Map<MachineId, Bit> {
     if stuck_bit(own, machine, proof_only(flips)) is some(bit) { stuck[machine] = bit }
   }
 
-  prove every machine: MachineId {
-    every bit: Bit {
-      if not groups.has(machine) { instructions_with(flips, machine, bit).size() == 0 }
-    }
-  }
-
   stuck
 }
 

@@ -36,10 +36,6 @@ pub fn place_all(names: [Text], dumps: [Evidence], many: Threshold) -> List<Plac
   findings = dumps.map(dump => Finding.of(dump, machines))
   flips = local_flips(dumps, findings)
   stuck = stuck_bits.find(flips)
-  prove every at in 0..dumps.size { is_the_finding(findings[at], dumps, dumps[at], many) }
-  prove every flip: Flip {
-    flips.has(flip) == triage_rules.local_flips(dumps, many).has(flip)
-  }
 
   prove every machine: MachineId {
     every bit: Bit {
@@ -126,14 +122,8 @@ fn local_flips(dumps: [Evidence], findings: [Finding]) -> List<Flip> {
   }
 
   var flips = List<Flip>()
-  for done, dump in dumps {
-    invariant every flip: Flip {
-      flips.has(flip) == any at in 0..done {
-        findings[at].is_local and stuck_bits.has_flip(dumps[at], flip)
-      }
-    }
-
-    if findings[done].is_local { flips.append(stuck_bits.flips_in(dump)) }
+  for at, dump in dumps {
+    if findings[at].is_local { flips.append(stuck_bits.flips_in(dump)) }
   }
 
   flips

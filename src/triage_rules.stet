@@ -103,15 +103,6 @@ pub proof fn a_bit_all_over_the_batch_is_never_stuck(
 ) {
   require fleet.is_shared(:batch_bit(bit), dumps, many)
   claim not is_stuck(dumps, many, machine, bit)
-
-  prove every dump in dumps {
-    if fleet.has_wrong_bit(dump, bit) { fleet.shows(dump, :batch_bit(bit)) }
-  }
-
-  different.same_size(
-    stuck_bits.instructions_with(local_flips(dumps, many), machine, bit),
-    SpecSet<u32>(),
-  )
 }
 
 // A crash has the same verdict and the same place in any two batches that hold the same dumps,
@@ -131,11 +122,6 @@ pub proof fn order_and_copies_change_nothing(
   claim in_a == in_b
 
   fleet.only_the_set_matters(a, b, many)
-  prove every each: Evidence {
-    has_widespread_value(a, each, many) == has_widespread_value(b, each, many)
-  }
-
-  prove every each: Evidence { is_local(a, each, many) == is_local(b, each, many) }
   stuck_bits.only_the_set_matters(local_flips(a, many), local_flips(b, many))
   prove every bit: Bit {
     is_stuck(a, many, dump.machine, bit) == is_stuck(b, many, dump.machine, bit)
