@@ -6,8 +6,9 @@ Build it with `stet build`, which writes tmp/main. Then make up some crashes, an
 
     tmp/main sample --out demo
     tmp/main scan demo/app.image demo
+    tmp/main triage demo/app.image demo
 
-Each dump gets a report like this one, and a line of totals comes last.
+In a scan, each dump gets a report like this one, and a line of totals comes last.
 
     demo/01-flipped_pointer.dump: probable hardware
       machine    853b559647364cea
@@ -50,12 +51,43 @@ Real flips can be called probable software:
 - if they favor a few bits, as a weakness in one model of chip would. When eight or fewer bits are ever wrong, the ninth count is 0, and any bit with enough machines stands out
 - by chance, mostly when each bit has only a few. With 50 real flips over 12 bits, one of those bits stood out in 8 of 100 samples. With 100 flips, it did in none
 
+## Ranking the bugs
+`triage` reads, refuses and judges dumps as `scan` does, with the same `--many` and exit codes. It lists the bugs that hit the most machines, and then the machines that have crashes set aside as hardware.
+
+    bug at offset 0x00000040: 3 machines, 4 crashes
+      verdicts   1 possible hardware, 3 probable software
+      cause      the program failed one of its own checks (4 of 4)
+      dump       d/a.dump
+    and 2 more bugs
+    machine 0000000000000005: 5 crashes, bit 9 stuck
+      verdicts   3 possible hardware, 2 probable software
+      dump       d/m.dump
+    11 crashes: 6 in 3 bugs, 5 set aside on 1 machine; 2 copies; 1 more refused
+
+`--top N` limits each list, to 20 by default, and `--names N` names that many dumps for each entry, 1 by default. Dumps with the same bytes are one crash, and are recognized by their SHA-256.
+
+A crash is set aside if it's probable hardware, or if undoing its machine's stuck bit in its pointer would have let the shipped instruction run. One with a widespread value or patched code never is. Every other crash is in a bug: that of its wrong bit if only the batch rule made it widespread, or else that of its faulting instruction, or the one outside the code. So two bugs at one instruction are listed as one. [NOTES.md](NOTES.md) has the exact rules.
+
+### A stuck bit is a guess
+A machine's bit is called stuck if its pointers look flipped at that bit at three or more different instructions. That changes no verdict, and it can be wrong both ways.
+
+A bug's crashes can be set aside:
+- if it spoils the same bit at three instructions, as a leftover tag or a pointer that's off by a power of two can, on too few machines to be widespread. Raising `--many` hides more
+- by chance, if a machine with a crowded heap crashes often, since overruns there are often one bit from an object
+- if the bit really is stuck, but a null, freed or mistyped pointer from a bug happens to have a repair at it. Whether the bit went to 0 or to 1 isn't looked at
+- if several machines share an id, since they count as one
+
+A failing machine's crashes can stay among the bugs, unless they're probable hardware:
+- if its pointers look flipped at fewer than three instructions in this run, however often it crashed. A flip that lands on a freed or mistyped object doesn't count toward the three, and nor does one in the code, or at an instruction that isn't an access site
+- if they come from a second bad bit, since a machine has at most one stuck bit
+- if they have a widespread value, as when a bug or other machines have the same bit, or if the code looks patched. Those don't count toward the three either
+
 ## What's proved
 For any dump and image, once they've been read from their files:
 - A dumped word of code is counted as changed exactly when it differs from the shipped word with its fixup applied, at any load address. The evidence has each such word once.
 - The faulting instruction is the word at the program counter, as it was dumped, or from the image with its fixup if its page wasn't. If it's unchanged, its fault is called impossible exactly when MACHINE.md rules that fault out.
 - A pointer is examined exactly when the instruction that was shipped there would fault on it, whatever has happened to the code and whichever fault was recorded. It's that instruction's base register, and its expected type is the one that the image gives for that offset. Unless it's good, it's counted as a bad value.
-- The shipped instruction is said to fault exactly when MACHINE.md says that it would, with the dump's registers and heap. The same goes for whether one of its pointer's repairs would let it run.
+- The shipped instruction is said to fault exactly when MACHINE.md says that it would, with the dump's registers and heap. The same goes for whether each of its pointer's repairs would let it run.
 - A pointer is called good, mistyped, inside an object, freed, null, poisoned, near, in the code or far exactly when it is, going by every object in the heap and where the image was loaded. A heap is accepted exactly when its objects are in order, aren't empty and don't overlap.
 - Every repair differs from its dumped value by exactly one bit, which is the one that it names.
 - Each repair of a pointer leads to the start of a live object of the expected type, and no such repair of a bad pointer is missed.
@@ -72,19 +104,27 @@ For any batch of that evidence:
 - With intact code, a fault is called impossible exactly when MACHINE.md rules it out, even if the program counter is outside the image. That crash is probable or possible hardware, unless it has a widespread value.
 - Every verdict has a competing explanation from the other side, hardware or software.
 
+For a triage of that evidence, once the copies have been dropped:
+- Each crash keeps the verdict that a scan gives it, and is put in the bug, or under the machine, that the rules in [NOTES.md](NOTES.md) call for. A machine's stuck bit is the one that they call for too.
+- No crash is set aside if it has a widespread value, or unless a repair of the faulting instruction or its pointer would have let the shipped instruction run. A bit that meets the batch rule is never called stuck.
+- Each crash is in exactly one entry, and the entries' crashes add up to the batch. Each entry's count of different machines is right, and the entries are in the order that NOTES.md gives.
+- A crash's verdict and its place are the same whatever the order of the dumps, and however often any is repeated. That the printed text is the same is only tested.
+- Every crash has a software explanation other than a widespread value, so a bug always has a cause to show.
+
 And:
 - No file is accepted unless it starts with the right letters and ends with a matching checksum. That damage spoils the checksum is only tested.
 - Decoding and encoding an instruction undo each other, and a word is illegal exactly when MACHINE.md says so.
-- No file can make the decoders, the gathering of evidence or the choice of a verdict panic, short of running out of memory. That doesn't cover counting the machines or writing the reports.
-- A scan changes no file.
+- No file can make the decoders, the gathering of evidence or the choice of a verdict panic, short of running out of memory. That doesn't cover counting the machines, the rest of a triage or writing the reports.
+- Neither `scan` nor `triage` changes a file.
 
 ## What's only tested
 - That each field of a file is read as MACHINE.md lays it out, that a good file is accepted, and that one with a flipped bit or a missing end is refused. A damaged file of over 16 MB is refused without being loaded, unless it comes through a pipe.
 - Finding a batch's files, keeping each one's name with its evidence, and going on past one that's refused.
 - Which explanations are listed, beyond what's proved above.
 - The text that's printed, including the names of the verdicts, the disassembly, the totals, and which repairs and widespread values are shown in what order, and the command line and its exit codes.
+- In `triage`: finding the copies and the name that's kept, which cause and which dumps are shown, the counts of verdicts, the cut at `--top` and the printed totals.
 - That the causes which `sample` plants are found from its files.
 
-Whole scans of drawn batches are also compared with a plain model, src/model.tests, from their files to the verdicts, repairs, changed words, widespread values and totals that they print. The draws reach every row of the table, each kind of bad value, and both sides of the quarter rule and the batch rule.
+Whole scans of drawn batches are also compared with a plain model, src/model.tests, from their files to the verdicts, repairs, changed words, widespread values and totals that they print. The draws reach every row of the table, each kind of bad value, and both sides of the quarter rule and the batch rule. The whole output of `triage` is compared with src/triage_model.tests, on batches with copies and failing machines, each in two orders. That model takes each crash's explanation from the report that `scan` prints.
 
-On four cores, with the files cached, a scan of 10,000 dumps (2.6 GB) took 0.11 s and 13 MB of memory. It holds the image, one dump for each core, and every changed word that it finds, at about 60 bytes each. So 51 MB of dumps whose code was all garbage took 0.8 GB.
+On four cores, with the files cached, a scan of 10,000 dumps (2.6 GB) took 0.11 s and 13 MB of memory. It holds the image, one dump for each core, and every changed word that it finds, at about 60 bytes each. So 51 MB of dumps whose code was all garbage took 0.8 GB. `triage` also hashes each dump, and took 1.2 s and 22 MB for 20,000 of them (2.7 GB).
