@@ -1,5 +1,9 @@
 # Notes
 
+## Open questions
+- **Should `--stuck` override rules 8 and 10?** Its ticket sets aside *every* crash with a repair at a given bit, unless the code is patched. It doesn't name those rules, so they win. Such a crash stays in its bug if it has a widespread value, if no repair would have let the shipped instruction run, or if that bit meets the batch rule in this run. The heading lists the bit all the same, since that only repeats what was given.
+- **Should it be the repair at the given bit that lets the instruction run?** It has to be for a found bit. For a given one, the ticket doesn't ask for that and rule 10 is met by any of the pointer's repairs, so any will do.
+
 ## Rules that must always hold
 1. An address that the loader fixed up is never reported as corruption, and every other change to a dumped code word is.
 2. A suggested repair differs from the dumped value by exactly one bit.
@@ -40,12 +44,16 @@
 - Accepted dumps with the same bytes are one crash, under the name that's first in byte order. The rest are *copies*, and so is a file that's named a second time. A refused dump is never a copy.
 - Names are compared as they're printed, with their folders, and with U+FFFD for a control character. Refusals are listed in that order too.
 - A crash is *local* unless it has a widespread value, or is probable software because of its changed code.
-- For each machine and bit, count the different instructions at which a local crash's pointer looks flipped and has a repair at that bit. An instruction is known by its offset. The machine's bit with the highest count, or the lowest bit of those that tie, is *stuck* if its count is at least 3.
-- A crash is *set aside*, under its machine, if it's probable hardware. So is a local one whose pointer has a repair at its machine's stuck bit, if the shipped instruction would have raised no fault with that very repair. That pointer needn't look flipped.
+- For each machine and bit, count the different instructions at which a local crash's pointer looks flipped and has a repair at that bit. An instruction is known by its offset. The machine's bit with the highest count, or the lowest bit of those that tie, is *found stuck* if its count is at least 3.
+- `--stuck MACHINE:BIT` *gives* a stuck bit, for this run alone. MACHINE is exactly 16 hex digits, in either case, and BIT is decimal digits for 0 to 31, with leading zeros allowed. Anything else is a bad command line. It may be given many times, and the same pair twice counts once.
+- Giving a bit changes no verdict and no found bit, moves no other machine's crash, and never sends a crash back among the bugs.
+- A crash is *set aside*, under its machine, if it's probable hardware. So is a local one whose pointer has a repair at its machine's found bit, if the shipped instruction would have raised no fault with that very repair. That pointer needn't look flipped.
+- A local crash is also set aside if its pointer has a repair at a bit that's given for its machine and doesn't meet the batch rule, and the shipped instruction would have raised no fault with at least one of its repairs. That pointer needn't look flipped either.
 - Every other crash is in the first of these bugs that fits: `in bit N of pointers`, by its lowest such bit, if it has widespread values and all come from the batch rule; `outside the code`, if its pc isn't at a word of the image; and `at offset X`, by its faulting instruction.
 - Bugs go by most different machines, and then most crashes. Ties go to offsets, rising, then bits, rising, then outside the code.
-- Machines follow, by most crashes set aside, and then lowest id. One with no crash set aside isn't listed, even if it has a stuck bit.
+- Machines follow, by most crashes set aside, and then lowest id. One with no crash set aside isn't listed, even if it has a stuck bit. A given machine needn't have any dumps.
+- A machine's heading lists its stuck bits, given or found, once each and rising. A given bit is listed even if no crash has it.
 - `verdicts` counts those that occur, in the order of `scan`'s totals.
 - A bug's `cause` takes the first software explanation in each crash's report, skipping the one for a widespread value. It shows the commonest, or on a tie the first in byte order.
 - `dump` lines name an entry's first `--names` crashes, in byte order. `--top` limits the bugs and, separately, the machines, and a list that's cut says how many more there are. The totals count everything. Either option below 1 is a bad command line.
-- The stuck bit, copies and refused are left out where there are none. Counts have thousands commas, and a singular noun for 1.
+- Stuck bits, copies and refused are left out where there are none. Counts have thousands commas, and a singular noun for 1.
