@@ -1,7 +1,7 @@
 // Some of a word's bits. A scan keeps one of these for each dump, where a list would slow it down.
 must not panic
 
-import ./repair { Bit }
+import ./repair { Bit, all_bits }
 
 pub type BitSet { mask: u32 = 0 }
 
@@ -9,6 +9,14 @@ pub fn BitSet.new() -> BitSet {
   claim every bit: Bit { not result.has(bit) }
 
   BitSet {}
+}
+
+pub fn BitSet.of(bits: [Bit]) -> BitSet {
+  claim every bit: Bit { result.has(bit) == bits.has(bit) }
+
+  var set = BitSet()
+  for bit in bits { set.add(bit) }
+  set
 }
 
 pub fn BitSet.add(edit self, bit: Bit) {
@@ -26,9 +34,11 @@ pub fn BitSet.is_empty(self) -> Bool {
   @mask == 0
 }
 
+pub fn BitSet.rising(self) -> List<Bit> { all_bits.filter(bit => @has(bit)) }
+
 test "a set has just the bits that were added" (bits: List<Bit>) {
-  var set = BitSet()
-  for bit in bits { set.add(bit) }
+  set = BitSet.of(bits)
   expect set.is_empty() == bits.is_empty()
-  for bit in repair.all_bits { expect set.has(bit) == bits.has(bit) }
+  for bit in all_bits { expect set.has(bit) == bits.has(bit) }
+  expect set.rising() == Set.of(bits).keys().sorted()
 }

@@ -1,4 +1,5 @@
 import random
+import ./bit_set { BitSet }
 import ./dump { MachineId }
 
 fn crash_in(place: Place, machine: u64) -> Placed {
@@ -11,7 +12,7 @@ fn crash_in(place: Place, machine: u64) -> Placed {
   }
 }
 
-fn aside(machine: u64) -> Place { :set_aside(MachineId(machine), none) }
+fn aside(machine: u64) -> Place { :set_aside(MachineId(machine), BitSet()) }
 
 test "entries go by kind, machines, crashes and then place, whatever the order of the crashes" (
   seed: u64,

@@ -1,4 +1,5 @@
 // Decides where each crash of a batch is counted: in a bug, or set aside under its machine.
+import ./bit_set { BitSet }
 import ./dump { MachineId }
 import ./evidence { Evidence }
 import ./fleet { Fleet, Symptom, Threshold, Widespread }
@@ -12,7 +13,7 @@ pub type Place =
   | at_offset(offset: u32)
   | in_bit(bit: Bit)
   | outside_code
-  | set_aside(machine: MachineId, stuck_bit: Bit?)
+  | set_aside(machine: MachineId, stuck: BitSet)
 
 // `cause` is what would explain the crash if it were a bug.
 pub data Placed { name: Text, machine: MachineId, verdict: Verdict, cause: Cause, place: Place }
@@ -140,7 +141,9 @@ fn place_of(dump: Evidence, finding: Finding, stuck_bit: Bit?, batch: ProofOnly<
   is_mended =
     stuck_bit is some(bit) and dump.site?.access is some(access) and access.mending_bits.has(bit)
   if finding.verdict == :probable_hardware or (finding.is_local and is_mended) {
-    return :set_aside(dump.machine, stuck_bit)
+    var stuck = BitSet()
+    if stuck_bit is some(bit) { stuck.add(bit) }
+    return :set_aside(dump.machine, stuck)
   }
 
   if finding.batch_bit is some(bit) { return :in_bit(bit) }

@@ -12,7 +12,7 @@ fn on_three_machines(case: Case) -> List<Case> {
 
 test "only probable hardware is set aside" {
   expect places([load_through(0x4100_0000), Case { damage: [(at_trap, 1)] }, load_through(0)])
-    == [:set_aside(MachineId(1), none), :at_offset(at_trap), :at_offset(at_load)]
+    == [:set_aside(MachineId(1), BitSet()), :at_offset(at_trap), :at_offset(at_load)]
 }
 
 test "a flip that many machines share is a bug" {

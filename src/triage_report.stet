@@ -1,6 +1,7 @@
 // Puts the ranked bugs and machines into words.
 import ./machine { hex }
 import ./ranking { Entry }
+import ./repair { Bit }
 import ./report
 import ./triage { Placed }
 import ./verdict { Verdict }
@@ -49,8 +50,15 @@ fn heading(entry: Entry) -> Text {
     :at_offset(offset) => "bug at offset {hex(offset)}: {counts}"
     :in_bit(bit) => "bug in bit {bit} of pointers: {counts}"
     :outside_code => "bug outside the code: {counts}"
-    :set_aside(id, none) => "machine {u64(id).hex(16)}: {crashes}"
-    :set_aside(id, some(bit)) => "machine {u64(id).hex(16)}: {crashes}, bit {bit} stuck"
+    :set_aside(id, stuck) => "machine {u64(id).hex(16)}: {crashes}{stuck_ending(stuck.rising())}"
+  }
+}
+
+fn stuck_ending(bits: [Bit]) -> Text {
+  match bits {
+    [] => ""
+    [bit] => ", bit {bit} stuck"
+    else => ", bits {bits.map(bit => "{bit}").join(", ")} stuck"
   }
 }
 

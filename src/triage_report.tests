@@ -1,3 +1,4 @@
+import ./bit_set { BitSet }
 import ./dump { MachineId }
 import ./triage { Place }
 
@@ -14,8 +15,8 @@ fn crash_in(place: Place, machine: Int) -> Placed {
 test "every count has thousands commas" {
   crashes = List.filled_by(1001, at => crash_in(:outside_code, at))
     + List.filled_by(1002, at => crash_in(:at_offset(u32(at * 4)), at))
-    + List.filled(1003, crash_in(:set_aside(MachineId(5), 0), 5))
-    + List.filled_by(1004, at => crash_in(:set_aside(MachineId(u64(at + 6)), none), at + 6))
+    + List.filled(1003, crash_in(:set_aside(MachineId(5), BitSet.of([0])), 5))
+    + List.filled_by(1004, at => crash_in(:set_aside(MachineId(u64(at + 6)), BitSet()), at + 6))
   expect text(ranking.rank(crashes), top: 1, names: 3, copies: 1007, refused: 1006).lines() == [
     "bug outside the code: 1,001 machines, 1,001 crashes",
     "  verdicts   1,001 inconclusive",
@@ -32,4 +33,10 @@ test "every count has thousands commas" {
     "and 1,004 more machines",
     "4,010 crashes: 2,003 in 1,003 bugs, 2,007 set aside on 1,005 machines; 1,007 copies; 1,006 more refused",
   ]
+}
+
+test "a machine's heading lists its stuck bits, rising" {
+  crash = crash_in(:set_aside(MachineId(5), BitSet.of([31, 9, 0, 10])), 5)
+  expect heading(ranking.rank([crash])[0])
+    == "machine 0000000000000005: 1 crash, bits 0, 9, 10, 31 stuck"
 }

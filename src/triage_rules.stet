@@ -64,8 +64,8 @@ pub spec fn is_the_place(place: Place, dumps: [Evidence], dump: Evidence, many: 
   if is_set_aside(dumps, dump, many) != (place is :set_aside(_, _)) { return false }
   is_in_a_bit = any bit: Bit { is_in_bit(dumps, dump, many, bit) }
   match place {
-    :set_aside(machine, stuck_bit) => machine == dump.machine
-      and every bit: Bit { (stuck_bit == bit) == is_stuck(dumps, many, machine, bit) }
+    :set_aside(machine, stuck) => machine == dump.machine
+      and every bit: Bit { stuck.has(bit) == is_stuck(dumps, many, machine, bit) }
     :in_bit(bit) => is_in_bit(dumps, dump, many, bit)
     :outside_code => not is_in_a_bit and dump.site is none
     :at_offset(offset) => not is_in_a_bit and dump.site?.offset == offset
