@@ -291,7 +291,7 @@ pub fn Fleet.widespread_in(self, dump: Evidence) -> List<Widespread> {
     .map(symptom => Widespread { symptom, machines: @symptoms.count(symptom) })
 }
 
-fn Fleet.is_widespread(self, symptom: Symptom) -> Bool {
+pub fn Fleet.is_widespread(self, symptom: Symptom) -> Bool {
   claim result == is_shared(symptom, @dumps, @many)
 
   machines = @symptoms.count(symptom)

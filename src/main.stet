@@ -1,5 +1,5 @@
 // flipscreen scan IMAGE DUMP... [--many N] [--brief]
-// flipscreen triage IMAGE DUMP... [--many N] [--top N] [--names N]
+// flipscreen triage IMAGE DUMP... [--many N] [--top N] [--names N] [--stuck MACHINE:BIT]...
 // flipscreen sample --out FOLDER [--dumps N] [--pages N] [--seed N]
 //
 // Exits with 1 if a dump was refused, and with 2 if the command couldn't be carried out at all.
@@ -7,6 +7,7 @@ import cli
 import io
 import random
 import ./fleet { Threshold }
+import ./given_bits { GivenBit }
 import ./image_file
 import ./ranking
 import ./sample
@@ -31,6 +32,8 @@ data TriageOptions {
   many: Threshold = 3,  // blame software for a bad value that N machines share
   top: Limit = 20,      // list at most N bugs, and N machines
   names: Limit = 1,     // name at most N dumps for each
+  // set aside the crashes of a known stuck bit, as in 0000000000000005:9 (16 hex digits, 0 to 31)
+  stuck: List<GivenBit>,
 }
 
 data SampleOptions {
@@ -42,7 +45,11 @@ data SampleOptions {
 
 Command is cli.Cli
 ScanOptions is cli.Cli { many as "--many N" }
-TriageOptions is cli.Cli { many as "--many N", top as "--top N", names as "--names N" }
+
+TriageOptions is cli.Cli {
+  many as "--many N", top as "--top N", names as "--names N", stuck as "--stuck MACHINE:BIT"
+}
+
 SampleOptions is cli.Cli { out as "--out FOLDER" }
 
 fn scan(image_path: Path, dump_paths: [Path], options: ScanOptions) -> u8 {
@@ -72,7 +79,7 @@ fn run_triage(image_path: Path, dump_paths: [Path], options: TriageOptions) -> u
     print_refusal(refusal)
   }
 
-  entries = ranking.rank(triage.place_all(batch.names, batch.dumps, options.many))
+  entries = ranking.rank(triage.place_all(batch.names, batch.dumps, options.many, options.stuck))
   Console.print(
     triage_report.text(entries, options.top, options.names, batch.copies, batch.refusals.size)
   )

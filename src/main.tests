@@ -532,6 +532,9 @@ test "triage exits with 2 for a bad image or command line" with scenarios {
       ("app in --top 0", "top"),
       ("app in --names 0", "names"),
       ("app in --many 1", "many"),
+      ("app in --stuck 0000000000000005:32", "stuck"),
+      ("app in --stuck 5:9", "stuck"),
+      ("app in --stuck", "stuck"),
       ("app", "DUMP"),
       ("in/1.dump in", "wrong kind of file"),
     ] {
@@ -676,6 +679,154 @@ test "a machine with a stuck bit isn't listed if it has no crash set aside" with
     lines = triage_lines("d")
     expect lines.last() == "3 crashes: 3 in 3 bugs, 0 set aside on 0 machines"
     expect not lines.any(line => line.starts_with("machine"))
+  })
+}
+
+fn stuck(machine: u64, bit: Int) -> Text { "--stuck {machine.hex(16)}:{bit}" }
+
+test "given bits set aside their own machine's crashes, however few" with scenarios {
+  with_triaged_program(() => {
+    write_flip("d/near", 5, at: 0, tab: 0x4021_0000, bit: 9)
+    write_flip_onto("d/onto-freed", at: 4, tab: 0x4022_0000, bit: 9, is_freed: true)
+    write_flip_onto("d/onto-timer", at: 4, tab: 0x4023_0000, bit: 9)
+    write_flip("d/other-bit", 5, at: 8, tab: 0x4024_0000, bit: 10)
+    patched = Case { ..load_on(5, 12, 0x4025_0200), damage: [(256, 3)] }
+    write_crash("d/patched", patched, [tab_at(0x4025_0000)])
+    write_crash("d/trap", Case { at: at_late_trap, machine: 5 })
+    write_flip("d/other-machine", 6, at: 0, tab: 0x4026_0000, bit: 9)
+    real_bugs: List<Text> = [
+      "bug at offset 0x0000000c: 1 machine, 1 crash",
+      "  verdicts   1 probable software",
+      "  cause      a hook, a debugger or a stray write overwrote the code (1 of 1)",
+      "  dump       d/patched.dump",
+      "bug at offset 0x00000040: 1 machine, 1 crash",
+      "  verdicts   1 probable software",
+      "  cause      the program failed one of its own checks (1 of 1)",
+      "  dump       d/trap.dump",
+    ]
+    expect triage_lines("d --stuck 0000000000000005:9")
+      == [
+        "bug at offset 0x00000000: 1 machine, 1 crash",
+        "  verdicts   1 possible hardware",
+        "  cause      the program worked out an address wrongly, or overran an object (1 of 1)",
+        "  dump       d/other-machine.dump",
+        "bug at offset 0x00000008: 1 machine, 1 crash",
+        "  verdicts   1 possible hardware",
+        "  cause      the program worked out an address wrongly, or overran an object (1 of 1)",
+        "  dump       d/other-bit.dump",
+      ]
+        + real_bugs
+        + [
+          "machine 0000000000000005: 3 crashes, bit 9 stuck",
+          "  verdicts   1 possible hardware, 2 probable software",
+          "  dump       d/near.dump",
+          "7 crashes: 4 in 4 bugs, 3 set aside on 1 machine",
+        ]
+
+    options = [stuck(5, 10), stuck(6, 9), stuck(5, 9), stuck(5, 10), stuck(u64.max_value(), 31)]
+    expect triage_lines("d {options.join(" ")}")
+      == real_bugs + [
+        "machine 0000000000000005: 4 crashes, bits 9, 10 stuck",
+        "  verdicts   2 possible hardware, 2 probable software",
+        "  dump       d/near.dump",
+        "machine 0000000000000006: 1 crash, bit 9 stuck",
+        "  verdicts   1 possible hardware",
+        "  dump       d/other-machine.dump",
+        "7 crashes: 2 in 2 bugs, 5 set aside on 2 machines",
+      ]
+  })
+}
+
+test "a given bit is added to the one that's found" with scenarios {
+  with_triaged_program(() => {
+    for load in 1..=3 {
+      write_flip("d/ten-{load}", 5, u32(load * 4), u32(0x4020_0000 + load * 0x1_0000), bit: 10)
+    }
+
+    write_flip("d/zero", 5, at: 16, tab: 0x4024_0000, bit: 0)
+    expect triage_lines("d {stuck(5, 0)}") == [
+      "machine 0000000000000005: 4 crashes, bits 0, 10 stuck",
+      "  verdicts   4 possible hardware",
+      "  dump       d/ten-1.dump",
+      "4 crashes: 0 in 0 bugs, 4 set aside on 1 machine",
+    ]
+    expect triage_lines("d {stuck(5, 10)}") == [
+      "bug at offset 0x00000010: 1 machine, 1 crash",
+      "  verdicts   1 possible hardware",
+      "  cause      the program worked out an address wrongly, or overran an object (1 of 1)",
+      "  dump       d/zero.dump",
+      "machine 0000000000000005: 3 crashes, bit 10 stuck",
+      "  verdicts   3 possible hardware",
+      "  dump       d/ten-1.dump",
+      "4 crashes: 1 in 1 bug, 3 set aside on 1 machine",
+    ]
+  })
+}
+
+test "a given bit that no crash has is listed, if its machine is" with scenarios {
+  with_triaged_program(() => {
+    write_flip("e/far", 0x7a, at: 0, tab: 0x4025_0000, bit: 26)
+    write_crash("e/null", load_on(6, 8, 0))
+    expect triage_lines("e --stuck 000000000000007A:3 {stuck(6, 9)}") == [
+      "bug at offset 0x00000008: 1 machine, 1 crash",
+      "  verdicts   1 probable software",
+      "  cause      the program used null, or a small number, as a pointer (1 of 1)",
+      "  dump       e/null.dump",
+      "machine 000000000000007a: 1 crash, bit 3 stuck",
+      "  verdicts   1 probable hardware",
+      "  dump       e/far.dump",
+      "2 crashes: 1 in 1 bug, 1 set aside on 1 machine",
+    ]
+  })
+}
+
+test "a given bit doesn't hide a widespread value" with scenarios {
+  with_triaged_program(() => {
+    for id in 5..=7 {
+      write_flip("d/{id}", u64(id), u32(id * 4), tab: live_tab, bit: 9)
+    }
+
+    expect triage_lines("d {stuck(5, 9)}") == triage_lines("d")
+    expect triage_lines("d {stuck(5, 9)} --many 4").last()
+      == "3 crashes: 2 in 2 bugs, 1 set aside on 1 machine"
+  })
+}
+
+test "a given bit isn't blamed while it's wrong all over the batch" with scenarios {
+  with_triaged_program(() => {
+    for id in 1..=10 {
+      write_flip("d/{id}", u64(id), u32(id * 4), tab: u32(0x4020_0000 + id * 0x1_0000), bit: 9)
+    }
+
+    // This pointer doesn't look flipped, so it has no widespread value of its own.
+    write_flip_onto("d/onto-freed", at: 0, tab: live_tab, bit: 9, is_freed: true)
+    expect triage_lines("d {stuck(5, 9)}") == triage_lines("d")
+    expect triage_lines("d {stuck(5, 9)} --many 11").last()
+      == "11 crashes: 9 in 9 bugs, 2 set aside on 1 machine"
+
+    write_flip("d/other-bit", 5, at: 0, tab: live_tab, bit: 10)
+    expect triage_lines("d {stuck(5, 9)} {stuck(5, 10)}")
+      .has("machine 0000000000000005: 1 crash, bits 9, 10 stuck")
+  })
+}
+
+test "a given bit needs one of the pointer's repairs to let the instruction run" with scenarios {
+  with_triaged_program(() => {
+    overrun = Case { ..load_on(5, at_overrun, 0x4000_0200), fault: :bad_access(0x4000_0240) }
+    write_crash("none", overrun, [tab_at(live_tab)])
+    expect triage_lines("none.dump {stuck(5, 9)}") == triage_lines("none.dump")
+
+    write_crash("other", overrun, [tab_at(live_tab), tab_at(0x4000_0600, size: 128)])
+    expect triage_lines("other.dump {stuck(5, 9)}")[0]
+      == "machine 0000000000000005: 1 crash, bit 9 stuck"
+  })
+}
+
+test "only triage takes --stuck" with scenarios {
+  with_three_dumps(() => {
+    expect run_command("triage --help").stdout.contains("--stuck MACHINE:BIT")
+    run = run_command("scan app in {stuck(5, 9)}")
+    expect run.exit_code == 2 and run.stdout == "" and run.stderr.contains("stuck")
   })
 }
 

@@ -1,8 +1,9 @@
 // Decides where each crash of a batch is counted: in a bug, or set aside under its machine.
 import ./bit_set { BitSet }
 import ./dump { MachineId }
-import ./evidence { Evidence }
+import ./evidence { Access, Evidence }
 import ./fleet { Fleet, Symptom, Threshold, Widespread }
+import ./given_bits { GivenBit }
 import ./repair { Bit }
 import ./screening { has_widespread_value, verdict_among }
 import ./stuck_bits { Flip }
@@ -18,7 +19,12 @@ pub type Place =
 // `cause` is what would explain the crash if it were a bug.
 pub data Placed { name: Text, machine: MachineId, verdict: Verdict, cause: Cause, place: Place }
 
-pub fn place_all(names: [Text], dumps: [Evidence], many: Threshold) -> List<Placed> {
+pub fn place_all(
+  names: [Text],
+  dumps: [Evidence],
+  many: Threshold,
+  given: [GivenBit],
+) -> List<Placed> {
   require names.size == dumps.size
 
   // Each dump is placed once, by NOTES.md's rules, and keeps the verdict that a scan would give it.
@@ -30,13 +36,14 @@ pub fn place_all(names: [Text], dumps: [Evidence], many: Threshold) -> List<Plac
   }
 
   claim every at, placed in result {
-    triage_rules.is_the_place(placed.place, dumps, dumps[at], many)
+    triage_rules.is_the_place(placed.place, dumps, dumps[at], many, given)
   }
 
   machines = Fleet.of(dumps, many)
   findings = dumps.map(dump => Finding.of(dump, machines))
   flips = local_flips(dumps, findings)
-  stuck = stuck_bits.find(flips)
+  found = stuck_bits.find(flips)
+  given_on = given_bits.by_machine(given)
 
   prove every machine: MachineId {
     every bit: Bit {
@@ -46,13 +53,20 @@ pub fn place_all(names: [Text], dumps: [Evidence], many: Threshold) -> List<Plac
     stuck_bits.only_the_set_matters(flips, triage_rules.local_flips(dumps, many))
   }
 
-  batch: ProofOnly<Fleet> = proof_only(machines)
+  all_given: ProofOnly<List<GivenBit>> = proof_only(given)
   List.filled_by(dumps.size, at => Placed {
     name: names[at],
     machine: dumps[at].machine,
     verdict: findings[at].verdict,
     cause: findings[at].cause,
-    place: place_of(dumps[at], findings[at], stuck.get(dumps[at].machine), batch),
+    place: place_of(
+      dumps[at],
+      findings[at],
+      found.get(dumps[at].machine),
+      given_on.get(dumps[at].machine) else BitSet(),
+      machines,
+      all_given,
+    ),
   })
 }
 
@@ -130,23 +144,42 @@ fn local_flips(dumps: [Evidence], findings: [Finding]) -> List<Flip> {
   flips
 }
 
-fn place_of(dump: Evidence, finding: Finding, stuck_bit: Bit?, batch: ProofOnly<Fleet>) -> Place {
+// `found` and `given` are the stuck bits of the dump's own machine.
+fn place_of(
+  dump: Evidence,
+  finding: Finding,
+  found: Bit?,
+  given: BitSet,
+  batch: Fleet,
+  all_given: ProofOnly<List<GivenBit>>,
+) -> Place {
   proved require is_the_finding(finding, batch.dumps, dump, batch.many)
   proved require every bit: Bit {
-    (stuck_bit == bit) == triage_rules.is_stuck(batch.dumps, batch.many, dump.machine, bit)
+    (found == bit) == triage_rules.is_stuck(batch.dumps, batch.many, dump.machine, bit)
+      and given.has(bit) == all_given.has(GivenBit { machine: dump.machine, bit })
   }
 
-  claim triage_rules.is_the_place(result, batch.dumps, dump, batch.many)
+  claim triage_rules.is_the_place(result, batch.dumps, dump, batch.many, all_given)
 
-  is_mended =
-    stuck_bit is some(bit) and dump.site?.access is some(access) and access.mending_bits.has(bit)
-  if finding.verdict == :probable_hardware or (finding.is_local and is_mended) {
-    var stuck = BitSet()
-    if stuck_bit is some(bit) { stuck.add(bit) }
+  is_explained = dump.site?.access is some(access)
+    and ((found is some(bit) and access.mending_bits.has(bit))
+      or fits_given_bit(access, given, batch))
+  if finding.verdict == :probable_hardware or (finding.is_local and is_explained) {
+    var stuck = given
+    if found is some(bit) { stuck.add(bit) }
     return :set_aside(dump.machine, stuck)
   }
 
   if finding.batch_bit is some(bit) { return :in_bit(bit) }
   site = dump.site else return :outside_code
   :at_offset(site.offset)
+}
+
+// Even a given bit can't hide a crash that would have happened anyway, or be blamed when it's wrong
+// all over the batch. A pointer that doesn't look flipped can have such a bit and still be local.
+fn fits_given_bit(access: Access, given: BitSet, batch: Fleet) -> Bool {
+  access.runs_if_repaired()
+    and access.pointer.repairs.any(
+      repair => given.has(repair.bit) and not batch.is_widespread(:batch_bit(repair.bit))
+    )
 }

@@ -1,7 +1,7 @@
 import ./fixtures { Case, at_load, at_trap, freed_tab, load_through }
 
 fn placed(cases: [Case]) -> List<Placed> {
-  place_all(cases.map(_ => "a.dump"), cases.map(case => case.evidence()), 3)
+  place_all(cases.map(_ => "a.dump"), cases.map(case => case.evidence()), 3, given: [])
 }
 
 fn places(cases: [Case]) -> List<Place> { placed(cases).map(crash => crash.place) }

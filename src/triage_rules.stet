@@ -4,6 +4,7 @@ import ./different
 import ./dump { Dump, MachineId }
 import ./evidence { Evidence }
 import ./fleet { Symptom }
+import ./given_bits { GivenBit }
 import ./image { Image }
 import ./repair { Bit, all_bits }
 import ./screening { has_widespread_value, verdict_among }
@@ -36,17 +37,27 @@ spec fn flips_of(dump: Evidence) -> [Flip] {
     .map(bit => Flip { machine: dump.machine, offset: site.offset, bit })
 }
 
+// Whether the bit is found stuck, from the dumps alone.
 pub spec fn is_stuck(dumps: [Evidence], many: Int, machine: MachineId, bit: Bit) -> Bool {
   stuck_bits.is_stuck(local_flips(dumps, many), machine, bit)
 }
 
-pub spec fn is_set_aside(dumps: [Evidence], dump: Evidence, many: Int) -> Bool {
+spec fn fits_given_bit(dumps: [Evidence], dump: Evidence, many: Int, given: [GivenBit]) -> Bool {
+  access = dump.site?.access else return false
+  would_have_run = any bit: Bit { access.mending_bits.has(bit) }
+  would_have_run and any repair in access.pointer.repairs {
+    given.has(GivenBit { machine: dump.machine, bit: repair.bit })
+      and not fleet.is_shared(:batch_bit(repair.bit), dumps, many)
+  }
+}
+
+pub spec fn is_set_aside(dumps: [Evidence], dump: Evidence, many: Int, given: [GivenBit]) -> Bool {
   is_mended = dump.site?.access is some(access) and any bit: Bit {
     is_stuck(dumps, many, dump.machine, bit) and access.mending_bits.has(bit)
   }
 
   verdict_among(dumps, dump, many) == :probable_hardware
-    or (is_local(dumps, dump, many) and is_mended)
+    or (is_local(dumps, dump, many) and (is_mended or fits_given_bit(dumps, dump, many, given)))
 }
 
 // Whether all the dump's widespread values come from the batch rule, and this is their lowest bit.
@@ -60,30 +71,40 @@ pub spec fn is_in_bit(dumps: [Evidence], dump: Evidence, many: Int, bit: Bit) ->
     }
 }
 
-pub spec fn is_the_place(place: Place, dumps: [Evidence], dump: Evidence, many: Int) -> Bool {
-  if is_set_aside(dumps, dump, many) != (place is :set_aside(_, _)) { return false }
+pub spec fn is_the_place(
+  place: Place,
+  dumps: [Evidence],
+  dump: Evidence,
+  many: Int,
+  given: [GivenBit],
+) -> Bool {
+  if is_set_aside(dumps, dump, many, given) != (place is :set_aside(_, _)) { return false }
   is_in_a_bit = any bit: Bit { is_in_bit(dumps, dump, many, bit) }
   match place {
-    :set_aside(machine, stuck) => machine == dump.machine
-      and every bit: Bit { stuck.has(bit) == is_stuck(dumps, many, machine, bit) }
+    :set_aside(machine, stuck) => machine == dump.machine and every bit: Bit {
+      stuck.has(bit)
+        == (is_stuck(dumps, many, machine, bit) or given.has(GivenBit { machine, bit }))
+    }
     :in_bit(bit) => is_in_bit(dumps, dump, many, bit)
     :outside_code => not is_in_a_bit and dump.site is none
     :at_offset(offset) => not is_in_a_bit and dump.site?.offset == offset
   }
 }
 
-// Whatever else is in the batch, a crash is set aside only if it has no widespread value, and a
-// healthy machine would have got past that instruction: as it was shipped, or with one of its
-// pointer's repairs.
+// Whatever else is in the batch, and whichever bits are given, a crash is set aside only if it has
+// no widespread value, and a healthy machine would have got past that instruction: as it was
+// shipped, or with one of its pointer's repairs.
 pub proof fn a_bug_is_never_set_aside(
   dump: Dump,
   image: Image,
   found: Evidence,
   dumps: [Evidence],
   many: fleet.Threshold,
+  given: [GivenBit],
   place: Place,
 ) {
-  require evidence.is_the_site(found.site, dump, image), is_the_place(place, dumps, found, many)
+  require evidence.is_the_site(found.site, dump, image),
+    is_the_place(place, dumps, found, many, given)
 
   claim if place is :set_aside(_, _) {
     not has_widespread_value(dumps, found, many)
@@ -94,7 +115,7 @@ pub proof fn a_bug_is_never_set_aside(
   screening.only_a_flip_that_mattered_is_set_aside(dump, image, found, dumps, many)
 }
 
-// A bit that the batch rule blames on software isn't called stuck, on any machine.
+// A bit that the batch rule blames on software isn't found stuck, on any machine.
 pub proof fn a_bit_all_over_the_batch_is_never_stuck(
   dumps: [Evidence],
   many: Int,
@@ -112,11 +133,12 @@ pub proof fn order_and_copies_change_nothing(
   b: [Evidence],
   dump: Evidence,
   many: Int,
+  given: [GivenBit],
   in_a: Place,
   in_b: Place,
 ) {
   require every each in a { b.has(each) }, every each in b { a.has(each) }
-  require is_the_place(in_a, a, dump, many), is_the_place(in_b, b, dump, many)
+  require is_the_place(in_a, a, dump, many, given), is_the_place(in_b, b, dump, many, given)
 
   claim verdict_among(a, dump, many) == verdict_among(b, dump, many)
   claim in_a == in_b
@@ -127,7 +149,7 @@ pub proof fn order_and_copies_change_nothing(
     is_stuck(a, many, dump.machine, bit) == is_stuck(b, many, dump.machine, bit)
   }
 
-  prove is_set_aside(a, dump, many) == is_set_aside(b, dump, many)
+  prove is_set_aside(a, dump, many, given) == is_set_aside(b, dump, many, given)
   prove every bit: Bit {
     is_in_bit(a, dump, many, bit) == is_in_bit(b, dump, many, bit)
   }
