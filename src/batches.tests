@@ -61,7 +61,8 @@ pub fn draw(seed: u64) -> Batch {
   Batch { many: 2 + rng.below(if mix == :varied { 3 } else { 1 }), crashes }
 }
 
-// Adds up to three machines that keep spoiling a few bits, at any access site.
+// Adds up to three machines that keep spoiling a few bits, at any access site. Some batches also
+// get a bug that spoils one bit on many machines.
 pub fn draw_with_failing_machines(seed: u64) -> Batch {
   var batch = draw(seed), rng = random.stream(seed, 1)
   image = program()
@@ -70,6 +71,12 @@ pub fn draw_with_failing_machines(seed: u64) -> Batch {
     bits = List.filled_by(1 + rng.below(2), _ => pick([9, 10, 11, 20], edit rng))
     for _ in 0..4 + rng.below(12) {
       batch.crashes.push(draw_spoiled_pointer(image, machine, pick(bits, edit rng), edit rng))
+    }
+  }
+
+  if rng.below(8) == 0 {
+    for _ in 0..20 {
+      batch.crashes.push(draw_spoiled_pointer(image, rng.next(), 21, edit rng))
     }
   }
 

@@ -837,8 +837,24 @@ fn software_explanation(report: Str) -> Text {
     else panic("the report has no software explanation")
 }
 
-// Triages a drawn batch, with some copies and in two orders, and returns the model's answer.
-fn triage_like_the_model(seed: u64) -> triage_model.Answer {
+// Draws stuck bits to give, some twice. Most are at a repair of one of their machine's crashes.
+fn draw_given(uploads: [Upload], edit rng: random.Rng) -> List<(u64, Int)> {
+  var given: List<(u64, Int)> = [(rng.next(), rng.below(32))]
+  for upload in uploads {
+    reading = upload.reading
+    for bit in reading.repair_bits {
+      if rng.below(2) == 0 { given.push((reading.machine, bit)) }
+    }
+
+    if rng.below(8) == 0 { given.push((reading.machine, rng.below(32))) }
+  }
+
+  given
+}
+
+// Triages a drawn batch, with some copies and in two orders, without given bits and then with them.
+// Returns the model's two answers.
+fn triage_like_the_model(seed: u64) -> (triage_model.Answer, triage_model.Answer) {
   image = batches.program()
   batch = batches.draw_with_failing_machines(seed)
   var rng = random.stream(seed, 2), crashes = copy batch.crashes
@@ -865,7 +881,13 @@ fn triage_like_the_model(seed: u64) -> triage_model.Answer {
   expect triage_lines("{seed} {options}") == answer.lines
   rng.shuffle(edit names)
   expect triage_lines("{names.join(" ")} {options}") == answer.lines
-  answer
+
+  given = draw_given(uploads, edit rng)
+  informed = triage_model.triage(uploads, batch.many, top, most_names, given)
+  flags = given.map(((machine, bit)) => stuck(machine, bit))
+  expect triage_lines("{seed} {options} {flags.join(" ")}") == informed.lines
+  expect triage_lines("{flags.reversed().join(" ")} {names.join(" ")} {options}") == informed.lines
+  (answer, informed)
 }
 
 test "triage matches the plain model, whatever the order of the dumps" (seed: u64) with scenarios {
@@ -877,15 +899,15 @@ test "drawn batches reach each kind of entry, and each side of the rules on stuc
     with scenarios {
   set_time_limit(120s)
   scenarios.run(main, autostart: false, () => {
-    answers = List.filled_by(120, seed => triage_like_the_model(u64(seed)))
+    pairs = List.filled_by(120, seed => triage_like_the_model(u64(seed)))
+    answers = pairs.map(pair => pair.0)
     for words in [
       "at offset", "in bit", "outside the code", "stuck", "more bug", "more machine", "cop",
     ] {
       expect answers.count(answer => answer.lines.any(line => line.contains(words))) >= 5
     }
 
-    for turn in triage_model.Turn.all {
-      expect answers.count(answer => answer.turns.has(turn)) >= 5
-    }
+    // Giving bits leaves the turns of the found ones as they were.
+    for turn in triage_model.Turn.all { expect pairs.count(pair => pair.1.turns.has(turn)) >= 5 }
   })
 }

@@ -44,7 +44,7 @@ pub type Reading {
   stop: Stop = :strayed,
   pointer: Int,
   place: Place? = none,
-  repair_bits: List<Int> = [],
+  pub readonly repair_bits: List<Int> = [],
   runs_as_shipped: Bool = false,
   pub readonly bits_that_run: List<Int> = [],
 }

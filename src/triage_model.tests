@@ -6,7 +6,19 @@ import ./model { Outcome, Reading }
 pub data Upload { name: Text, file: List<u8>, reading: Reading, explanation: Text }
 
 // The turns that the rules on stuck bits can take, so that a test can tell that each was tried.
-pub type Turn = bits_tied | did_not_look_flipped | was_widespread | was_patched | would_not_run
+pub type Turn =
+  | bits_tied
+  | did_not_look_flipped
+  | was_widespread
+  | was_patched
+  | would_not_run
+  | given_looked_flipped
+  | given_did_not_look_flipped
+  | given_ran_with_another_repair
+  | given_was_widespread
+  | given_was_patched
+  | given_was_all_over
+  | given_would_not_run
 
 pub data Answer { lines: List<Text>, turns: List<Turn> }
 
@@ -29,16 +41,46 @@ fn stuck_bits(machine: u64, crashes: [Crash]) -> List<Int> {
     .filter(bit => offsets[bit].size >= 3 and offsets.all(other => other.size <= offsets[bit].size))
 }
 
+// Whether the batch rule holds for a bit.
+fn is_all_over(bit: Int, crashes: [Crash], many: Int) -> Bool {
+  counts = List.filled_by(32, each => {
+    alike = crashes.filter(crash => crash.upload.reading.flipped_bits().has(each))
+    Set.of(alike.map(crash => crash.machine())).size
+  })
+
+  counts[bit] >= 10 and counts[bit] >= many and counts[bit] >= 3 * counts.sorted().reversed()[8]
+}
+
+// What a given bit makes of a crash whose pointer has a repair there.
+fn turn_for_given(bit: Int, crash: Crash, crashes: [Crash], many: Int) -> Turn {
+  reading = crash.upload.reading
+  if crash.outcome.row == :patched_code { return :given_was_patched }
+  if crash.outcome.row == :shared_value { return :given_was_widespread }
+  if reading.bits_that_run.is_empty() { return :given_would_not_run }
+  if is_all_over(bit, crashes, many) { return :given_was_all_over }
+  if not reading.bits_that_run.has(bit) { return :given_ran_with_another_repair }
+  if reading.flipped_bits().is_empty() {
+    :given_did_not_look_flipped
+  } else {
+    :given_looked_flipped
+  }
+}
+
 // A heading without its counts. Within bugs, and within machines, ties go by `tie`.
 data Title { text: Text, tie: Text, ending: Text = "" }
 
-fn title_of(crash: Crash, crashes: [Crash], edit turns: List<Turn>) -> Title {
+fn title_of(
+  crash: Crash,
+  crashes: [Crash],
+  many: Int,
+  given: [(u64, Int)],
+  edit turns: List<Turn>,
+) -> Title {
   reading = crash.upload.reading
-  var is_set_aside = crash.outcome.row.verdict == "probable hardware", ending = ""
+  var is_set_aside = crash.outcome.row.verdict == "probable hardware"
   stuck = stuck_bits(crash.machine(), crashes)
   if stuck.size > 1 { turns.push(:bits_tied) }
   if stuck.first() is some(bit) {
-    ending = ", bit {bit} stuck"
     if not reading.bits_that_run.has(bit) {
       if reading.flipped_bits().has(bit) { turns.push(:would_not_run) }
     } else if crash.is_local() {
@@ -49,6 +91,21 @@ fn title_of(crash: Crash, crashes: [Crash], edit turns: List<Turn>) -> Title {
     }
   }
 
+  var listed = List<Text>()
+  for bit in 0..32 {
+    is_given = given.has((crash.machine(), bit))
+    if is_given or stuck.first() == bit { listed.push("{bit}") }
+    if not is_given or not reading.repair_bits.has(bit) { continue }
+    turn = turn_for_given(bit, crash, crashes, many)
+    turns.push(turn)
+    if turn is :given_looked_flipped | :given_did_not_look_flipped
+        | :given_ran_with_another_repair {
+      is_set_aside = true
+    }
+  }
+
+  noun = if listed.size == 1 { "bit" } else { "bits" }
+  ending = if listed.is_empty() { "" } else { ", {noun} {listed.join(", ")} stuck" }
   id = crash.machine().hex(16)
   if is_set_aside { return Title { text: "machine {id}", tie: id, ending } }
 
@@ -112,7 +169,14 @@ fn Group.lines(self, most_names: Int) -> List<Text> {
   lines
 }
 
-pub fn triage(uploads: [Upload], many: Int, top: Int, most_names: Int) -> Answer {
+// Each of `given` is a machine and its stuck bit.
+pub fn triage(
+  uploads: [Upload],
+  many: Int,
+  top: Int,
+  most_names: Int,
+  given: [(u64, Int)] = [],
+) -> Answer {
   kept = uploads.filter(
     upload => not uploads.any(other => other.file == upload.file and other.name < upload.name)
   )
@@ -121,7 +185,7 @@ pub fn triage(uploads: [Upload], many: Int, top: Int, most_names: Int) -> Answer
 
   var groups = List<Group>(), turns = List<Turn>()
   for crash in crashes {
-    title = title_of(crash, crashes, edit turns)
+    title = title_of(crash, crashes, many, given, edit turns)
     match groups.find_where(group => group.title == title) {
       some(at) => groups[at].crashes.push(crash)
       none => groups.push(Group { title, crashes: [crash] })
