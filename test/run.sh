@@ -61,6 +61,18 @@ test "$(grep -c '^machine ' out)" = "$hardware"
 test "$(grep -c '^  dump ' out)" = 20000
 test "$(grep '^  dump ' out | sort -u | grep -c .)" = 20000
 
+# A bit may be given for each of those machines. With no value widespread, giving the bit of a
+# pointer's repair sets that crash aside, along with those that are probable hardware.
+expect_exit 0 "$PROGRAM" scan night/app.image night --many 20001
+given=$(awk '$1 == "machine" { id = $2; bit = 0 }
+  $1 == "repair" && /a live/ { bit = $4 }
+  $1 == "code" { print "--stuck=" id ":" bit }' out)
+explained=$(awk -v RS= '/dump: probable hardware|repair [^(]*\(a live/' out | grep -c '^night/')
+expect_exit 0 "$PROGRAM" triage night/app.image night --many 20001 --top 20000 --names 20000 $given
+expect_text out '20,000 crashes: '
+test "$(grep -c '^machine .* stuck$' out)" = "$explained"
+test "$(grep -c '^  dump ' out)" = 20000
+
 # A pipe can be read only once, and what comes through it can still be a copy.
 cat wide/*.dump | expect_exit 0 "$PROGRAM" triage wide/app.image wide /dev/stdin
 expect_text out '  dump       /dev/stdin'
