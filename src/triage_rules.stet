@@ -1,5 +1,6 @@
 // NOTES.md's rules on where a crash is counted, for the claims of triage.stet, and what follows
 // from them.
+import ./bit_set
 import ./different
 import ./dump { Dump, MachineId }
 import ./evidence { Evidence }
@@ -152,5 +153,9 @@ pub proof fn order_and_copies_change_nothing(
   prove is_set_aside(a, dump, many, given) == is_set_aside(b, dump, many, given)
   prove every bit: Bit {
     is_in_bit(a, dump, many, bit) == is_in_bit(b, dump, many, bit)
+  }
+
+  if in_a is :set_aside(_, stuck_a) and in_b is :set_aside(_, stuck_b) {
+    bit_set.same_bits(stuck_a, stuck_b)
   }
 }
