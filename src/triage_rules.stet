@@ -127,6 +127,54 @@ pub proof fn a_bit_all_over_the_batch_is_never_stuck(
   claim not is_stuck(dumps, many, machine, bit)
 }
 
+// Nor does giving such a bit, for any machine, set a crash aside.
+pub proof fn a_bit_all_over_the_batch_is_never_blamed(
+  dumps: [Evidence],
+  dump: Evidence,
+  many: Int,
+  given: [GivenBit],
+  extra: GivenBit,
+) {
+  require fleet.is_shared(:batch_bit(extra.bit), dumps, many)
+  claim is_set_aside(dumps, dump, many, given + [extra]) == is_set_aside(dumps, dump, many, given)
+}
+
+// Whichever bits are given, a crash whose code was patched stays in its bug.
+pub proof fn patched_code_is_never_set_aside(
+  dumps: [Evidence],
+  dump: Evidence,
+  many: Int,
+  given: [GivenBit],
+  place: Place,
+) {
+  require is_the_place(place, dumps, dump, many, given), verdict.has_patched_code(dump)
+  claim place is not :set_aside(_, _)
+}
+
+// Giving more bits never sends a crash back among the bugs, or from one bug to another. It changes
+// nothing for a crash whose own machine has no new bit, so order and repeats don't matter either.
+pub proof fn more_bits_only_set_their_own_crashes_aside(
+  dumps: [Evidence],
+  dump: Evidence,
+  many: Int,
+  fewer: [GivenBit],
+  more: [GivenBit],
+  was: Place,
+  now: Place,
+) {
+  require every each in fewer { more.has(each) }
+  require is_the_place(was, dumps, dump, many, fewer), is_the_place(now, dumps, dump, many, more)
+
+  claim now == was or (now is :set_aside(machine, _) and machine == dump.machine)
+  claim if more.all(each => each.machine != dump.machine or fewer.has(each)) { now == was }
+
+  if was is :set_aside(_, before) and now is :set_aside(_, after) {
+    if more.all(each => each.machine != dump.machine or fewer.has(each)) {
+      bit_set.same_bits(before, after)
+    }
+  }
+}
+
 // A crash has the same verdict and the same place in any two batches that hold the same dumps,
 // whatever their order, and however often each is repeated.
 pub proof fn order_and_copies_change_nothing(
