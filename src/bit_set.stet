@@ -39,10 +39,6 @@ pub fn BitSet.rising(self) -> List<Bit> { all_bits.filter(bit => @has(bit)) }
 pub proof fn same_bits(a: BitSet, b: BitSet) {
   require every bit: Bit { a.has(bit) == b.has(bit) }
   claim a == b
-
-  prove if a.mask != b.mask {
-    a.has(u8((a.mask ^ b.mask).trailing_zeros())) != b.has(u8((a.mask ^ b.mask).trailing_zeros()))
-  }
 }
 
 test "a set has just the bits that were added" (bits: List<Bit>) {

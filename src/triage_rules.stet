@@ -194,14 +194,8 @@ pub proof fn order_and_copies_change_nothing(
 
   fleet.only_the_set_matters(a, b, many)
   stuck_bits.only_the_set_matters(local_flips(a, many), local_flips(b, many))
-  prove every bit: Bit {
-    is_stuck(a, many, dump.machine, bit) == is_stuck(b, many, dump.machine, bit)
-  }
 
   prove is_set_aside(a, dump, many, given) == is_set_aside(b, dump, many, given)
-  prove every bit: Bit {
-    is_in_bit(a, dump, many, bit) == is_in_bit(b, dump, many, bit)
-  }
 
   if in_a is :set_aside(_, stuck_a) and in_b is :set_aside(_, stuck_b) {
     bit_set.same_bits(stuck_a, stuck_b)
