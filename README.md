@@ -66,10 +66,28 @@ Real flips can be called probable software:
 
 `--top N` limits each list, to 20 by default, and `--names N` names that many dumps for each entry, 1 by default. Dumps with the same bytes are one crash, and are recognized by their SHA-256.
 
-A crash is set aside if it's probable hardware, or if undoing its machine's stuck bit in its pointer would have let the shipped instruction run. One with a widespread value or patched code never is. Every other crash is in a bug: that of its wrong bit if only the batch rule made it widespread, or else that of its faulting instruction, or the one outside the code. So two bugs at one instruction are listed as one. [NOTES.md](NOTES.md) has the exact rules.
+A crash is set aside if it's probable hardware, or if undoing its machine's stuck bit in its pointer would have let the shipped instruction run, or by `--stuck`, below. One with a widespread value or patched code never is. Every other crash is in a bug: that of its wrong bit if only the batch rule made it widespread, or else that of its faulting instruction, or the one outside the code. So two bugs at one instruction are listed as one. [NOTES.md](NOTES.md) has the exact rules.
 
-### A stuck bit is a guess
-A machine's bit is called stuck if its pointers look flipped at that bit at three or more different instructions. That changes no verdict, and it can be wrong both ways.
+### Stuck bits that you already know
+Nothing is remembered between runs, so give `triage` the stuck bits that it found before:
+
+    tmp/main triage app.image tonight --stuck 0000000000000005:9 --stuck 0000000000000005:10
+
+Each is a machine's 16 hex digits, in either case, and a bit from 0 to 31. That machine's crashes are set aside if their pointer has a repair at that bit, however few they are, and whether or not the pointer looks flipped. Stuck bits are still found as usual, and a machine's heading lists both kinds, even a given bit that no crash has:
+
+    machine 0000000000000005: 4 crashes, bits 9, 10 stuck
+
+A given machine with no crash set aside isn't listed. No verdict changes, and `scan` doesn't take the option.
+
+So as not to hide a bug, a given bit doesn't set a crash aside:
+- if the crash has a widespread value or patched code
+- if the shipped instruction would have faulted with every one of the pointer's repairs
+- if that bit stands out over the whole batch, by the batch rule
+
+Otherwise you're taken at your word. A wrong bit, or one on a machine that's since been mended, sets aside any bug's crash there that happens to have a repair at it.
+
+### A stuck bit that's found is a guess
+A machine's bit is found stuck if its pointers look flipped at that bit at three or more different instructions. That changes no verdict, and it can be wrong both ways.
 
 A bug's crashes can be set aside:
 - if it spoils the same bit at three instructions, as a leftover tag or a pointer that's off by a power of two can, on too few machines to be widespread. Raising `--many` hides more
@@ -77,10 +95,10 @@ A bug's crashes can be set aside:
 - if the bit really is stuck, but a null, freed or mistyped pointer from a bug happens to have a repair at it. Whether the bit went to 0 or to 1 isn't looked at
 - if several machines share an id, since they count as one
 
-A failing machine's crashes can stay among the bugs, unless they're probable hardware:
+A failing machine's crashes can stay among the bugs, unless they're probable hardware or you give the bit:
 - if its pointers look flipped at fewer than three instructions in this run, however often it crashed. A flip that lands on a freed or mistyped object doesn't count toward the three, and nor does one in the code, or at an instruction that isn't an access site
-- if they come from a second bad bit, since a machine has at most one stuck bit
-- if they have a widespread value, as when a bug or other machines have the same bit, or if the code looks patched. Those don't count toward the three either
+- if they come from a second bad bit, since at most one is found for a machine
+- if they have a widespread value, as when a bug or other machines have the same bit, or if the code looks patched. Those don't count toward the three either, and giving the bit doesn't move them
 
 ## What's proved
 For any dump and image, once they've been read from their files:
@@ -104,9 +122,10 @@ For any batch of that evidence:
 - With intact code, a fault is called impossible exactly when MACHINE.md rules it out, even if the program counter is outside the image. That crash is probable or possible hardware, unless it has a widespread value.
 - Every verdict has a competing explanation from the other side, hardware or software.
 
-For a triage of that evidence, once the copies have been dropped:
-- Each crash keeps the verdict that a scan gives it, and is put in the bug, or under the machine, that the rules in [NOTES.md](NOTES.md) call for. A machine's stuck bit is the one that they call for too.
-- No crash is set aside if it has a widespread value, or unless a repair of the faulting instruction or its pointer would have let the shipped instruction run. A bit that meets the batch rule is never called stuck.
+For a triage of that evidence, with any given bits, once the copies have been dropped:
+- Each crash keeps the verdict that a scan gives it, and is put in the bug, or under the machine, that the rules in [NOTES.md](NOTES.md) call for. A machine's stuck bits are those that were given for it, and the one that the rules find, if any.
+- No crash is set aside if it has a widespread value or patched code, or unless a repair of the faulting instruction or its pointer would have let the shipped instruction run. A bit that meets the batch rule is never found stuck, and giving it sets no crash aside.
+- Giving more bits changes no verdict, moves no other machine's crash, and never sends a crash back among the bugs, or to another bug. The order of the given bits, and any repeats, change no crash's place.
 - Each crash is in exactly one entry, and the entries' crashes add up to the batch. Each entry's count of different machines is right, and the entries are in the order that NOTES.md gives.
 - A crash's verdict and its place are the same whatever the order of the dumps, and however often any is repeated. That the printed text is the same is only tested.
 - Every crash has a software explanation other than a widespread value, so a bug always has a cause to show.
@@ -122,9 +141,9 @@ And:
 - Finding a batch's files, keeping each one's name with its evidence, and going on past one that's refused.
 - Which explanations are listed, beyond what's proved above.
 - The text that's printed, including the names of the verdicts, the disassembly, the totals, and which repairs and widespread values are shown in what order, and the command line and its exit codes.
-- In `triage`: finding the copies and the name that's kept, which cause and which dumps are shown, the counts of verdicts, the cut at `--top` and the printed totals.
+- In `triage`: reading `--stuck`, finding the copies and the name that's kept, which cause and which dumps are shown, the counts of verdicts, the cut at `--top` and the printed totals.
 - That the causes which `sample` plants are found from its files.
 
-Whole scans of drawn batches are also compared with a plain model, src/model.tests, from their files to the verdicts, repairs, changed words, widespread values and totals that they print. The draws reach every row of the table, each kind of bad value, and both sides of the quarter rule and the batch rule. The whole output of `triage` is compared with src/triage_model.tests, on batches with copies and failing machines, each in two orders. That model takes each crash's explanation from the report that `scan` prints.
+Whole scans of drawn batches are also compared with a plain model, src/model.tests, from their files to the verdicts, repairs, changed words, widespread values and totals that they print. The draws reach every row of the table, each kind of bad value, and both sides of the quarter rule and the batch rule. The whole output of `triage` is compared with src/triage_model.tests, on batches with copies and failing machines, each in two orders, with and without given bits. That model takes each crash's explanation from the report that `scan` prints.
 
 On four cores, with the files cached, a scan of 10,000 dumps (2.6 GB) took 0.11 s and 13 MB of memory. It holds the image, one dump for each core, and every changed word that it finds, at about 60 bytes each. So 51 MB of dumps whose code was all garbage took 0.8 GB. `triage` also hashes each dump, and took 1.2 s and 22 MB for 20,000 of them (2.7 GB).
