@@ -101,30 +101,34 @@ A failing machine's crashes can stay among the bugs, unless they're probable har
 - if they have a widespread value, as when a bug or other machines have the same bit, or if the code looks patched. Those don't count toward the three either, and giving the bit doesn't move them
 
 ## What's proved
-For any dump and image, once they've been read from their files:
-- A dumped word of code is counted as changed exactly when it differs from the shipped word with its fixup applied, at any load address. The evidence has each such word once.
+The proofs are about what the program works out. Reading the files' fields, passing on the options and printing the answers are only tested. Below, code is *intact* if no dumped word of it has changed. A page that wasn't dumped is taken to be as it was loaded.
+
+For any dump and image:
+- A dumped word of code is counted as changed exactly when it differs from the shipped word with its fixup applied, at any load address. No word is counted twice.
 - The faulting instruction is the word at the program counter, as it was dumped, or from the image with its fixup if its page wasn't. If it's unchanged, its fault is called impossible exactly when MACHINE.md rules that fault out.
-- A pointer is examined exactly when the instruction that was shipped there would fault on it, whatever has happened to the code and whichever fault was recorded. It's that instruction's base register, and its expected type is the one that the image gives for that offset. Unless it's good, it's counted as a bad value.
+- A pointer is examined exactly when the instruction that was shipped there would fault on it, whatever has happened to the code and whichever fault was recorded. It's that instruction's base register, and its expected type is the one that the image gives for that offset. It's counted as a bad value unless it's *good*: the start of a live object, of the expected type if there is one.
 - The shipped instruction is said to fault exactly when MACHINE.md says that it would, with the dump's registers and heap. The same goes for whether each of its pointer's repairs would let it run.
 - A pointer is called good, mistyped, inside an object, freed, null, poisoned, near, in the code or far exactly when it is, going by every object in the heap and where the image was loaded. A heap is accepted exactly when its objects are in order, aren't empty and don't overlap.
-- Every repair differs from its dumped value by exactly one bit, which is the one that it names.
-- Each repair of a pointer leads to the start of a live object of the expected type, and no such repair of a bad pointer is missed.
-- Its evidence is gathered unless the dump has another build, a base where the image can't be loaded, or a page or a type that the image doesn't.
+- Every repair changes exactly one bit, which is the one that it names. That a repair of code turns the dumped word back into the loaded one is only tested.
+- Each repair of a pointer turns its dumped value into the start of a live object of the expected type. No such repair of a bad pointer is missed. Where the image gives no type, a pointer gets no repairs.
+- A dump's evidence is gathered unless it has another build, a base where the image can't be loaded, or a page or a type that the image doesn't.
 
-For any batch of that evidence:
-- The count for each bad value is the number of different machines that have it, whatever the order of the dumps. It's widespread exactly when that's at least `--many` and, for a wrong bit in different pointers, meets the quarter rule in [NOTES.md](NOTES.md) at one instruction, or the batch rule over all of them.
+For any batch of dumps:
+- The count for each bad value is the number of different machines that have it, whatever the order of the dumps. A value is *widespread* exactly when that count is at least `--many`, except that a wrong bit in different pointers may be chance. So it also has to meet one of two rules in [NOTES.md](NOTES.md): the quarter rule at one instruction, or the batch rule over all of them.
 - Each dump is given one verdict to print, which is that of the first row that fits in the table above.
-- So a bad value that many machines share is always probable software, apart from those two rules. Every dump that counted for a bit which meets the batch rule is probable software. A batch from just one machine never has a widespread value.
+- So a dump with a widespread value is always probable software. That includes every dump that counted for a bit which meets the batch rule. A batch from just one machine never has a widespread value.
 - The quarter rule holds nothing back at an instruction whose pointers have at most four different wrong bits, however common each is.
 - Probable hardware always comes with a repair of the faulting instruction or its pointer, which would have let the shipped instruction run without a fault. Possible hardware always comes with a one-bit repair or an impossible fault.
-- A crash with a flip in the faulting instruction or a far pointer is possible hardware if undoing neither would have let it run, and the bug that's left competes. That's proved for a dump with no widespread value, and no word of code with several wrong bits.
+- A flip in the faulting instruction, or in a pointer far from any object, is only possible hardware if the program would have crashed there without it. That bug is then a competing explanation. That's proved for a dump with no widespread value, and no word of code with several wrong bits.
 - With intact code and a fault that isn't impossible, a null, poisoned, freed or mistyped pointer is probable software, and so is one in the program's code.
 - With intact code, a fault is called impossible exactly when MACHINE.md rules it out, even if the program counter is outside the image. That crash is probable or possible hardware, unless it has a widespread value.
 - Every verdict has a competing explanation from the other side, hardware or software.
 
-For a triage of that evidence, with any given bits, once the copies have been dropped:
+For `triage`, with any `--stuck` bits, once the copies have been dropped:
 - Each crash keeps the verdict that a scan gives it, and is put in the bug, or under the machine, that the rules in [NOTES.md](NOTES.md) call for. A machine's stuck bits are those that were given for it, and the one that the rules find, if any.
-- No crash is set aside if it has a widespread value or patched code, or unless a repair of the faulting instruction or its pointer would have let the shipped instruction run. A bit that meets the batch rule is never found stuck, and giving it sets no crash aside.
+- No crash is set aside if it has a widespread value, or patched code as in the table's third row.
+- A crash is set aside only if some repair of the faulting instruction or its pointer would have let the shipped instruction run. With `--stuck`, that needn't be the repair at the bit you gave.
+- A bit that meets the batch rule is never found stuck. Giving it sets no crash aside, though it's still listed as one of that machine's stuck bits.
 - Giving more bits changes no verdict, moves no other machine's crash, and never sends a crash back among the bugs, or to another bug. The order of the given bits, and any repeats, change no crash's place.
 - Each crash is in exactly one entry, and the entries' crashes add up to the batch. Each entry's count of different machines is right, and the entries are in the order that NOTES.md gives.
 - A crash's verdict and its place are the same whatever the order of the dumps, and however often any is repeated. That the printed text is the same is only tested.
