@@ -119,7 +119,7 @@ For any batch of dumps:
 - So a dump with a widespread value is always probable software. That includes every dump that counted for a bit which meets the batch rule. A batch from just one machine never has a widespread value.
 - The quarter rule holds nothing back at an instruction whose pointers have at most four different wrong bits, however common each is.
 - Probable hardware always comes with a repair of the faulting instruction or its pointer, which would have let the shipped instruction run without a fault. Possible hardware always comes with a one-bit repair or an impossible fault.
-- A flip in the faulting instruction, or in a pointer far from any object, is only possible hardware if the program would have crashed there without it. That bug is then a competing explanation. That's proved for a dump with no widespread value, and no word of code with several wrong bits.
+- A crash with a flip in the faulting instruction, in a pointer far from any object, or in both, drops to possible hardware if the program would have crashed there anyway. The bug that's left is then a competing explanation. That's proved for a dump with no widespread value, and no word of code with several wrong bits.
 - With intact code and a fault that isn't impossible, a null, poisoned, freed or mistyped pointer is probable software, and so is one in the program's code.
 - With intact code, a fault is called impossible exactly when MACHINE.md rules it out, even if the program counter is outside the image. That crash is probable or possible hardware, unless it has a widespread value.
 - Every verdict has a competing explanation from the other side, hardware or software.
