@@ -25,3 +25,39 @@ Each of these was seen, and follows README.md and NOTES.md. The instruction in e
 ### Blemishes
 - `scan`'s totals have thousands commas except in the last count, as in `13,818 dumps: …; 6182 more refused`.
 - A link that leads out of its folder is refused, as NOTES.md says, but with advice to edit package.stet, which a user of the built program doesn't have.
+
+## 2027-01-08, at 10bcf60
+One small bug, in an exit code. No verdict, repair or count was found wrong.
+
+### Bug: a lost report exits with 1, not 101, if any dump was refused
+
+    tmp/main sample --out demo
+    head -c 5000 demo/01-flipped_pointer.dump > demo/cut.dump
+    tmp/main scan demo/app.image demo > /dev/full; echo $?
+
+- **The right answer** is 101, which README.md gives "if its output couldn't be written". Its 1 for a refused dump fits too, but a refusal doesn't stop the other dumps (NOTES.md's rule 7), so a caller takes 1 to mean that the report is whole. A nightly script has to accept 1, since one damaged upload causes it.
+- **The program** exits with 1, just as it does when the whole report is written. Without cut.dump it exits with 101. Only a line on standard error, after the refusals, tells of the loss.
+- `triage` does the same. So does `scan` when its file can't grow: under a limit on file size it left the first 2,048 bytes of a report, and exited with 1.
+
+### What was tried
+All of it was on the built program, and aimed at what the first review left out.
+- 40,000 crashes from a separate emulator of MACHINE.md, which ran drawn programs until they faulted, with and without planted flips. Every line of each report above its explanations matched a separate model, including the disassembly. No value was widespread in these. Of 15,949 crashes with nothing planted, one was probable hardware, by a chance repair, and nine were possible hardware.
+- Two failures at once: a refused dump with full, closed or cut-off output, or with a full or closed standard error. Also a nonblocking output pipe, a pipe that stalls for 40 s, one core, and memory running out.
+- 30,000 files or links as arguments with only 32 descriptors, and 100,000 links, which took 6 s. Paths with `..` after a link, names that look like options or patterns, and an image through a pipe.
+- `sample` into linked, nested, used and full places, and at the ends of `--seed` and `--pages`.
+- Files on each side of 16 MB, whole, cut, padded and joined. An image with no pages, one with 65,536 types, and a type name that imitates a report's line.
+- Batches of 100,000 with patterned ids and addresses, or 32 repairs for each pointer, and 10,000 with a zeroed page. None took over 3 s or 1 GB.
+- README.md's figures for `sample --dumps 13000`, and for a bit that stands out by chance. Both hold.
+
+### For the owner to decide
+Each of these was seen, and follows README.md and NOTES.md. The numbers go on from the first review's, and the shipped instruction is again `load r1, [r2+8]` (0x20120008) at an access site.
+
+6. **Should a hook that's far from the crash decide its verdict and cause?** With bit 26 flipped in the faulting load and a good pointer, a dump is probable hardware. Add one hooked word at offset 0xe10, and it's probable software, and listed as a bug. Likewise a null pointer on 20 machines that all have that hook gets the cause `a hook, a debugger or a stray write overwrote the code (20 of 20)`, and `triage` never mentions null. A tool that hooks every process would do this to all its users' crashes.
+7. **Should one bad word of code at different offsets count as the same bad value?** 100 machines each fault on 0x24120008, each at another offset, as a stray write that sets one flag could cause. All 100 are probable hardware and set aside, and no bug is listed. SPEC.md flags "the same bad value appearing on many machines", but NOTES.md asks for the same offset, and the batch rule covers only pointers.
+8. **Should all jumps out of the code be ranked as one bug?** Four machines stop at pc 0, at the poison word, at 0x77770000 and at one bit from the code. They're listed first, as one bug with `a bug overwrote the pointer (4 of 4)`, above a null pointer that three machines really share.
+9. **Should a folder's skipped contents be mentioned?** A folder with nine dumps in a subfolder and one named A.DUMP gives `0 crashes` and exit code 0, just like a quiet night.
+
+### Blemishes
+- `near` names the object before the pointer even if the next is far nearer. 0x40000ffc, 4 bytes short of a live Tab, is `near a freed Font at 0x40000000`, which ended about 4,000 bytes earlier.
+- If the first 8 changed words have several wrong bits and 9 later ones have one, the likeliest cause is `a bit flipped elsewhere in the code`, but none of those flips is shown.
+- NOTES.md says that `sample` names each dump after its real cause. In `flipped_fixup`, the flip only spoils r3, which isn't used before the trap that the dump stops at.
