@@ -19,10 +19,11 @@ const busy_words: List<(u32, u32)> = [
   (8188, 0x2013_0000),  // load r1, [r3+n], where n is fixed up
 ]
 
+const filler: u32 = 0x1111_0001  // Every other word is `add r1, r1, 1`.
 const bases: List<u32> = [0, 0x0040_f000, 0x2012_0000, 0xffff_e000]
 
 pub fn program() -> Image {
-  var pages = List.filled(2, Page { words: [0x1111_0001; 1024] })
+  var pages = List.filled(2, Page { words: [filler; 1024] })
   for (offset, word) in busy_words { pages[offset / 4096].words[offset % 4096 / 4] = word }
   pages[0].fixups = [Fixup { slot: 1023, kind: :high, target: 0x1010 }]
   pages[1].fixups = [
@@ -58,7 +59,31 @@ pub fn draw(seed: u64) -> Batch {
 
   machines = List.filled_by(size, _ => rng.next())
   crashes = List.filled_by(size, _ => draw_crash(image, pick(machines, edit rng), mix, edit rng))
-  Batch { many: 2 + rng.below(if mix == :varied { 3 } else { 1 }), crashes }
+  var batch = Batch { many: 2 + rng.below(if mix == :varied { 3 } else { 1 }), crashes }
+  if rng.below(5) == 0 { batch.crashes.append(draw_bad_words(image, mix, edit rng)) }
+  batch
+}
+
+// The word rule needs ten or more machines that share a few values. Half the time they're among a
+// crowd of others, whose flips scatter.
+fn draw_bad_words(image: Image, mix: Mix, edit rng: Rng) -> List<Drawn> {
+  machines = List.filled_by(30, _ => rng.next())
+  alike = 16 + rng.below(12)
+  List.filled_by(alike + pick([0, 35], edit rng), at => {
+    machine = if at < alike { pick(machines, edit rng) } else { rng.next() }
+    var drawn = draw_crash(image, machine, mix, edit rng)
+    for _ in 0..1 + rng.below(if at < alike { 3 } else { 1 }) {
+      if drawn.pages.is_empty() { break }
+      bit = if at < alike { pick([0, 26], edit rng) } else { rng.below(32) }
+
+      // Machines often share slot 3. On the first page it's a trap, so several bits are wrong.
+      slot = if rng.below(6) == 0 { 3 } else { 8 + rng.below(1000) }
+      page = rng.below(drawn.pages.size)
+      drawn.pages[page].1.store_le32(slot * 4, filler ^ (u32(1) << bit))
+    }
+
+    drawn
+  })
 }
 
 // Adds up to three machines that keep spoiling a few bits, at any access site. Some batches also

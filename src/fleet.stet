@@ -64,6 +64,19 @@ spec fn has_flipped_pointer(dump: Evidence, offset: u32) -> Bool {
   any bit: Bit { shows(dump, :pointer_bit(offset, bit)) }
 }
 
+// Whether a word of the dump's code holds this value, and has just one wrong bit.
+pub spec fn has_flipped_word(dump: Evidence, value: u32) -> Bool {
+  any change in dump.changes {
+    change.dumped == value and (change.dumped ^ change.expected).count_ones() == 1
+  }
+}
+
+spec fn has_flipped_code(dump: Evidence) -> Bool {
+  opaque
+
+  any change in dump.changes { (change.dumped ^ change.expected).count_ones() == 1 }
+}
+
 // These are sets, so a machine is in one once, however often it crashed and in whatever order.
 pub spec fn machines_with(dumps: [Evidence], symptom: Symptom) -> SpecSet<MachineId> {
   claim every machine: MachineId {
@@ -81,6 +94,14 @@ spec fn machines_flipped_at(dumps: [Evidence], offset: u32) -> SpecSet<MachineId
   }
 
   SpecSet.of(dumps.filter(dump => has_flipped_pointer(dump, offset)).map(dump => dump.machine))
+}
+
+pub spec fn machines_with_flipped_code(dumps: [Evidence]) -> SpecSet<MachineId> {
+  claim every machine: MachineId {
+    result.has(machine) == any dump in dumps { dump.machine == machine and has_flipped_code(dump) }
+  }
+
+  SpecSet.of(dumps.filter(dump => has_flipped_code(dump)).map(dump => dump.machine))
 }
 
 spec fn count_with_bit(dumps: [Evidence], offset: u32, bit: Bit) -> Int {

@@ -310,7 +310,7 @@ fn scan_like_the_model(seed: u64) -> List<Outcome> {
   var brief = List<Text>(), full = List<Text>()
   write_file("app", image_file.encode(image))
   for at, outcome in outcomes {
-    name = "{seed}/{at.zero_pad(2)}.dump"
+    name = "{seed}/{at.zero_pad(3)}.dump"
     write_file(name, dump_file.encode(batch.crashes[at].dump()))
     brief.push("{name}: {outcome.row.verdict}")
     full.push("{name}: {outcome.row.verdict}")
@@ -344,6 +344,9 @@ test "drawn batches reach every row of the table, each kind of shared value and 
     expect outcomes.count(outcome => outcome.has_repair_from_code) >= 10
     expect outcomes.count(outcome => outcome.was_lost_in_background) >= 10
     expect outcomes.count(outcome => outcome.had_line_left_out) >= 10
+    for turn in model.WordTurn.all {
+      expect outcomes.count(outcome => outcome.word_turns.has(turn)) >= 10
+    }
 
     shared =
       outcomes.flat_map(outcome => outcome.lines).filter(line => line.starts_with("widespread"))
@@ -351,12 +354,14 @@ test "drawn batches reach every row of the table, each kind of shared value and 
       "bad pointer",
       "instruction's pointer",
       "at any instruction",
-      "have 0x",
+      "at any offset",
       "wrong at offset",
       "impossible",
     ] {
       expect shared.count(line => line.contains(kind)) >= 10
     }
+
+    expect shared.count(line => line.contains("have 0x") and line.contains("at offset")) >= 10
   })
 }
 
@@ -988,7 +993,8 @@ test "drawn batches reach each kind of entry, and each side of the rules on stuc
     pairs = List.filled_by(120, seed => triage_like_the_model(u64(seed)))
     answers = pairs.map(pair => pair.0)
     for words in [
-      "at offset", "in bit", "outside the code", "stuck", "more bug", "more machine", "cop",
+      "at offset", "in bit", "in code", "outside the code", "stuck", "more bug", "more machine",
+      "cop",
     ] {
       expect answers.count(answer => answer.lines.any(line => line.contains(words))) >= 5
     }

@@ -28,7 +28,11 @@ pub data Outcome {
   has_repair_from_code: Bool,
   was_lost_in_background: Bool,
   had_line_left_out: Bool,
+  word_turns: List<WordTurn>,
 }
+
+// The turns that the word rule can take for a value that's on enough machines.
+pub type WordTurn = listed | left_out | under_a_quarter | did_not_count
 
 type Place = good | mistyped | middle | freed | null | poison | near | code | far
 type Stop = strayed | strayed_impossibly | changed | used | trapped | ran_data | impossible
@@ -193,6 +197,10 @@ pub fn Reading.flipped_bits(self) -> List<Int> {
   if @place is some(:far | :near | :middle) { @repair_bits } else { [] }
 }
 
+fn Reading.flipped_words(self) -> List<Int> {
+  @changed.filter(word => word.wrong_bit() is not none).map(word => word.dumped)
+}
+
 fn Reading.bad_values(self) -> List<BadValue> {
   var values = List<BadValue>()
   if @stop is :strayed | :strayed_impossibly or (@place is some(place) and place != :good) {
@@ -266,6 +274,8 @@ pub fn scan(readings: [Reading], many: Int) -> List<Outcome> {
     ).size,
   )
   ninth_largest = bit_counts.sorted().reversed()[8]
+  flipped_words = readings.flat_map(each => each.flipped_words().map(word => (each.machine, word)))
+  with_flipped_code = Set.of(flipped_words.map(each => each.0)).size
   readings.map(reading => {
     var shared = List<Text>(), was_put_down_to_chance = false, was_shared_though_rare = false
     for value in reading.bad_values() {
@@ -299,6 +309,22 @@ pub fn scan(readings: [Reading], many: Int) -> List<Outcome> {
       }
     }
 
+    var word_turns = List<WordTurn>()
+    for word in Set.of(reading.changed.map(each => each.dumped)).keys().sorted() {
+      machines = Set.of(flipped_words.filter(each => each.1 == word)).size
+      if machines < 10 or machines < many { continue }
+      if not reading.flipped_words().has(word) {
+        word_turns.push(:did_not_count)
+      } else if machines < with_flipped_code.ceil_div(4) {
+        word_turns.push(:under_a_quarter)
+      } else if shared.any(line => line.contains(" have {hex(word)} at offset ")) {
+        word_turns.push(:left_out)
+      } else {
+        word_turns.push(:listed)
+        shared.push("widespread {machines} machines have {hex(word)} in the code, at any offset")
+      }
+    }
+
     var lines = reading.lines() + shared.first_items(8)
     if shared.size > 8 { lines.push("widespread and {shared.size - 8} more") }
     row = reading.row(not shared.is_empty())
@@ -312,6 +338,7 @@ pub fn scan(readings: [Reading], many: Int) -> List<Outcome> {
       has_repair_from_code: reading.place == :code and not reading.repair_bits.is_empty(),
       was_lost_in_background,
       had_line_left_out,
+      word_turns,
     }
   })
 }

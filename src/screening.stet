@@ -196,6 +196,31 @@ proof fn count_no_more(bits: [Bit], narrow: fn(Bit) -> Bool, wide: fn(Bit) -> Bo
   claim bits.count(narrow) <= bits.count(wide)
 }
 
+// A word that's one bit wrong in the code of ten or more machines is never blamed on hardware, at
+// whichever offsets and in whatever order, unless over four times as many have a flip in their
+// code.
+pub proof fn a_word_all_over_the_batch_is_never_set_aside(
+  dumps: [Evidence],
+  alike: [Evidence],
+  value: u32,
+  many: Threshold,
+) {
+  require alike.size >= 10, alike.size >= many
+  require every dump in alike { dumps.has(dump) and fleet.has_flipped_word(dump, value) }
+  require every j in 0..alike.size {
+    every i in 0..j { alike[i].machine != alike[j].machine }
+  }
+
+  require fleet.machines_with_flipped_code(dumps).size() <= 4 * alike.size
+
+  claim every dump in dumps {
+    if fleet.has_flipped_word(dump, value) {
+      has_widespread_value(dumps, dump, many)
+        and verdict_among(dumps, dump, many) == :probable_software
+    }
+  }
+}
+
 // A pointer that the shipped instruction can't use is counted as a bad value of its machine,
 // whatever has happened to the code and whichever fault was recorded.
 pub proof fn a_bad_pointer_is_never_hidden(dump: Dump, image: Image, found: Evidence, offset: u32) {

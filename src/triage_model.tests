@@ -118,7 +118,14 @@ fn title_of(
     }
   }
 
-  if reading.has_strayed() { return Title { text: "bug outside the code", tie: "c" } }
+  if shared.all(line => line.ends_with("at any offset")) {
+    words = shared.filter_map(line => line.words().first_where(word => word.starts_with("0x")))
+    if words.min() is some(word) {
+      return Title { text: "bug in code that holds {word}", tie: "c{word}" }
+    }
+  }
+
+  if reading.has_strayed() { return Title { text: "bug outside the code", tie: "d" } }
   Title { text: "bug at offset 0x{reading.offset.hex(8)}", tie: "a{reading.offset.hex(8)}" }
 }
 
