@@ -36,6 +36,8 @@ const routine_words = 32
 const low_at = 1
 const load_at = 2
 const trap_at = 4
+const adds_at = 5
+const add_count = 25
 const pointer_register = 2
 const field = 8
 
@@ -69,7 +71,7 @@ fn write_routine(edit page: Page, start: Int, target: u32, edit rng: Rng) {
     :trap(7),
   ]
 
-  while code.size < routine_words - 2 { code.push(:add(1, 1, i16(rng.below(100)))) }
+  for _ in 0..add_count { code.push(:add(1, 1, i16(rng.below(100)))) }
   code.push(:jump(3))
   for at, each in code { page.words[start + at] = each.encode() }
 
@@ -138,9 +140,11 @@ fn Process.play(edit self, story: Story, image: Image) {
   match story {
     :flipped_pointer => @load_through(load, @flipped_pointer(expected))
     :flipped_instruction => {
-      @flip(load, 26 + @rng.below(2))
-      @crash.registers[pointer_register] = @any_object(expected, is_live: true)
-      @stop(load, :illegal_instruction)
+      // The loads are all alike, so flips in them would leave one value on many machines. The adds
+      // differ, and any flip in their opcode is illegal.
+      add = u32((routine + adds_at + @rng.below(add_count)) * word_bytes)
+      @flip(add, 24 + @rng.below(8))
+      @stop(add, :illegal_instruction)
     }
     :flipped_fixup => {
       @flip(u32((routine + low_at) * word_bytes), @rng.below(16))

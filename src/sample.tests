@@ -39,3 +39,15 @@ test "a planted flip doesn't land near another object" { check_causes(120_889, 1
 test "planted causes stay apart in the smallest image, where they most often meet" {
   for seed in 0..3000 { check_causes(u64(seed), 1) }
 }
+
+test "the flipped instructions of 1,300 dumps are illegal, and no ten are alike" (seed: u64) {
+  image = make_image(seed, 1)
+  words = List.filled_by(1300 / cycle.size, at => {
+    file = make_dump(image, :flipped_instruction, random.stream(seed, at))
+    evidence.gather(dump_file.decode(file), image).changes[0].dumped
+  })
+
+  for word in words {
+    expect instruction.decode(word) is none and words.count(other => other == word) < 10
+  }
+}

@@ -44,11 +44,13 @@ cat wide/*.dump | expect_exit 0 "$PROGRAM" scan wide/app.image /dev/stdin
 expect_text out '/dev/stdin: probable hardware'
 
 # In a large batch, every planted flip is found, and no software bug is blamed on hardware.
-expect_exit 0 "$PROGRAM" sample --out large --dumps 1300 --pages 64
-expect_exit 0 "$PROGRAM" scan large/app.image large --brief
-test "$(grep -c 'flipped_.*dump: p.* hardware$' out)" = 300
-test "$(grep -c 'dump: p.* hardware$' out)" = 300
-expect_text out '1,300 dumps: 200 probable hardware'
+for pages in 16 64; do
+  expect_exit 0 "$PROGRAM" sample --out large$pages --dumps 1300 --pages $pages
+  expect_exit 0 "$PROGRAM" scan large$pages/app.image large$pages --brief
+  test "$(grep -c 'flipped_.*dump: p.* hardware$' out)" = 300
+  test "$(grep -c 'dump: p.* hardware$' out)" = 300
+  expect_text out '1,300 dumps: 200 probable hardware'
+done
 
 # A night's 20,000 dumps are each counted once, even if they're all uploaded again.
 expect_exit 0 "$PROGRAM" sample --out night --dumps 20000 --pages 2
