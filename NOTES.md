@@ -12,7 +12,7 @@
 5. No crash is probable hardware unless undoing a flip that its report shows, in the faulting instruction or its pointer, would have let the shipped instruction run without a fault.
 6. Every dump that can be read gets a verdict, its evidence and a competing explanation.
 7. A file that was damaged on its way here is refused. It isn't blamed on the machine's memory, and it doesn't stop the other dumps from being examined.
-8. A bit that's widespread by the batch rule, below, is never blamed on hardware, whatever the order of the dumps. One machine's crashes, however many, never make it so.
+8. A bit that's widespread by the batch rule, or a word that is by the word rule, both below, is never blamed on hardware, whatever the order of the dumps. One machine's crashes, however many, never make it so.
 9. `triage` counts every crash exactly once, in one bug or under one machine, and its output is the same whatever the order of the dumps.
 10. No crash is set aside if it has a widespread value, or unless undoing a flip that its report shows would have let the shipped instruction run.
 
@@ -21,10 +21,12 @@
 - "Many" machines is 3 unless `--many` says otherwise, however large the batch is. Only the dumps of one run are counted.
 - A widespread value outranks a dump's own flip. The dump is probable software, its repairs are still listed, and the flip competes.
 - A refused dump doesn't count toward any bad value's machines.
-- A bad pointer is the same bad value at any instruction, and a stray program counter counts as one. A changed word of code is the same only at the same offset. Impossible faults at one instruction count as the same too.
+- A bad pointer is the same bad value at any instruction, and a stray program counter counts as one. A changed word of code is the same only at the same offset, except by the word rule. Impossible faults at one instruction count as the same too.
 - The same wrong bit in one instruction's pointer is widespread only if it also accounts for a quarter of the machines whose pointer looks flipped there. It's also enough to account for a quarter of the wrong bits there, when no bit is counted for more machines than this one. That's *the quarter rule*.
 - Each of the 32 bits is also counted over the whole batch, by the different machines that have a pointer which looks flipped and has a repair at that bit, at any instruction. A pointer with several repairs counts for each. The bit is widespread, in every dump that counted for it, if its count is at least 10, at least `--many`, and at least three times the ninth largest of the 32 counts. Equal counts each take a place, and zeros count. That's *the batch rule*.
-- A report lists the batch rule's bits after its other widespread values, lowest first. It leaves out a bit that's already widespread at the dump's own instruction, and doesn't count that among the rest.
+- A report lists the batch rule's bits after the widespread values above, lowest first. It leaves out a bit that's already widespread at the dump's own instruction, and doesn't count that among the rest.
+- Each value is also counted by the different machines where a word of code with one wrong bit holds it, at any offset. It's widespread, in every dump that counted for it, if its count is at least 10, at least `--many`, and at least a quarter of the machines that have any word of code with one wrong bit. That's *the word rule*.
+- A report lists the word rule's values last, after the batch rule's bits, once each and lowest first. It leaves out a value that's already widespread at an offset in that dump, and doesn't count that among the rest.
 - One wrong bit in the faulting instruction gives probable hardware only if the shipped instruction, with its fixup and the dump's registers and heap, would have raised no fault. A pointer far from any object gives it only if the shipped instruction would have raised no fault with at least one of its repairs. Either is enough alone.
 - A dump that loses probable hardware that way is possible hardware. Its report says that the program would have crashed there without the flip, and that bug competes. Its repairs are listed and its machine is counted like any other's. A dump that's probable software anyway gets no such remark.
 - Only the faulting instruction is tried again. A jump or a call that would have gone astray raises no fault itself, since that comes at the next program counter.
@@ -49,8 +51,8 @@
 - Giving a bit changes no verdict and no found bit, moves no other machine's crash, and never sends a crash back among the bugs.
 - A crash is *set aside*, under its machine, if it's probable hardware. So is a local one whose pointer has a repair at its machine's found bit, if the shipped instruction would have raised no fault with that very repair. That pointer needn't look flipped.
 - A local crash is also set aside if its pointer has a repair at a bit that's given for its machine and doesn't meet the batch rule, and the shipped instruction would have raised no fault with at least one of its repairs. That pointer needn't look flipped either.
-- Every other crash is in the first of these bugs that fits: `in bit N of pointers`, by its lowest such bit, if it has widespread values and all come from the batch rule; `outside the code`, if its pc isn't at a word of the image; and `at offset X`, by its faulting instruction.
-- Bugs go by most different machines, and then most crashes. Ties go to offsets, rising, then bits, rising, then outside the code.
+- Every other crash is in the first of these bugs that fits: `in bit N of pointers`, by its lowest such bit, if it has widespread values and all come from the batch rule; `in code that holds X`, by its lowest such value, if it has some and all come from the word rule; `outside the code`, if its pc isn't at a word of the image; and `at offset X`, by its faulting instruction.
+- Bugs go by most different machines, and then most crashes. Ties go to offsets, rising, then bits, rising, then values in the code, rising, then outside the code.
 - Machines follow, by most crashes set aside, and then lowest id. One with no crash set aside isn't listed, even if it has a stuck bit. A given machine needn't have any dumps.
 - A machine's heading lists its stuck bits, given or found, once each and rising. A given bit is listed even if no crash has it.
 - `verdicts` counts those that occur, in the order of `scan`'s totals.

@@ -9,10 +9,12 @@ import ./repair { Bit, all_bits }
 // How many machines count as many.
 pub type Threshold = Int where it >= 2
 
+// It takes this many machines, at least, for a bit or a word to be widespread wherever it's found.
+const min_batch_machines = 10
+
 // The batch rule, for one wrong bit in pointers at any instruction. Real flips scatter over the
 // bits, so a bug's bit has to stand out from the ninth commonest. That leaves room for eight such
 // bugs.
-const min_batch_machines = 10
 const background_rank = 9
 const background_factor = 3
 
@@ -24,6 +26,7 @@ pub type Symptom =
   | batch_bit(bit: Bit)  // a pointer_bit, at any instruction
   | code_word(offset: u32, value: u32)
   | code_bit(offset: u32, bit: Bit)
+  | batch_word(value: u32)  // a code_word with one wrong bit, at any offset
   | impossible_fault(offset: u32)
 
 pub data Widespread { symptom: Symptom, machines: Int }
@@ -47,6 +50,7 @@ pub spec fn shows(dump: Evidence, symptom: Symptom) -> Bool {
     :code_bit(offset, bit) => any change in dump.changes {
       change.offset == offset and (change.dumped ^ change.expected) == (u32(1) << bit)
     }
+    :batch_word(value) => has_flipped_word(dump, value)
     :impossible_fault(offset) => dump.site?.offset == offset and dump.site?.trigger == :impossible
   }
 }
@@ -123,6 +127,7 @@ pub spec fn is_shared(symptom: Symptom, dumps: [Evidence], many: Int) -> Bool {
     :pointer_bit(offset, _) => 4 * machines >= machines_flipped_at(dumps, offset).size()
       or 4 * machines >= all_bits.sum(bit => min(count_with_bit(dumps, offset, bit), machines))
     :batch_bit(_) => machines >= 10 and rivals_of(machines, dumps) <= 8
+    :batch_word(_) => machines >= 10 and 4 * machines >= machines_with_flipped_code(dumps).size()
     else => true
   }
 }
@@ -143,6 +148,8 @@ pub proof fn only_the_set_matters(a: [Evidence], b: [Evidence], many: Int) {
   } by {
     different.same_size(machines_flipped_at(a, offset), machines_flipped_at(b, offset))
   }
+
+  different.same_size(machines_with_flipped_code(a), machines_with_flipped_code(b))
 
   prove every symptom: Symptom { is_shared(symptom, a, many) == is_shared(symptom, b, many) } by {
     machines = machines_with(a, symptom).size()
@@ -190,7 +197,8 @@ pub type Fleet {
   pub readonly dumps: ProofOnly<List<Evidence>>,
   symptoms: MachineCounts<Symptom>,
   flipped_pointers: MachineCounts<u32>,  // By the instruction's offset.
-  background: Int,                       // The ninth largest of the bits' counts over the batch.
+  flipped_code: Int,  // How many machines have a word of code with one wrong bit.
+  background: Int,  // The ninth largest of the bits' counts over the batch.
 }
   claim every machines: Int {
     (machines >= 3 * @background) == (rivals_of(machines, @dumps) <= 8)
@@ -201,6 +209,7 @@ pub type Fleet {
   claim every offset: u32 {
     @flipped_pointers.count(offset) == machines_flipped_at(@dumps, offset).size()
   }
+  claim @flipped_code == machines_with_flipped_code(@dumps).size()
 
 pub fn Fleet.of(dumps: [Evidence], many: Threshold) -> Fleet {
   claim result.many == many and identical(result.dumps, dumps)
@@ -254,7 +263,21 @@ pub fn Fleet.of(dumps: [Evidence], many: Threshold) -> Fleet {
     )
   }
 
-  Fleet { many, dumps: proof_only(dumps), symptoms, flipped_pointers, background }
+  flipped_code = count_flipped_code(dumps)
+  Fleet { many, dumps: proof_only(dumps), symptoms, flipped_pointers, flipped_code, background }
+}
+
+fn count_flipped_code(dumps: [Evidence]) -> Int {
+  claim result == machines_with_flipped_code(dumps).size()
+
+  machines = dumps.filter_map(dump => if dump.changes.any(change => change.is_flip()) {
+    dump.machine
+  } else {
+    none
+  })
+
+  proof different.same_size(SpecSet.of(machines), machines_with_flipped_code(dumps))
+  different.count(machines)
 }
 
 fn background_of(symptoms: MachineCounts<Symptom>) -> Int {
@@ -320,6 +343,7 @@ pub fn Fleet.is_widespread(self, symptom: Symptom) -> Bool {
   match symptom {
     :pointer_bit(offset, _) => @meets_quarter_rule(offset, machines)
     :batch_bit(_) => machines >= min_batch_machines and machines >= background_factor * @background
+    :batch_word(_) => machines >= min_batch_machines and machines * 4 >= @flipped_code
     :pointer(_) | :code_word(_, _) | :code_bit(_, _) | :impossible_fault(_) => true
   }
 }
@@ -352,10 +376,13 @@ fn symptoms_of(dump: Evidence) -> List<Symptom> {
   }
 
   prove every symptom: Symptom {
-    if shows(dump, symptom) and symptom is not :batch_bit(_) { symptoms.has(symptom) }
+    if shows(dump, symptom) and symptom is not :batch_bit(_) | :batch_word(_) {
+      symptoms.has(symptom)
+    }
   }
 
   symptoms.append(batch_bits_of(dump))
+  symptoms.append(batch_words_of(dump))
   symptoms
 }
 
@@ -366,6 +393,20 @@ fn batch_bits_of(dump: Evidence) -> List<Symptom> {
 
   pointer = dump.site?.access?.pointer else return []
   if pointer.looks_flipped() { pointer.repairs.map(repair => :batch_bit(repair.bit)) } else { [] }
+}
+
+// Returns each value once, lowest first.
+fn batch_words_of(dump: Evidence) -> List<Symptom> {
+  claim every symptom: Symptom {
+    result.has(symptom) == (shows(dump, symptom) and symptom is :batch_word(_))
+  }
+
+  var values = dump.changes.filter_map(change => change.repair()?.dumped)
+  prove every value: u32 { values.has(value) == has_flipped_word(dump, value) }
+  values.sort()
+  values.dedup()
+  prove every value: u32 { values.has(value) == has_flipped_word(dump, value) }
+  values.map(value => :batch_word(value))
 }
 
 fn symptoms_of_fault(dump: Evidence) -> List<Symptom> {

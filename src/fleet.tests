@@ -121,6 +121,29 @@ test "pointers that don't look flipped aren't counted for the batch, and don't s
   ) == []
 }
 
+test "words at any offset come after the batch's bits, once each and lowest first" {
+  cases = List.filled_by(10, machine => {
+    at = u32(100 + machine * 12)
+    Case { ..flipped_pointer(machine, 31), damage: [(at, 1 << 31), (at + 4, 2), (at + 8, 1 << 31)] }
+  })
+
+  expect widespread(cases).map(each => each.symptom) == [
+    :pointer_bit(at_load, 31),
+    :batch_bit(31),
+    :batch_word(0x1111_0003),
+    :batch_word(0x9111_0001),
+  ]
+}
+
+test "a word counts by its value, whichever bit is wrong, but not if several are" {
+  nine = List.filled_by(9, at => Case { machine: u64(at), damage: [(at_load, 0x400)] })
+  word = Widespread { symptom: :batch_word(0x2012_0408), machines: 10 }
+  other_bit = Case { machine: 9, damage: [(at_far_load, 8)] }
+  rewritten = Case { machine: 10, damage: [(at_add, 0x1111_0001 ^ 0x2012_0408)] }
+  expect widespread([other_bit, rewritten] + nine) == [word]
+  expect widespread([rewritten, other_bit] + nine) == []
+}
+
 type Few = u8 where it < 4
 data Draw { machine: Few, pointer: Few, patch: Few }
 

@@ -58,7 +58,16 @@ spec fn goes_before(a: Entry, b: Entry) -> Bool {
   if a.crashes.size != b.crashes.size { return a.crashes.size > b.crashes.size }
   match a.place {
     :at_offset(offset) => if b.place is :at_offset(other) { offset < other } else { true }
-    :in_bit(bit) => if b.place is :in_bit(other) { bit < other } else { b.place is :outside_code }
+    :in_bit(bit) => if b.place is :in_bit(other) {
+      bit < other
+    } else {
+      b.place is :in_word(_) | :outside_code
+    }
+    :in_word(value) => if b.place is :in_word(other) {
+      value < other
+    } else {
+      b.place is :outside_code
+    }
     :outside_code => false
     :set_aside(machine, _) => b.place is :set_aside(other, _) and u64(machine) <= u64(other)
   }
@@ -70,7 +79,8 @@ fn tie_order(place: Place) -> (Int, u64) {
   match place {
     :at_offset(offset) => (0, u64(offset))
     :in_bit(bit) => (1, u64(bit))
-    :outside_code => (2, 0)
-    :set_aside(machine, _) => (3, u64(machine))
+    :in_word(value) => (2, u64(value))
+    :outside_code => (3, 0)
+    :set_aside(machine, _) => (4, u64(machine))
   }
 }

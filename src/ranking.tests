@@ -24,6 +24,8 @@ test "entries go by kind, machines, crashes and then place, whatever the order o
     (:at_offset(0xffff_fffc), [1]),
     (:in_bit(0), [1]),
     (:in_bit(29), [1]),
+    (:in_word(0), [1]),
+    (:in_word(0xffff_ffff), [1]),
     (aside(9), [9, 9, 9, 9]),
     (aside(1), [1]),
     (aside(1 << 63), [1 << 63]),
@@ -37,6 +39,7 @@ test "entries go by kind, machines, crashes and then place, whatever the order o
 }
 
 test "outside the code loses a tie" {
-  expect rank([crash_in(:outside_code, 1), crash_in(:in_bit(31), 1)]).map(entry => entry.place)
-    == [:in_bit(31), :outside_code]
+  other: Place = each(:in_bit(31), :in_word(0xffff_ffff))
+  expect rank([crash_in(:outside_code, 1), crash_in(other, 1)]).map(entry => entry.place)
+    == [other, :outside_code]
 }

@@ -112,7 +112,7 @@ fn Report.add_change(edit self, change: Change) {
 }
 
 fn Report.add_widespread(edit self, widespread: [Widespread]) {
-  values = widespread.filter(each => not is_repeat(each.symptom, widespread))
+  values = without_repeats(widespread)
   for each in values.first_items(max_listed) {
     @add("widespread", "{each.machines} machines have {describe_symptom(each.symptom)}")
   }
@@ -120,10 +120,16 @@ fn Report.add_widespread(edit self, widespread: [Widespread]) {
   if values.size > max_listed { @add("widespread", "and {values.size - max_listed} more") }
 }
 
-// A bit that's widespread at the dump's own instruction isn't listed again for the whole batch.
-fn is_repeat(symptom: Symptom, widespread: [Widespread]) -> Bool {
-  symptom is :batch_bit(bit)
-    and widespread.any(each => each.symptom is :pointer_bit(_, other) and other == bit)
+// A bit that's widespread at the dump's own instruction isn't listed again for the whole batch, and
+// nor is a word that's widespread at one of its offsets.
+fn without_repeats(widespread: [Widespread]) -> List<Widespread> {
+  var repeats = Set<Symptom>()
+  for each in widespread {
+    if each.symptom is :pointer_bit(_, bit) { repeats.add(:batch_bit(bit)) }
+    if each.symptom is :code_word(_, value) { repeats.add(:batch_word(value)) }
+  }
+
+  widespread.filter(each => not repeats.has(each.symptom))
 }
 
 fn Report.add_cause(edit self, label: Str, cause: Cause) {
@@ -166,6 +172,7 @@ fn describe_symptom(symptom: Symptom) -> Text {
     :batch_bit(bit) => "bit {bit} wrong in a pointer, at any instruction"
     :code_word(offset, value) => "{hex(value)} at offset {hex(offset)}"
     :code_bit(offset, bit) => "bit {bit} wrong at offset {hex(offset)}"
+    :batch_word(value) => "{hex(value)} in the code, at any offset"
     :impossible_fault(_) => "an impossible fault at this instruction"
   }
 }

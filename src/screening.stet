@@ -141,14 +141,15 @@ pub spec fn has_widespread_value(dumps: [Evidence], dump: Evidence, many: Int) -
 }
 
 // Whatever else is in the batch, a bad value that many machines share is never set aside as
-// hardware. A wrong bit in different pointers is left out, since it has rules for chance.
+// hardware. A wrong bit in different pointers, and a word at different offsets, are left out, since
+// they have rules for chance.
 pub proof fn a_shared_bug_is_never_set_aside(
   dumps: [Evidence],
   alike: [Evidence],
   symptom: Symptom,
   many: Threshold,
 ) {
-  require symptom is not :pointer_bit(_, _) | :batch_bit(_), alike.size >= many
+  require symptom is not :pointer_bit(_, _) | :batch_bit(_) | :batch_word(_), alike.size >= many
   require every dump in alike { dumps.has(dump) and fleet.shows(dump, symptom) }
   require every j in 0..alike.size {
     every i in 0..j { alike[i].machine != alike[j].machine }
@@ -219,6 +220,8 @@ pub proof fn a_word_all_over_the_batch_is_never_set_aside(
         and verdict_among(dumps, dump, many) == :probable_software
     }
   }
+
+  pigeonhole(alike, dump => dump.machine, fleet.machines_with(dumps, :batch_word(value)).keys())
 }
 
 // A pointer that the shipped instruction can't use is counted as a bad value of its machine,

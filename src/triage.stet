@@ -13,6 +13,7 @@ import ./verdict { Cause, Judgment, Verdict }
 pub type Place =
   | at_offset(offset: u32)
   | in_bit(bit: Bit)
+  | in_word(value: u32)
   | outside_code
   | set_aside(machine: MachineId, stuck: BitSet)
 
@@ -71,7 +72,7 @@ pub fn place_all(
 }
 
 // What a scan would say of a dump. It's local unless it has a widespread value or patched code.
-data Finding { verdict: Verdict, cause: Cause, is_local: Bool, batch_bit: Bit? }
+data Finding { verdict: Verdict, cause: Cause, is_local: Bool, batch_bit: Bit?, batch_word: u32? }
 
 fn Finding.of(dump: Evidence, machines: Fleet) -> Finding {
   claim is_the_finding(result, machines.dumps, dump, machines.many)
@@ -83,6 +84,7 @@ fn Finding.of(dump: Evidence, machines: Fleet) -> Finding {
     cause: software_cause(judgment),
     is_local: widespread.is_empty() and judgment.likeliest != :patched_code,
     batch_bit: lowest_batch_bit(widespread),
+    batch_word: lowest_batch_word(widespread),
   }
 }
 
@@ -91,6 +93,9 @@ spec fn is_the_finding(finding: Finding, dumps: [Evidence], dump: Evidence, many
     and finding.is_local == triage_rules.is_local(dumps, dump, many)
     and every bit: Bit {
       (finding.batch_bit == bit) == triage_rules.is_in_bit(dumps, dump, many, bit)
+    }
+    and every value: u32 {
+      (finding.batch_word == value) == triage_rules.is_in_word(dumps, dump, many, value)
     }
 }
 
@@ -126,6 +131,18 @@ fn lowest_batch_bit(widespread: [Widespread]) -> Bit? {
   }
 
   lowest
+}
+
+// Likewise for the word rule.
+fn lowest_batch_word(widespread: [Widespread]) -> u32? {
+  claim every value: u32 {
+    (result == value)
+      == (widespread.any(each => each.symptom == :batch_word(value))
+        and every each in widespread { each.symptom is :batch_word(other) and other >= value })
+  }
+
+  if widespread.any(each => each.symptom is not :batch_word(_)) { return none }
+  widespread.filter_map(each => if each.symptom is :batch_word(value) { value } else { none }).min()
 }
 
 fn local_flips(dumps: [Evidence], findings: [Finding]) -> List<Flip> {
@@ -171,6 +188,7 @@ fn place_of(
   }
 
   if finding.batch_bit is some(bit) { return :in_bit(bit) }
+  if finding.batch_word is some(value) { return :in_word(value) }
   site = dump.site else return :outside_code
   :at_offset(site.offset)
 }

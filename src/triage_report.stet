@@ -49,6 +49,7 @@ fn heading(entry: Entry) -> Text {
   match entry.place {
     :at_offset(offset) => "bug at offset {hex(offset)}: {counts}"
     :in_bit(bit) => "bug in bit {bit} of pointers: {counts}"
+    :in_word(value) => "bug in code that holds {hex(value)}: {counts}"
     :outside_code => "bug outside the code: {counts}"
     :set_aside(id, stuck) => "machine {u64(id).hex(16)}: {crashes}{stuck_ending(stuck.rising())}"
   }

@@ -72,6 +72,17 @@ pub spec fn is_in_bit(dumps: [Evidence], dump: Evidence, many: Int, bit: Bit) ->
     }
 }
 
+// Whether they all come from the word rule, and this is the lowest.
+pub spec fn is_in_word(dumps: [Evidence], dump: Evidence, many: Int, value: u32) -> Bool {
+  fleet.shows(dump, :batch_word(value))
+    and fleet.is_shared(:batch_word(value), dumps, many)
+    and every symptom: Symptom {
+      if fleet.shows(dump, symptom) and fleet.is_shared(symptom, dumps, many) {
+        symptom is :batch_word(other) and other >= value
+      }
+    }
+}
+
 pub spec fn is_the_place(
   place: Place,
   dumps: [Evidence],
@@ -81,14 +92,16 @@ pub spec fn is_the_place(
 ) -> Bool {
   if is_set_aside(dumps, dump, many, given) != (place is :set_aside(_, _)) { return false }
   is_in_a_bit = any bit: Bit { is_in_bit(dumps, dump, many, bit) }
+  is_in_a_word = any value: u32 { is_in_word(dumps, dump, many, value) }
   match place {
     :set_aside(machine, stuck) => machine == dump.machine and every bit: Bit {
       stuck.has(bit)
         == (is_stuck(dumps, many, machine, bit) or given.has(GivenBit { machine, bit }))
     }
     :in_bit(bit) => is_in_bit(dumps, dump, many, bit)
-    :outside_code => not is_in_a_bit and dump.site is none
-    :at_offset(offset) => not is_in_a_bit and dump.site?.offset == offset
+    :in_word(value) => is_in_word(dumps, dump, many, value)
+    :outside_code => not is_in_a_bit and not is_in_a_word and dump.site is none
+    :at_offset(offset) => not is_in_a_bit and not is_in_a_word and dump.site?.offset == offset
   }
 }
 
@@ -196,6 +209,13 @@ pub proof fn order_and_copies_change_nothing(
   stuck_bits.only_the_set_matters(local_flips(a, many), local_flips(b, many))
 
   prove is_set_aside(a, dump, many, given) == is_set_aside(b, dump, many, given)
+  prove every bit: Bit {
+    is_in_bit(a, dump, many, bit) == is_in_bit(b, dump, many, bit)
+  }
+
+  prove every value: u32 {
+    is_in_word(a, dump, many, value) == is_in_word(b, dump, many, value)
+  }
 
   if in_a is :set_aside(_, stuck_a) and in_b is :set_aside(_, stuck_b) {
     bit_set.same_bits(stuck_a, stuck_b)
