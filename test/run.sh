@@ -29,6 +29,17 @@ expect_exit 1 "$PROGRAM" scan demo/app.image demo
 expect_text err 'demo/cut.dump: its checksum is wrong'
 expect_text out '9 probable software; 1 more refused'
 
+# Lost output gives 101, with or without a refused dump: on a full disk, with no output to write to,
+# and when the file stops growing partway.
+for command in scan triage; do
+  for dumps in 'demo/[01]*.dump' demo; do
+    for script in '"$@" > /dev/full' '"$@" >&-' 'trap "" XFSZ; ulimit -f 1; "$@" > part'; do
+      expect_exit 101 sh -c "$script" sh "$PROGRAM" $command demo/app.image $dumps
+      expect_text err "couldn't write its standard output"
+    done
+  done
+done
+
 # A file that's larger than the memory is refused like any other. It's sparse, so it takes no disk.
 truncate -s 200G demo/huge.dump
 expect_exit 1 "$PROGRAM" scan demo/app.image demo
@@ -51,6 +62,18 @@ for pages in 16 64; do
   test "$(grep -c 'dump: p.* hardware$' out)" = 300
   expect_text out '1,300 dumps: 200 probable hardware'
 done
+
+# A reader that leaves early ends the program with 141, and a slow one loses nothing.
+into() {
+  reader=$1
+  shift
+  { status=0; "$@" || status=$?; echo $status > status; } | sh -c "$reader"
+  return "$(cat status)"
+}
+
+expect_exit 141 into 'head -1' "$PROGRAM" scan large16/app.image large16 demo/cut.dump
+expect_exit 1 into 'sleep 3; cat' "$PROGRAM" scan large16/app.image large16 demo/cut.dump
+expect_text out '; 1 more refused'
 
 # A night's 20,000 dumps are each counted once, even if they're all uploaded again.
 expect_exit 0 "$PROGRAM" sample --out night --dumps 20000 --pages 2
