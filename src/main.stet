@@ -105,6 +105,10 @@ fn write_sample(folder: Path, options: SampleOptions) {
 }
 
 fn main() -> u8 {
+  // An exit code of 0 or 1 means that all that was printed has been written.
+  claim if result <= 1 { last Stdout.flush returned :done }
+  claim before Console.print(_) { not Stdout.flush called }
+
   command = cli.read<Command>("flipscreen") catch e { return cli.report(e) }
   match command {
     :scan(image, dumps, options) => scan(image.path(), dumps.map(dump => dump.path()), options)
