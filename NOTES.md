@@ -1,6 +1,7 @@
 # Notes
 
 ## Open questions
+- **Is a message that standard error couldn't take "lost output"?** The program says no: only standard output, which holds the report, gives 101. If a refusal's line is lost, the exit code is still 1 and the totals still count it.
 - **Should `--stuck` override rules 8 and 10?** Its ticket sets aside *every* crash with a repair at a given bit, unless the code is patched. It doesn't name those rules, so they win. Such a crash stays in its bug if it has a widespread value, if no repair would have let the shipped instruction run, or if that bit meets the batch rule in this run. The heading lists the bit all the same, since that only repeats what was given.
 - **Should it be the repair at the given bit that lets the instruction run?** It has to be for a found bit. For a given one, the ticket doesn't ask for that and rule 10 is met by any of the pointer's repairs, so any will do.
 
@@ -15,6 +16,7 @@
 8. A bit that's widespread by the batch rule, or a word that is by the word rule, both below, is never blamed on hardware, whatever the order of the dumps. One machine's crashes, however many, never make it so.
 9. `triage` counts every crash exactly once, in one bug or under one machine, and its output is the same whatever the order of the dumps.
 10. No crash is set aside if it has a widespread value, or unless undoing a flip that its report shows would have let the shipped instruction run.
+11. When `scan` or `triage` exits with 0 or 1, its whole report was written.
 
 ## Other rules
 - A scan is for one build. A dump from another build is refused.

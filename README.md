@@ -20,7 +20,7 @@ In a scan, each dump gets a report like this one, and a line of totals comes las
       likeliest  hardware: a bit flipped in the pointer
       competing  software: a bug overwrote the pointer
 
-`scan` takes an image, and then dumps or folders of .dump files. `--brief` prints only the verdicts. `--many N` sets how many machines have to share a bad value for software to be blamed, which is 3 by default. Raise it for batches of thousands, where real flips coincide: in `sample --dumps 13000`, 28% of the flipped instructions are called software by default, and none with `--many 8`. `scan` exits with 1 if a dump was refused, with 2 for a bad image or command line, with 101 if its output couldn't be written, and with 102 if memory ran out.
+`scan` takes an image, and then dumps or folders of .dump files. `--brief` prints only the verdicts. `--many N` sets how many machines have to share a bad value for software to be blamed, which is 3 by default. Raise it for batches of thousands, where real flips coincide: in `sample --dumps 13000`, 28% of the flipped instructions are called software by default, and none with `--many 8`. `scan` exits with 1 if a dump was refused, with 2 for a bad image or command line, with 101 if any of its standard output couldn't be written, refusals or not, and with 102 if memory ran out. A reader that closes its pipe early ends it quietly, with 141.
 
 The first row that fits gives the verdict.
 

@@ -2,7 +2,8 @@
 // flipscreen triage IMAGE DUMP... [--many N] [--top N] [--names N] [--stuck MACHINE:BIT]...
 // flipscreen sample --out FOLDER [--dumps N] [--pages N] [--seed N]
 //
-// Exits with 1 if a dump was refused, and with 2 if the command couldn't be carried out at all.
+// Exits with 1 if a dump was refused, with 2 if the command couldn't be carried out at all, and
+// with 101 if any output was lost.
 import cli
 import io
 import random
@@ -104,11 +105,7 @@ fn write_sample(folder: Path, options: SampleOptions) {
   }
 }
 
-fn main() -> u8 {
-  // An exit code of 0 or 1 means that all that was printed has been written.
-  claim if result <= 1 { last Stdout.flush returned :done }
-  claim before Console.print(_) { not Stdout.flush called }
-
+fn carry_out_command() -> u8 {
   command = cli.read<Command>("flipscreen") catch e { return cli.report(e) }
   match command {
     :scan(image, dumps, options) => scan(image.path(), dumps.map(dump => dump.path()), options)
@@ -119,4 +116,17 @@ fn main() -> u8 {
       0
     }
   }
+}
+
+fn main() -> u8 {
+  // An exit code of 0 or 1 means that all that was printed has been written.
+  claim if result <= 1 { last Stdout.flush returned :done }
+  claim before Console.print(_) { not Stdout.flush called }
+
+  exit_code = carry_out_command()
+
+  // The runtime would give 101 for lost output only in place of 0.
+  if Stdout.flush() is :done { return exit_code }
+  io.print_error("The program couldn't write its standard output.")
+  101
 }
