@@ -921,6 +921,58 @@ test "a bad word is the bug if it's on a quarter of the machines with flipped co
   })
 }
 
+test "a hook isn't the cause of a fault that an unchanged instruction raised" with scenarios {
+  with_triaged_program(() => {
+    hook = u32(0x1111_0001 ^ 0x3105_0000)  // This turns an add into `jump r5`.
+    for id in 1..=3 {
+      write_crash("d/null-{id}", Case { ..load_on(u64(id), 0, 0), damage: [(0xe10, hook)] })
+    }
+
+    write_crash("d/null-4", load_on(4, 0, 0))
+    write_crash("d/on-the-hook", Case {
+      at: 4,
+      machine: 5,
+      damage: [(4, 0x2012_0008 ^ 0x3f00_0003)],
+    })
+
+    write_crash("d/impossible", Case { at: 8, r2: live_tab, machine: 6, damage: [(0xe14, hook)] }, [
+      tab_at(live_tab),
+    ])
+    write_crash("d/trap", Case { at: at_late_trap, machine: 7, damage: [(0xe18, hook)] })
+    write_crash("d/astray", Case {
+      at: 0x4000,
+      fault: :bad_access(0x0040_5000),
+      machine: 8,
+      damage: [(0xe1c, hook)],
+    })
+
+    expect triage_lines("d") == [
+      "bug at offset 0x00000000: 4 machines, 4 crashes",
+      "  verdicts   4 probable software",
+      "  cause      the program used null, or a small number, as a pointer (4 of 4)",
+      "  dump       d/null-1.dump",
+      "bug at offset 0x00000004: 1 machine, 1 crash",
+      "  verdicts   1 probable software",
+      "  cause      a hook, a debugger or a stray write overwrote the code (1 of 1)",
+      "  dump       d/on-the-hook.dump",
+      "bug at offset 0x00000008: 1 machine, 1 crash",
+      "  verdicts   1 probable software",
+      "  cause      a hook, a debugger or a stray write overwrote the code (1 of 1)",
+      "  dump       d/impossible.dump",
+      "bug at offset 0x00000040: 1 machine, 1 crash",
+      "  verdicts   1 probable software",
+      "  cause      the program failed one of its own checks (1 of 1)",
+      "  dump       d/trap.dump",
+      "bug outside the code: 1 machine, 1 crash",
+      "  verdicts   1 probable software",
+      "  cause      a hook, a debugger or a stray write overwrote the code (1 of 1)",
+      "  dump       d/astray.dump",
+      "8 crashes: 8 in 5 bugs, 0 set aside on 0 machines",
+    ]
+    expect run_command("scan app d/trap.dump").stdout.contains("likeliest  software: a hook")
+  })
+}
+
 // Returns the first software explanation in one report of a scan, but for a widespread value's.
 fn software_explanation(report: Str) -> Text {
   explanations = report.lines().filter_map(line => line.cut_text("  software: ").1)
