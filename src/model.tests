@@ -241,6 +241,24 @@ fn Reading.row(self, is_shared: Bool) -> Row {
   if @place == :far or @stop == :strayed { :anything_else } else { :ordinary_bug }
 }
 
+// What the program did wrong, if the shipped instruction raised the recorded fault.
+pub fn Reading.own_bug(self, row: Row) -> Text? {
+  miscalculated = "the program worked out an address wrongly, or overran an object"
+  match @stop {
+    :strayed | :strayed_impossibly | :changed | :impossible => none
+    :trapped => "the program failed one of its own checks"
+    :ran_data => "the program ran a word that was shipped as it is, and isn't an instruction"
+    :used => match try @place {
+      :null => "the program used null, or a small number, as a pointer"
+      :poison => "the program read a pointer from new or freed memory"
+      :freed => "the program used an object after freeing it"
+      :mistyped | :code => "the program took one type of object for another"
+      :good | :middle | :near => miscalculated
+      :far => if row == :needless_flip { miscalculated } else { "a bug overwrote the pointer" }
+    }
+  }
+}
+
 fn Reading.lines(self) -> List<Text> {
   var lines =
     @repair_bits.map(bit => "repair     flip bit {bit} to get {hex(@pointer ^ (1 << bit))}")

@@ -5,7 +5,8 @@ import ./model { Outcome, Reading }
 // `explanation` is the first software one in the dump's report, skipping a widespread value's.
 pub data Upload { name: Text, file: List<u8>, reading: Reading, explanation: Text }
 
-// The turns that the rules on stuck bits can take, so that a test can tell that each was tried.
+// The turns that the rules on stuck bits and causes can take, so that a test can tell that each was
+// tried.
 pub type Turn =
   | bits_tied
   | did_not_look_flipped
@@ -19,6 +20,7 @@ pub type Turn =
   | given_was_patched
   | given_was_all_over
   | given_would_not_run
+  | hook_was_elsewhere
 
 pub data Answer { lines: List<Text>, turns: List<Turn> }
 
@@ -26,6 +28,10 @@ data Crash { upload: Upload, outcome: Outcome }
 
 fn Crash.machine(self) -> u64 { @upload.reading.machine }
 fn Crash.is_local(self) -> Bool { @outcome.row is not :shared_value | :patched_code }
+
+fn Crash.cause(self) -> Text {
+  @upload.reading.own_bug(@outcome.row) else @upload.explanation
+}
 
 // Returns all the bits that tie to be the machine's stuck one, lowest first.
 fn stuck_bits(machine: u64, crashes: [Crash]) -> List<Int> {
@@ -159,7 +165,7 @@ fn Group.lines(self, most_names: Int) -> List<Text> {
   lines.push("  verdicts   {verdicts.join(", ")}")
 
   var cause = "", most = 0
-  explanations = @crashes.map(crash => crash.upload.explanation)
+  explanations = @crashes.map(crash => crash.cause())
   for text in explanations.sorted() {
     count = explanations.count(other => other == text)
     if count > most { (cause, most) = (text, count) }
@@ -193,6 +199,7 @@ pub fn triage(
   var groups = List<Group>(), turns = List<Turn>()
   for crash in crashes {
     title = title_of(crash, crashes, many, given, edit turns)
+    if crash.cause() != crash.upload.explanation { turns.push(:hook_was_elsewhere) }
     match groups.find_where(group => group.title == title) {
       some(at) => groups[at].crashes.push(crash)
       none => groups.push(Group { title, crashes: [crash] })
