@@ -58,6 +58,6 @@
 - Machines follow, by most crashes set aside, and then lowest id. One with no crash set aside isn't listed, even if it has a stuck bit. A given machine needn't have any dumps.
 - A machine's heading lists its stuck bits, given or found, once each and rising. A given bit is listed even if no crash has it.
 - `verdicts` counts those that occur, in the order of `scan`'s totals.
-- A bug's `cause` takes the first software explanation in each crash's report, skipping the one for a widespread value. It shows the commonest, or on a tie the first in byte order.
+- A bug's `cause` takes the first software explanation in each crash's report, skipping the one for a widespread value. If the faulting instruction is unchanged and can raise the recorded fault, it also skips the one for a hook. A crash outside the code has no such instruction. It shows the commonest, or on a tie the first in byte order.
 - `dump` lines name an entry's first `--names` crashes, in byte order. `--top` limits the bugs and, separately, the machines, and a list that's cut says how many more there are. The totals count everything. Either option below 1 is a bad command line.
 - Stuck bits, copies and refused are left out where there are none. Counts have thousands commas, and a singular noun for 1.

@@ -61,6 +61,11 @@ pub fn Evidence.is_impossible(self) -> Bool {
   site.trigger == :impossible
 }
 
+// Whether the faulting instruction is unchanged, and can raise the fault that was recorded.
+pub fn Evidence.faulted_as_shipped(self) -> Bool {
+  @site?.trigger is some(:bad_access | :trap | :shipped_illegal)
+}
+
 // Why a dump can't be examined against an image.
 pub table Mismatch | message: Str {
   other_build      | "it's from another build"

@@ -626,7 +626,7 @@ test "a stuck bit sets aside the local crashes that it explains" with scenarios 
       "  dump       d/other-bit.dump",
       "bug at offset 0x00000010: 1 machine, 1 crash",
       "  verdicts   1 probable software",
-      "  cause      a hook, a debugger or a stray write overwrote the code (1 of 1)",
+      "  cause      the program worked out an address wrongly, or overran an object (1 of 1)",
       "  dump       d/patched.dump",
       "bug at offset 0x00000044: 1 machine, 1 crash",
       "  verdicts   1 probable software",
@@ -702,7 +702,7 @@ test "given bits set aside their own machine's crashes, however few" with scenar
     real_bugs: List<Text> = [
       "bug at offset 0x0000000c: 1 machine, 1 crash",
       "  verdicts   1 probable software",
-      "  cause      a hook, a debugger or a stray write overwrote the code (1 of 1)",
+      "  cause      the program worked out an address wrongly, or overran an object (1 of 1)",
       "  dump       d/patched.dump",
       "bug at offset 0x00000040: 1 machine, 1 crash",
       "  verdicts   1 probable software",

@@ -81,7 +81,7 @@ fn Finding.of(dump: Evidence, machines: Fleet) -> Finding {
   judgment = verdict.judge(dump, not widespread.is_empty())
   Finding {
     verdict: judgment.verdict(),
-    cause: software_cause(judgment),
+    cause: software_cause(judgment, dump),
     is_local: widespread.is_empty() and judgment.likeliest != :patched_code,
     batch_bit: lowest_batch_bit(widespread),
     batch_word: lowest_batch_word(widespread),
@@ -99,12 +99,12 @@ spec fn is_the_finding(finding: Finding, dumps: [Evidence], dump: Evidence, many
     }
 }
 
-fn software_cause(judgment: Judgment) -> Cause {
-  proved require judgment.likeliest.names_a_bug()
-    or any cause in judgment.competing { cause.names_a_bug() }
+fn software_cause(judgment: Judgment, dump: Evidence) -> Cause {
+  proved require judgment.likeliest.names_the_bug(dump)
+    or any cause in judgment.competing { cause.names_the_bug(dump) }
 
   causes = [judgment.likeliest] + judgment.competing
-  causes.first_where(cause => cause.names_a_bug())
+  causes.first_where(cause => cause.names_the_bug(dump))
     else panic("every fault has a software explanation of its own")
 }
 

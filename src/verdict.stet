@@ -42,8 +42,13 @@ pub table Cause         | culprit: Culprit | verdict: Verdict {
   unseen_fault          | :hardware        | :inconclusive
 }
 
-// A widespread value says that there's a bug, but not which.
-pub fn Cause.names_a_bug(self) -> Bool { @culprit == :software and self != :widespread_value }
+// A widespread value says that there's a bug, but not which. Nor does a patch elsewhere in the
+// code, if the shipped instruction raised the fault.
+pub fn Cause.names_the_bug(self, evidence: Evidence) -> Bool {
+  @culprit == :software
+    and self != :widespread_value
+    and not (self == :patched_code and evidence.faulted_as_shipped())
+}
 
 pub data Judgment { likeliest: Cause, competing: List<Cause> }
 
@@ -86,7 +91,8 @@ pub fn judge(evidence: Evidence, is_widespread: Bool) -> Judgment {
 
   // Triage relies on these. A fault always has a software explanation of its own.
   claim (result.likeliest == :patched_code) == (not is_widespread and has_patched_code(evidence))
-  claim result.likeliest.names_a_bug() or any cause in result.competing { cause.names_a_bug() }
+  claim result.likeliest.names_the_bug(evidence)
+    or any cause in result.competing { cause.names_the_bug(evidence) }
 
   facts = Facts.of(evidence, is_widespread)
   causes = Cause.all.filter(cause => cause.fits(facts))
