@@ -827,6 +827,26 @@ test "a given bit needs one of the pointer's repairs to let the instruction run"
   })
 }
 
+test "a given bit doesn't hide a use after free that only another bit would mend" with scenarios {
+  with_triaged_program(() => {
+    objects = [tab_at(0x4000_0200), tab_at(0x4000_0400, size: 4), freed_at(0x4000_0600)]
+    write_crash("d/freed", load_on(5, 0, 0x4000_0600), objects)
+    expect triage_lines("d {stuck(5, 9)}") == [
+      "bug at offset 0x00000000: 1 machine, 1 crash",
+      "  verdicts   1 probable software",
+      "  cause      the program used an object after freeing it (1 of 1)",
+      "  dump       d/freed.dump",
+      "1 crash: 1 in 1 bug, 0 set aside on 0 machines",
+    ]
+    expect triage_lines("d {stuck(5, 9)} {stuck(5, 10)}") == [
+      "machine 0000000000000005: 1 crash, bits 9, 10 stuck",
+      "  verdicts   1 probable software",
+      "  dump       d/freed.dump",
+      "1 crash: 0 in 0 bugs, 1 set aside on 1 machine",
+    ]
+  })
+}
+
 test "only triage takes --stuck" with scenarios {
   with_three_dumps(() => {
     expect run_command("triage --help").stdout.contains("--stuck MACHINE:BIT")
