@@ -15,7 +15,7 @@ pub type Turn =
   | would_not_run
   | given_looked_flipped
   | given_did_not_look_flipped
-  | given_ran_with_another_repair
+  | given_needed_another_repair
   | given_was_widespread
   | given_was_patched
   | given_was_all_over
@@ -64,7 +64,7 @@ fn turn_for_given(bit: Int, crash: Crash, crashes: [Crash], many: Int) -> Turn {
   if crash.outcome.row == :shared_value { return :given_was_widespread }
   if reading.bits_that_run.is_empty() { return :given_would_not_run }
   if is_all_over(bit, crashes, many) { return :given_was_all_over }
-  if not reading.bits_that_run.has(bit) { return :given_ran_with_another_repair }
+  if not reading.bits_that_run.has(bit) { return :given_needed_another_repair }
   if reading.flipped_bits().is_empty() {
     :given_did_not_look_flipped
   } else {
@@ -104,10 +104,7 @@ fn title_of(
     if not is_given or not reading.repair_bits.has(bit) { continue }
     turn = turn_for_given(bit, crash, crashes, many)
     turns.push(turn)
-    if turn is :given_looked_flipped | :given_did_not_look_flipped
-        | :given_ran_with_another_repair {
-      is_set_aside = true
-    }
+    if turn is :given_looked_flipped | :given_did_not_look_flipped { is_set_aside = true }
   }
 
   noun = if listed.size == 1 { "bit" } else { "bits" }

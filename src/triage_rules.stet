@@ -2,7 +2,7 @@
 // from them.
 import ./bit_set
 import ./different
-import ./dump { Dump, MachineId }
+import ./dump { Crash, Dump, MachineId }
 import ./evidence { Evidence }
 import ./fleet { Symptom }
 import ./given_bits { GivenBit }
@@ -127,6 +127,35 @@ pub proof fn a_bug_is_never_set_aside(
   }
 
   screening.only_a_flip_that_mattered_is_set_aside(dump, image, found, dumps, many)
+}
+
+// Unless it's probable hardware, a crash is set aside only if undoing one of its machine's stuck
+// bits, given or found, would have let the shipped instruction run.
+pub proof fn a_stuck_bit_sets_aside_only_what_it_caused(
+  dump: Dump,
+  image: Image,
+  found: Evidence,
+  dumps: [Evidence],
+  many: Int,
+  given: [GivenBit],
+  place: Place,
+) {
+  require evidence.is_the_site(found.site, dump, image)
+  require is_the_place(place, dumps, found, many, given)
+  require verdict_among(dumps, found, many) != :probable_hardware
+
+  claim if place is :set_aside(_, stuck) {
+    found.site is some(site) and any bit: Bit {
+      stuck.has(bit) and runs_with_bit_undone(bit, site.offset, dump.crash, image)
+    }
+  }
+}
+
+spec fn runs_with_bit_undone(bit: Bit, offset: u32, crash: Crash, image: Image) -> Bool {
+  page = image.pages.get(offset / 4096) else return false
+  shipped = page.loaded_word(offset % 4096 / 4, crash.base)
+  pointer = evidence.base_value(shipped, crash) ^ (u32(1) << bit)
+  evidence.runs(shipped, pointer, image.expected_types.get(offset), crash, image)
 }
 
 // A bit that the batch rule blames on software isn't found stuck, on any machine.
