@@ -2,8 +2,6 @@
 
 ## Open questions
 - **Is a message that standard error couldn't take "lost output"?** The program says no: only standard output, which holds the report, gives 101. If a refusal's line is lost, the exit code is still 1 and the totals still count it.
-- **Should `--stuck` override rules 8 and 10?** Its ticket sets aside *every* crash with a repair at a given bit, unless the code is patched. It doesn't name those rules, so they win. Such a crash stays in its bug if it has a widespread value, if no repair would have let the shipped instruction run, or if that bit meets the batch rule in this run. The heading lists the bit all the same, since that only repeats what was given.
-- **Should it be the repair at the given bit that lets the instruction run?** It has to be for a found bit. For a given one, the ticket doesn't ask for that and rule 10 is met by any of the pointer's repairs, so any will do.
 
 ## Rules that must always hold
 1. An address that the loader fixed up is never reported as corruption, and every other change to a dumped code word is.
@@ -17,6 +15,7 @@
 9. `triage` counts every crash exactly once, in one bug or under one machine, and its output is the same whatever the order of the dumps.
 10. No crash is set aside if it has a widespread value, or unless undoing a flip that its report shows would have let the shipped instruction run.
 11. When `scan` or `triage` exits with 0 or 1, its whole report was written.
+12. A stuck bit, given or found, sets a crash aside only if undoing that bit would have let the shipped instruction run.
 
 ## Other rules
 - A scan is for one build. A dump from another build is refused.
@@ -52,11 +51,11 @@
 - `--stuck MACHINE:BIT` *gives* a stuck bit, for this run alone. MACHINE is exactly 16 hex digits, in either case, and BIT is decimal digits for 0 to 31, with leading zeros allowed. Anything else is a bad command line. It may be given many times, and the same pair twice counts once.
 - Giving a bit changes no verdict and no found bit, moves no other machine's crash, and never sends a crash back among the bugs.
 - A crash is *set aside*, under its machine, if it's probable hardware. So is a local one whose pointer has a repair at its machine's found bit, if the shipped instruction would have raised no fault with that very repair. That pointer needn't look flipped.
-- A local crash is also set aside if its pointer has a repair at a bit that's given for its machine and doesn't meet the batch rule, and the shipped instruction would have raised no fault with at least one of its repairs. That pointer needn't look flipped either.
+- A local crash is also set aside if its pointer has a repair at a bit that's given for its machine and doesn't meet the batch rule, and the shipped instruction would have raised no fault with that very repair. That pointer needn't look flipped either. So `--stuck` overrides no rule that must always hold.
 - Every other crash is in the first of these bugs that fits: `in bit N of pointers`, by its lowest such bit, if it has widespread values and all come from the batch rule; `in code that holds X`, by its lowest such value, if it has some and all come from the word rule; `outside the code`, if its pc isn't at a word of the image; and `at offset X`, by its faulting instruction.
 - Bugs go by most different machines, and then most crashes. Ties go to offsets, rising, then bits, rising, then values in the code, rising, then outside the code.
 - Machines follow, by most crashes set aside, and then lowest id. One with no crash set aside isn't listed, even if it has a stuck bit. A given machine needn't have any dumps.
-- A machine's heading lists its stuck bits, given or found, once each and rising. A given bit is listed even if no crash has it.
+- A machine's heading lists its stuck bits, given or found, once each and rising. A given bit is listed even if no crash has it, or it meets the batch rule.
 - `verdicts` counts those that occur, in the order of `scan`'s totals.
 - A bug's `cause` takes the first software explanation in each crash's report, skipping the one for a widespread value. If the faulting instruction is unchanged and can raise the recorded fault, it also skips the one for a hook. A crash outside the code has no such instruction. It shows the commonest, or on a tie the first in byte order.
 - `dump` lines name an entry's first `--names` crashes, in byte order. `--top` limits the bugs and, separately, the machines, and a list that's cut says how many more there are. The totals count everything. Either option below 1 is a bad command line.

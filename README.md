@@ -66,7 +66,7 @@ Real flips can be called probable software:
 
 `--top N` limits each list, to 20 by default, and `--names N` names that many dumps for each entry, 1 by default. Dumps with the same bytes are one crash, and are recognized by their SHA-256.
 
-A crash is set aside if it's probable hardware, or if undoing its machine's stuck bit in its pointer would have let the shipped instruction run, or by `--stuck`, below. One with a widespread value or patched code never is. Every other crash is in a bug: that of its wrong bit if only the batch rule made it widespread, or else that of its faulting instruction, or the one outside the code. So two bugs at one instruction are listed as one. [NOTES.md](NOTES.md) has the exact rules.
+A crash is set aside if it's probable hardware, or if undoing one of its machine's stuck bits in its pointer would have let the shipped instruction run. One with a widespread value or patched code never is. Every other crash is in a bug: that of its wrong bit if only the batch rule made it widespread, or else that of its faulting instruction, or the one outside the code. So two bugs at one instruction are listed as one. [NOTES.md](NOTES.md) has the exact rules.
 
 ### Stuck bits that you already know
 Nothing is remembered between runs, so give `triage` the stuck bits that it found before:
@@ -81,7 +81,7 @@ A given machine with no crash set aside isn't listed. No verdict changes, and `s
 
 So as not to hide a bug, a given bit doesn't set a crash aside:
 - if the crash has a widespread value or patched code
-- if the shipped instruction would have faulted with every one of the pointer's repairs
+- if the shipped instruction would still have faulted with that bit undone
 - if that bit stands out over the whole batch, by the batch rule
 
 Otherwise you're taken at your word. A wrong bit, or one on a machine that's since been mended, sets aside any bug's crash there that happens to have a repair at it.
@@ -127,7 +127,7 @@ For any batch of dumps:
 For `triage`, with any `--stuck` bits, once the copies have been dropped:
 - Each crash keeps the verdict that a scan gives it, and is put in the bug, or under the machine, that the rules in [NOTES.md](NOTES.md) call for. A machine's stuck bits are those that were given for it, and the one that the rules find, if any.
 - No crash is set aside if it has a widespread value, or patched code as in the table's third row.
-- A crash is set aside only if some repair of the faulting instruction or its pointer would have let the shipped instruction run. With `--stuck`, that needn't be the repair at the bit you gave.
+- A crash is set aside only if some repair of the faulting instruction or its pointer would have let the shipped instruction run. Unless the crash is probable hardware, undoing one of its machine's stuck bits, given or found, would have.
 - A bit that meets the batch rule is never found stuck. Giving it sets no crash aside, though it's still listed as one of that machine's stuck bits.
 - Giving more bits changes no verdict, moves no other machine's crash, and never sends a crash back among the bugs, or to another bug. The order of the given bits, and any repeats, change no crash's place.
 - Each crash is in exactly one entry, and the entries' crashes add up to the batch. Each entry's count of different machines is right, and the entries are in the order that NOTES.md gives.

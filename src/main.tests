@@ -815,15 +815,16 @@ test "a given bit isn't blamed while it's wrong all over the batch" with scenari
   })
 }
 
-test "a given bit needs one of the pointer's repairs to let the instruction run" with scenarios {
+test "a given bit needs its own repair to let the instruction run" with scenarios {
   with_triaged_program(() => {
     overrun = Case { ..load_on(5, at_overrun, 0x4000_0200), fault: :bad_access(0x4000_0240) }
     write_crash("none", overrun, [tab_at(live_tab)])
     expect triage_lines("none.dump {stuck(5, 9)}") == triage_lines("none.dump")
 
     write_crash("other", overrun, [tab_at(live_tab), tab_at(0x4000_0600, size: 128)])
-    expect triage_lines("other.dump {stuck(5, 9)}")[0]
-      == "machine 0000000000000005: 1 crash, bit 9 stuck"
+    expect triage_lines("other.dump {stuck(5, 9)}") == triage_lines("other.dump")
+    expect triage_lines("other.dump {stuck(5, 10)}")[0]
+      == "machine 0000000000000005: 1 crash, bit 10 stuck"
   })
 }
 

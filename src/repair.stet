@@ -12,6 +12,7 @@ pub type Repair { pub readonly dumped: u32, pub readonly repaired: u32, pub read
   // A repair differs from the dumped value by exactly one bit, and that's the bit that it names.
   claim (@dumped ^ @repaired).count_ones() == 1
   claim ((@dumped >> @bit) & 1) != ((@repaired >> @bit) & 1)
+  claim @repaired == (@dumped ^ (u32(1) << @bit))
 
 pub fn Repair.flipping(dumped: u32, bit: Bit) -> Repair {
   Repair { dumped, repaired: dumped ^ (u32(1) << bit), bit }

@@ -4,7 +4,7 @@ import ./dump { MachineId }
 import ./evidence { Access, Evidence }
 import ./fleet { Fleet, Symptom, Threshold, Widespread }
 import ./given_bits { GivenBit }
-import ./repair { Bit }
+import ./repair { Bit, all_bits }
 import ./screening { has_widespread_value, verdict_among }
 import ./stuck_bits { Flip }
 import ./triage_rules
@@ -196,8 +196,9 @@ fn place_of(
 // Even a given bit can't hide a crash that would have happened anyway, or be blamed when it's wrong
 // all over the batch. A pointer that doesn't look flipped can have such a bit and still be local.
 fn fits_given_bit(access: Access, given: BitSet, batch: Fleet) -> Bool {
-  access.runs_if_repaired()
-    and access.pointer.repairs.any(
-      repair => given.has(repair.bit) and not batch.is_widespread(:batch_bit(repair.bit))
-    )
+  all_bits.any(
+    bit => given.has(bit)
+      and access.mending_bits.has(bit)
+      and not batch.is_widespread(:batch_bit(bit))
+  )
 }

@@ -45,10 +45,10 @@ pub spec fn is_stuck(dumps: [Evidence], many: Int, machine: MachineId, bit: Bit)
 
 spec fn fits_given_bit(dumps: [Evidence], dump: Evidence, many: Int, given: [GivenBit]) -> Bool {
   access = dump.site?.access else return false
-  would_have_run = any bit: Bit { access.mending_bits.has(bit) }
-  would_have_run and any repair in access.pointer.repairs {
-    given.has(GivenBit { machine: dump.machine, bit: repair.bit })
-      and not fleet.is_shared(:batch_bit(repair.bit), dumps, many)
+  any bit: Bit {
+    given.has(GivenBit { machine: dump.machine, bit })
+      and access.mending_bits.has(bit)
+      and not fleet.is_shared(:batch_bit(bit), dumps, many)
   }
 }
 
