@@ -994,6 +994,24 @@ test "a hook isn't the cause of a fault that an unchanged instruction raised" wi
   })
 }
 
+test "a pointer is near the object with the nearest byte, or the lower on a tie" with scenarios {
+  with_triaged_program(() => {
+    font = Object { address: 0x4000_0000, size: 0x41, type_id: 1, is_live: false }
+    cases: List<(u32, Text)> = [
+      (0x4000_0ffc, "a live Tab at 0x40001000"),
+      (0x4000_0f70, "a live Tab at 0x40001000"),
+      (0x4000_0821, "a live Tab at 0x40001000"),
+      (0x4000_0820, "a freed Font at 0x40000000"),
+    ]
+
+    for (pointer, object) in cases {
+      write_crash("d/1", load_on(1, 0, pointer), [font, tab_at(0x4000_1000)])
+      expect run_command("scan app d").stdout.lines()[4]
+        == "  pointer    r2 = 0x{pointer.hex(8)} is near {object} (expected: Tab)"
+    }
+  })
+}
+
 // Returns the first software explanation in one report of a scan, but for a widespread value's.
 fn software_explanation(report: Str) -> Text {
   explanations = report.lines().filter_map(line => line.cut_text("  software: ").1)
