@@ -116,7 +116,10 @@ pub spec fn leads_to(
       heap.objects.has(object) and not object.is_live and is_within(value, object, 0)
     :null => is_loose and is_null
     :poison => is_loose and value == 0xdead_beef
-    :near(object) => is_unmarked and heap.objects.has(object) and is_within(value, object, 4096)
+    :near(object) => is_unmarked
+      and heap.objects.has(object)
+      and is_within(value, object, 4096)
+      and every other in heap.objects { other == object or is_nearer(value, object, other) }
     :code | :wild => is_unmarked
       and (target is :code) == is_in_image
       and every object in heap.objects { not is_within(value, object, 4096) }
@@ -127,7 +130,18 @@ spec fn is_within(value: u32, object: Object, margin: Int) -> Bool {
   object.address - margin <= value < object.address + object.size + margin
 }
 
-// So the claims on `locate` leave it no choice, except of which object a pointer is near.
+// An object is as near as its closest byte, and the lower address wins a tie.
+spec fn is_nearer(value: u32, a: Object, b: Object) -> Bool {
+  distance(value, a) < distance(value, b)
+    or (distance(value, a) == distance(value, b) and a.address < b.address)
+}
+
+spec fn distance(value: u32, object: Object) -> Int {
+  closest_byte = max(Int(object.address), min(Int(value), object.address + object.size - 1))
+  (value - closest_byte).abs()
+}
+
+// So the claims on `locate` leave it no choice.
 pub proof fn one_target_fits(
   value: u32,
   expected: TypeId?,
@@ -138,7 +152,7 @@ pub proof fn one_target_fits(
 ) {
   require leads_to(value, expected, heap, is_in_image, a)
   require leads_to(value, expected, heap, is_in_image, b)
-  claim a == b or (a is :near(_) and b is :near(_))
+  claim a == b
 }
 
 fn find_repairs(value: u32, expected: TypeId, heap: Heap) -> List<Repair> {
