@@ -32,6 +32,7 @@
 - A dump that loses probable hardware that way is possible hardware. Its report says that the program would have crashed there without the flip, and that bug competes. Its repairs are listed and its machine is counted like any other's. A dump that's probable software anyway gets no such remark.
 - Only the faulting instruction is tried again. A jump or a call that would have gone astray raises no fault itself, since that comes at the next program counter.
 - A pointer that's in no object is null if it's within a page of 0 on either side. Failing that it's poisoned if it's the poison word, then near an object if it's within a page of it, and then in the program's code if it's within the loaded image. Any other is far from any object.
+- A pointer that's near is reported as near the object whose closest byte is nearest, live or freed, or on a tie the one at the lower address.
 - A pointer in the program's code is judged and counted as a mistyped one. Its repairs are listed, but it doesn't look flipped.
 - A pointer is miscalculated if it's near an object, in the middle of a live one, or good but used to reach a word that can't be accessed. It looks flipped if one bit repairs it, and it's far from any object, near one or in the middle of a live one.
 - An object that runs past the end of memory is accepted, and doesn't wrap around to address 0.

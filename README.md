@@ -108,7 +108,7 @@ For any dump and image:
 - The faulting instruction is the word at the program counter, as it was dumped, or from the image with its fixup if its page wasn't. If it's unchanged, its fault is called impossible exactly when MACHINE.md rules that fault out.
 - A pointer is examined exactly when the instruction that was shipped there would fault on it, whatever has happened to the code and whichever fault was recorded. It's that instruction's base register, and its expected type is the one that the image gives for that offset. It's counted as a bad value unless it's *good*: the start of a live object, of the expected type if there is one.
 - The shipped instruction is said to fault exactly when MACHINE.md says that it would, with the dump's registers and heap. The same goes for whether each of its pointer's repairs would let it run.
-- A pointer is called good, mistyped, inside an object, freed, null, poisoned, near, in the code or far exactly when it is, going by every object in the heap and where the image was loaded. A heap is accepted exactly when its objects are in order, aren't empty and don't overlap.
+- A pointer is called good, mistyped, inside an object, freed, null, poisoned, near, in the code or far exactly when it is, going by every object in the heap and where the image was loaded. The object that it's called near is the one with the nearest byte, or the lower on a tie. A heap is accepted exactly when its objects are in order, aren't empty and don't overlap.
 - Every repair changes exactly one bit, which is the one that it names. That a repair of code turns the dumped word back into the loaded one is only tested.
 - Each repair of a pointer turns its dumped value into the start of a live object of the expected type. No such repair of a bad pointer is missed. Where the image gives no type, a pointer gets no repairs.
 - A dump's evidence is gathered unless it has another build, a base where the image can't be loaded, or a page or a type that the image doesn't.

@@ -84,12 +84,20 @@ fn locate(value: u32, expected: TypeId?, heap: Heap, is_in_image: Bool) -> Targe
 
   if value < page_bytes or value >= address_space - page_bytes { return :null }
   if value == poison { return :poison }
-  if before is some(object) and Int(value) - object.end() < page_bytes { return :near(object) }
-  if heap.first_after(value) is some(object) and Int(object.address) - value <= page_bytes {
+  if nearer(value, before, heap.first_after(value)) is some(object)
+      and Int(object.address) - page_bytes <= value < object.end() + page_bytes {
     return :near(object)
   }
 
   if is_in_image { :code } else { :wild }
+}
+
+// Chooses between the objects on either side of a pointer.
+fn nearer(value: u32, before: Object?, after: Object?) -> Object? {
+  lower = before else return after
+  upper = after else return lower
+  last_byte = lower.end() - 1
+  if value - last_byte <= Int(upper.address) - value { lower } else { upper }
 }
 
 // What each target means, in terms of all the heap's objects. No pointer fits two of the cases.
