@@ -20,7 +20,7 @@ In a scan, each dump gets a report like this one, and a line of totals comes las
       likeliest  hardware: a bit flipped in the pointer
       competing  software: a bug overwrote the pointer
 
-`scan` takes an image, and then dumps or folders of .dump files. `--brief` prints only the verdicts. `--many N` sets how many machines have to share a bad value for software to be blamed, which is 3 by default. Raise it for batches of thousands, where real flips coincide: in `sample --dumps 13000`, 28% of the flipped instructions are called software by default, and none with `--many 8`. `scan` exits with 1 if a dump was refused, with 2 for a bad image or command line, with 101 if any of its standard output couldn't be written, refusals or not, and with 102 if memory ran out. A reader that closes its pipe early ends it quietly, with 141.
+`scan` takes an image, and then dumps or folders of .dump files. `--brief` prints only the verdicts. `--many N` sets how many machines have to share a bad value for software to be blamed, which is 3 by default. Raise it for batches of thousands, where real flips coincide: in `sample --dumps 13000`, 12 of the 3,000 planted flips are called software by default, and none with `--many 8`. `scan` exits with 1 if a dump was refused, with 2 for a bad image or command line, with 101 if any of its standard output couldn't be written, refusals or not, and with 102 if memory ran out. A reader that closes its pipe early ends it quietly, with 141.
 
 The first row that fits gives the verdict.
 
@@ -28,6 +28,7 @@ The first row that fits gives the verdict.
 |-|-|
 | A bad value, or a wrong bit in one place, that many machines share | probable software |
 | A wrong bit in a pointer that stands out over the whole batch, at any instruction | probable software |
+| A word of code with one wrong bit, whose value is common over the whole batch, at any offset | probable software |
 | Changed code, with more than one bit wrong in at least half of the changed words | probable software |
 | One wrong bit in the faulting instruction, which would have raised no fault as it was shipped | probable hardware |
 | A pointer far from any object, with a one-bit repair that lets the shipped instruction run | probable hardware |
@@ -51,6 +52,18 @@ Real flips can be called probable software:
 - if they favor a few bits, as a weakness in one model of chip would. When eight or fewer bits are ever wrong, the ninth count is 0, and any bit with enough machines stands out
 - by chance, mostly when each bit has only a few. With 50 real flips over 12 bits, one of those bits stood out in 8 of 100 samples. With 100 flips, it did in none
 
+### One bad word all over a batch
+A value is common if the machines where a word of code with one wrong bit holds it, at any offset, are at least 10, at least `--many`, and at least a quarter of those that have any word with one wrong bit. That's the word rule in [NOTES.md](NOTES.md). It's a guess too.
+
+A bug that leaves its word at different offsets can still be called hardware:
+- if it's on fewer than 10 machines, or fewer than `--many`
+- if over four times as many machines have a flip in their code, as with five similar bugs, or a small bug among many real flips
+- if it leaves different values, as when it sets the same bit in different instructions, or in a word that's fixed up for each machine's base
+
+Real flips can be called probable software:
+- if they leave the same value as a bug, or the dump has that bug's word anywhere else in its code, since every dump that counted for the value is
+- if the program repeats one instruction many times, and only a few of its bits tend to fail, or to cause a crash when they do
+
 ## Ranking the bugs
 `triage` reads, refuses and judges dumps as `scan` does, with the same `--many` and exit codes. It lists the bugs that hit the most machines, and then the machines that have crashes set aside as hardware.
 
@@ -66,7 +79,7 @@ Real flips can be called probable software:
 
 `--top N` limits each list, to 20 by default, and `--names N` names that many dumps for each entry, 1 by default. Dumps with the same bytes are one crash, and are recognized by their SHA-256.
 
-A crash is set aside if it's probable hardware, or if undoing one of its machine's stuck bits in its pointer would have let the shipped instruction run. One with a widespread value or patched code never is. Every other crash is in a bug: that of its wrong bit if only the batch rule made it widespread, or else that of its faulting instruction, or the one outside the code. So two bugs at one instruction are listed as one. [NOTES.md](NOTES.md) has the exact rules.
+A crash is set aside if it's probable hardware, or if undoing one of its machine's stuck bits in its pointer would have let the shipped instruction run. One with a widespread value or patched code never is. Every other crash is in a bug: that of its wrong bit if only the batch rule made it widespread, that of its bad word if only the word rule did, or else that of its faulting instruction, or the one outside the code. So two bugs at one instruction are listed as one. A hook elsewhere in the code isn't given as the `cause` if the faulting instruction is unchanged and can raise the recorded fault, though `scan` still reports it. [NOTES.md](NOTES.md) has the exact rules.
 
 ### Stuck bits that you already know
 Nothing is remembered between runs, so give `triage` the stuck bits that it found before:
@@ -114,9 +127,9 @@ For any dump and image:
 - A dump's evidence is gathered unless it has another build, a base where the image can't be loaded, or a page or a type that the image doesn't.
 
 For any batch of dumps:
-- The count for each bad value is the number of different machines that have it, whatever the order of the dumps. A value is *widespread* exactly when that count is at least `--many`, except that a wrong bit in different pointers may be chance. So it also has to meet one of two rules in [NOTES.md](NOTES.md): the quarter rule at one instruction, or the batch rule over all of them.
+- The count for each bad value is the number of different machines that have it, whatever the order of the dumps. A value is *widespread* exactly when that count is at least `--many`, except that a wrong bit in different pointers may be chance. So it also has to meet one of two rules in [NOTES.md](NOTES.md): the quarter rule at one instruction, or the batch rule over all of them. Likewise, a word at different offsets also has to meet the word rule.
 - Each dump is given one verdict to print, which is that of the first row that fits in the table above.
-- So a dump with a widespread value is always probable software. That includes every dump that counted for a bit which meets the batch rule. A batch from just one machine never has a widespread value.
+- So a dump with a widespread value is always probable software. That includes every dump that counted for a bit which meets the batch rule, or for a word which meets the word rule. A batch from just one machine never has a widespread value.
 - The quarter rule holds nothing back at an instruction whose pointers have at most four different wrong bits, however common each is.
 - Probable hardware always comes with a repair of the faulting instruction or its pointer, which would have let the shipped instruction run without a fault. Possible hardware always comes with a one-bit repair or an impossible fault.
 - A crash with a flip in the faulting instruction, in a pointer far from any object, or in both, drops to possible hardware if the program would have crashed there anyway. The bug that's left is then a competing explanation. That's proved for a dump with no widespread value, and no word of code with several wrong bits.
@@ -132,22 +145,23 @@ For `triage`, with any `--stuck` bits, once the copies have been dropped:
 - Giving more bits changes no verdict, moves no other machine's crash, and never sends a crash back among the bugs, or to another bug. The order of the given bits, and any repeats, change no crash's place.
 - Each crash is in exactly one entry, and the entries' crashes add up to the batch. Each entry's count of different machines is right, and the entries are in the order that NOTES.md gives.
 - A crash's verdict and its place are the same whatever the order of the dumps, and however often any is repeated. That the printed text is the same is only tested.
-- Every crash has a software explanation other than a widespread value, so a bug always has a cause to show.
+- Every crash has a software explanation other than a widespread value, so a bug always has a cause to show. If its instruction is unchanged and can raise the recorded fault, it has one that isn't a hook either.
 
 And:
 - No file is accepted unless it starts with the right letters and ends with a matching checksum. That damage spoils the checksum is only tested.
 - Decoding and encoding an instruction undo each other, and a word is illegal exactly when MACHINE.md says so.
 - No file can make the decoders, the gathering of evidence or the choice of a verdict panic, short of running out of memory. That doesn't cover counting the machines, the rest of a triage or writing the reports.
 - Neither `scan` nor `triage` changes a file.
+- The program exits with 0 or 1 only after the system has confirmed that all that it printed to standard output was written.
 
 ## What's only tested
 - That each field of a file is read as MACHINE.md lays it out, that a good file is accepted, and that one with a flipped bit or a missing end is refused. A damaged file of over 16 MB is refused without being loaded, unless it comes through a pipe.
 - Finding a batch's files, keeping each one's name with its evidence, and going on past one that's refused.
 - Which explanations are listed, beyond what's proved above.
-- The text that's printed, including the names of the verdicts, the disassembly, the totals, and which repairs and widespread values are shown in what order, and the command line and its exit codes.
+- The text that's printed, including the names of the verdicts, the disassembly, the totals, and which repairs and widespread values are shown in what order, and the command line and which exit code it gives, including 101 for lost output.
 - In `triage`: reading `--stuck`, finding the copies and the name that's kept, which cause and which dumps are shown, the counts of verdicts, the cut at `--top` and the printed totals.
 - That the causes which `sample` plants are found from its files.
 
-Whole scans of drawn batches are also compared with a plain model, src/model.tests, from their files to the verdicts, repairs, changed words, widespread values and totals that they print. The draws reach every row of the table, each kind of bad value, and both sides of the quarter rule and the batch rule. The whole output of `triage` is compared with src/triage_model.tests, on batches with copies and failing machines, each in two orders, with and without given bits. That model takes each crash's explanation from the report that `scan` prints.
+Whole scans of drawn batches are also compared with a plain model, src/model.tests, from their files to the verdicts, repairs, changed words, widespread values and totals that they print. The draws reach every row of the table, each kind of bad value, and both sides of the quarter rule, the batch rule and the word rule. The whole output of `triage` is compared with src/triage_model.tests, on batches with copies and failing machines, each in two orders, with and without given bits. That model works out the cause of a fault that the shipped instruction raised, and takes any other from the report that `scan` prints.
 
-On four cores, with the files cached, a scan of 10,000 dumps (2.6 GB) took 0.11 s and 13 MB of memory. It holds the image, one dump for each core, and every changed word that it finds, at about 60 bytes each. So 51 MB of dumps whose code was all garbage took 0.8 GB. `triage` also hashes each dump, and took 1.2 s and 22 MB for 20,000 of them (2.7 GB).
+On four cores, with the files cached, a scan of 10,000 dumps (2.6 GB) took 0.11 s and 13 MB of memory. It holds the image, one dump for each core, and every changed word that it finds, at about 60 bytes each. So 51 MB of dumps whose code was all garbage took 0.8 GB. A word with one wrong bit is counted in three ways, so as many of those, all different, took 2.1 GB and 16 s. `triage` also hashes each dump, and took 1.2 s and 22 MB for 20,000 of them (2.7 GB).
