@@ -311,9 +311,6 @@ proof fn count_above(rising: [Int], at: Int, machines: Int) {
 
   claim (machines >= 3 * rising[at])
     == (rising.count(count => 3 * count > machines) < rising.size - at)
-
-  cut = if machines >= 3 * rising[at] { at + 1 } else { at }
-  count_range(rising[..cut], count => 3 * count > machines)
 }
 
 // Returns those of a dump's symptoms that many machines have.
