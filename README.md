@@ -145,7 +145,7 @@ For `triage`, with any `--stuck` bits, once the copies have been dropped:
 - Giving more bits changes no verdict, moves no other machine's crash, and never sends a crash back among the bugs, or to another bug. The order of the given bits, and any repeats, change no crash's place.
 - Each crash is in exactly one entry, and the entries' crashes add up to the batch. Each entry's count of different machines is right, and the entries are in the order that NOTES.md gives.
 - A crash's verdict and its place are the same whatever the order of the dumps, and however often any is repeated. That the printed text is the same is only tested.
-- Every crash has a software explanation other than a widespread value, so a bug always has a cause to show. If its instruction is unchanged and can raise the recorded fault, it has one that isn't a hook either.
+- Every crash has a software explanation other than a widespread value, so a bug always has a cause to show.
 
 And:
 - No file is accepted unless it starts with the right letters and ends with a matching checksum. That damage spoils the checksum is only tested.
@@ -159,7 +159,7 @@ And:
 - Finding a batch's files, keeping each one's name with its evidence, and going on past one that's refused.
 - Which explanations are listed, beyond what's proved above.
 - The text that's printed, including the names of the verdicts, the disassembly, the totals, and which repairs and widespread values are shown in what order, and the command line and which exit code it gives, including 101 for lost output.
-- In `triage`: reading `--stuck`, finding the copies and the name that's kept, which cause and which dumps are shown, the counts of verdicts, the cut at `--top` and the printed totals.
+- In `triage`: reading `--stuck`, finding the copies and the name that's kept, which cause and which dumps are shown, when a hook is skipped as the cause, the counts of verdicts, the cut at `--top` and the printed totals.
 - That the causes which `sample` plants are found from its files.
 
 Whole scans of drawn batches are also compared with a plain model, src/model.tests, from their files to the verdicts, repairs, changed words, widespread values and totals that they print. The draws reach every row of the table, each kind of bad value, and both sides of the quarter rule, the batch rule and the word rule. The whole output of `triage` is compared with src/triage_model.tests, on batches with copies and failing machines, each in two orders, with and without given bits. That model works out the cause of a fault that the shipped instruction raised, and takes any other from the report that `scan` prints.
