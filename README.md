@@ -20,7 +20,7 @@ In a scan, each dump gets a report like this one, and a line of totals comes las
       likeliest  hardware: a bit flipped in the pointer
       competing  software: a bug overwrote the pointer
 
-`scan` takes an image, and then dumps or folders of .dump files. `--brief` prints only the verdicts. `--many N` sets how many machines have to share a bad value for software to be blamed, which is 3 by default. Raise it for batches of thousands, where real flips coincide: in `sample --dumps 13000`, 12 of the 3,000 planted flips are called software by default, and none with `--many 8`. `scan` exits with 1 if a dump was refused, with 2 for a bad image or command line, with 101 if any of its standard output couldn't be written, refusals or not, and with 102 if memory ran out. A reader that closes its pipe early ends it quietly, with 141.
+`scan` takes an image, and then dumps or folders of .dump files. `--brief` prints only the verdicts. `--many N` sets how many machines have to share a bad value for software to be blamed, which is 3 by default. Raise it for batches of thousands, where real flips coincide: in `sample --dumps 13000`, 12 of the 3,000 planted flips are called software by default, and none with `--many 8`. `scan` exits with 1 if a dump was refused, with 2 for a bad image or command line, with 101 if any of its standard output couldn't be written, refusals or not, and with 102 if memory ran out. Losing a line on standard error doesn't give 101. A reader that closes its pipe early ends it quietly, with 141.
 
 The first row that fits gives the verdict.
 
@@ -40,7 +40,7 @@ The first row that fits gives the verdict.
 | Any other bad pointer, or a jump out of the code | inconclusive |
 
 ### One wrong bit all over a batch
-A bit stands out if the machines whose pointer looks flipped at that bit are at least 10, at least `--many`, and at least three times the ninth largest count of any bit. That's the batch rule in [NOTES.md](NOTES.md). Dumps can't always tell a bug from chance, so it can be wrong both ways.
+A bit stands out if the machines whose pointer looks flipped at that bit are at least 10, at least `--many`, and at least three times the ninth largest count of any bit. That's the batch rule. Dumps can't always tell a bug from chance, so it can be wrong both ways.
 
 A bug that spreads over many instructions can still be called probable hardware:
 - if it's on fewer than 10 machines, or fewer than `--many`, so raising that hides more
@@ -53,7 +53,7 @@ Real flips can be called probable software:
 - by chance, mostly when each bit has only a few. With 50 real flips over 12 bits, one of those bits stood out in 8 of 100 samples. With 100 flips, it did in none
 
 ### One bad word all over a batch
-A value is common if the machines where a word of code with one wrong bit holds it, at any offset, are at least 10, at least `--many`, and at least a quarter of those that have any word with one wrong bit. That's the word rule in [NOTES.md](NOTES.md). It's a guess too.
+A value is common if the machines where a word of code with one wrong bit holds it, at any offset, are at least 10, at least `--many`, and at least a quarter of those that have any word with one wrong bit. That's the word rule. It's a guess too.
 
 A bug that leaves its word at different offsets can still be called hardware:
 - if it's on fewer than 10 machines, or fewer than `--many`
@@ -127,7 +127,7 @@ For any dump and image:
 - A dump's evidence is gathered unless it has another build, a base where the image can't be loaded, or a page or a type that the image doesn't.
 
 For any batch of dumps:
-- The count for each bad value is the number of different machines that have it, whatever the order of the dumps. A value is *widespread* exactly when that count is at least `--many`, except that a wrong bit in different pointers may be chance. So it also has to meet one of two rules in [NOTES.md](NOTES.md): the quarter rule at one instruction, or the batch rule over all of them. Likewise, a word at different offsets also has to meet the word rule.
+- The count for each bad value is the number of different machines that have it, whatever the order of the dumps. A value is *widespread* exactly when that count is at least `--many`, except that a wrong bit in different pointers may be chance. So it also has to meet one of two rules: [NOTES.md](NOTES.md)'s quarter rule at one instruction, or the batch rule over all of them. Likewise, a word at different offsets also has to meet the word rule.
 - Each dump is given one verdict to print, which is that of the first row that fits in the table above.
 - So a dump with a widespread value is always probable software. That includes every dump that counted for a bit which meets the batch rule, or for a word which meets the word rule. A batch from just one machine never has a widespread value.
 - The quarter rule holds nothing back at an instruction whose pointers have at most four different wrong bits, however common each is.
