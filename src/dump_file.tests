@@ -5,9 +5,7 @@ const fault_at = 24
 const objects_at = 100
 const pages_at = objects_at + 4 + 3 * 12
 
-fn example(pages: [u8] = [0, 1]) -> List<u8> {
-  Case { ..load_through(0x50), pages }.with_dump(dump => encode(dump))
-}
+fn example(pages: [u8] = [0, 1]) -> List<u8> { Case { ..load_through(0x50), pages }.file() }
 
 fn decode_with_byte(at: Int, byte: u8) {
   file = miswritten(example(), (edit bytes) => bytes[at] = byte)

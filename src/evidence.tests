@@ -1,8 +1,7 @@
 import ./fixtures {
   Case, at_add, at_far_load, at_fixup, at_illegal, at_load, at_untyped, live_font, live_tab,
-  load_through,
+  load_through, tab_at,
 }
-import ./heap { Heap, Object }
 import ./pointer_check { Target }
 
 fn trigger_of(case: Case) -> Trigger? { case.evidence().site?.trigger }
@@ -95,13 +94,8 @@ test "a repaired pointer may still overrun its object" {
 }
 
 test "each repair is tried by itself" {
-  heap = try Heap.of([
-    Object { address: 0x4000_0000, size: 64, type_id: 0 },
-    Object { address: 0x6100_0000, size: 1028, type_id: 0 },
-  ])
-
-  crash = Crash { ..Case { at: at_far_load, r2: 0x6000_0000 }.crash(), heap }
-  access = try gather(Dump { crash, pages: [] }, fixtures.program()).site?.access
+  objects = [tab_at(0x4000_0000), tab_at(0x6100_0000, size: 1028)]
+  access = try access_of(Case { at: at_far_load, r2: 0x6000_0000, objects, pages: [] })
   expect access.pointer.repairs.map(each => each.bit) == [24, 29]
   expect repair.all_bits.filter(bit => access.mending_bits.has(bit)) == [24]
 }
@@ -140,8 +134,7 @@ test "a dump that doesn't fit the image is refused" {
 }
 
 test "a word that's only partly in its object can't be read" {
-  heap = try Heap.of([Object { address: live_tab, size: 6, type_id: 0 }])
-  crash = Crash { ..Case {}.crash(), heap }
+  crash = Case { objects: [tab_at(live_tab, size: 6)] }.crash()
   expect is_accessible(live_tab, crash, fixtures.program())
   expect not is_accessible(live_tab + 4, crash, fixtures.program())
 }

@@ -1,5 +1,6 @@
-// A two-page program and its crashes, for the tests of other modules.
+// Two small programs and their crashes, for the tests of other modules.
 import ./dump { CodePage, Crash, Dump, Fault, MachineId }
+import ./dump_file
 import ./envelope
 import ./evidence { Evidence }
 import ./heap { Heap, Object }
@@ -38,14 +39,19 @@ pub fn program() -> Image {
   image
 }
 
-// A crash of the program. Each item of `damage` is an offset, and the bits to flip in that word.
+pub fn tab_at(address: u32, size: u32 = 0x40) -> Object { Object { address, size, type_id: 0 } }
+pub fn font_at(address: u32, size: u32 = 0x40) -> Object { Object { address, size, type_id: 1 } }
+pub fn freed(object: Object) -> Object { Object { ..object, is_live: false } }
+
+// A crash. Each item of `damage` is an offset, and the bits to flip in that word.
 pub data Case {
+  image: Image = program(),
   at: u32 = at_trap,
   fault: Fault = :trap,
   r2: u32 = 0,
   machine: u64 = 1,
   base: u32 = 0x0040_1000,
-  heap_shift: u32 = 0,
+  objects: List<Object> = [tab_at(live_tab), freed(tab_at(freed_tab)), font_at(live_font, 0x20)],
   damage: List<(u32, u32)> = [],
   pages: List<u8> = [0, 1],
 }
@@ -55,28 +61,22 @@ pub fn load_through(pointer: u32) -> Case {
 }
 
 pub fn Case.crash(self) -> Crash {
-  heap = Heap.of([
-    Object { address: live_tab + @heap_shift, size: 0x40, type_id: 0 },
-    Object { address: freed_tab + @heap_shift, size: 0x40, type_id: 0, is_live: false },
-    Object { address: live_font + @heap_shift, size: 0x20, type_id: 1 },
-  ]) else panic("they're in order")
-
   var registers = [u32(0); 16]
   registers[2] = @r2
   Crash {
-    build: 7,
+    build: @image.build,
     machine: MachineId(@machine),
     base: @base,
     fault: @fault,
     pc: @base +% @at,
     registers,
-    heap,
+    heap: Heap.of(@objects) else panic("the objects are in order"),
   }
 }
 
 pub fn Case.with_dump<T: Owned, E>(self, use: fn(Dump) -> T fails E) -> T {
   var memory = List<u8>()
-  for page in program().pages {
+  for page in @image.pages {
     for word in page.load(@base) { memory.put_le32(word) }
   }
 
@@ -86,7 +86,48 @@ pub fn Case.with_dump<T: Owned, E>(self, use: fn(Dump) -> T fails E) -> T {
   use(Dump { crash: @crash(), pages })
 }
 
-pub fn Case.evidence(self) -> Evidence { @with_dump(dump => evidence.gather(dump, program())) }
+pub fn Case.evidence(self) -> Evidence { @with_dump(dump => evidence.gather(dump, @image)) }
+pub fn Case.file(self) -> List<u8> { @with_dump(dump => dump_file.encode(dump)) }
+
+// The second program is for crashes at many instructions. It starts with 16 copies of `at_load`'s.
+pub const at_late_trap = 0x40
+pub const at_overrun = 0x44  // load r1, [r2+64], where r2 is a Tab
+
+pub fn many_loads() -> Image {
+  var image = program()
+  for load in 0..16 {
+    image.pages[0].words[load] = 0x2012_0008
+    image.expected_types[u32(load * 4)] = 0
+  }
+
+  image.pages[0].words[at_late_trap / 4] = 0x3f00_0007
+  image.pages[0].words[at_overrun / 4] = 0x2012_0040
+  image.expected_types[at_overrun] = 0
+  image
+}
+
+// The crashes below are of that program, and dump its first page.
+pub fn trap_on(machine: u64) -> Case {
+  Case { image: many_loads(), at: at_late_trap, machine, objects: [], pages: [0] }
+}
+
+pub fn load_on(machine: u64, at: u32, pointer: u32, objects: [Object] = []) -> Case {
+  field: u32 = if at == at_overrun { 64 } else { 8 }
+  Case { ..trap_on(machine), at, fault: :bad_access(pointer +% field), r2: pointer, objects }
+}
+
+// `at` is outside the image.
+pub fn astray_on(machine: u64, at: u32) -> Case {
+  case = trap_on(machine)
+  Case { ..case, at, fault: :bad_access(case.base + at) }
+}
+
+// The pointer is one bit from the heap's one Tab. By default, no two machines have that in the same
+// place, so one wrong bit gives each its own value.
+pub fn flipped_pointer(machine: u64, bit: Int, at: u32 = at_load, tab: u32? = none) -> Case {
+  address = tab else u32(0x4000_2000 + machine * 0x100)
+  load_on(machine, at, address ^ (u32(1) << bit), [tab_at(address)])
+}
 
 // Edits a file and then mends its checksum, as if a faulty writer had made it.
 pub fn miswritten(file: [u8], change: fn(edit List<u8>)) -> List<u8> {

@@ -1,8 +1,9 @@
 import random
 import ./batches
-import ./dump { Crash, Dump }
-import ./fixtures { Case, at_add, at_far_load, at_fixup, at_load, live_tab, load_through }
-import ./heap { Heap, Object }
+import ./fixtures {
+  Case, at_add, at_far_load, at_fixup, at_load, flipped_pointer, live_tab, load_on, load_through,
+  tab_at,
+}
 
 // Returns what's widespread in the first case.
 fn widespread(cases: [Case], many: Threshold = 3) -> List<Widespread> {
@@ -12,16 +13,6 @@ fn widespread(cases: [Case], many: Threshold = 3) -> List<Widespread> {
 
 fn on_machines(case: Case, machines: [u64]) -> List<Case> {
   machines.map(machine => Case { ..case, machine })
-}
-
-// Each machine has its heap in a different place.
-fn flipped_pointer(machine: Int, bit: Int) -> Case {
-  heap_shift = u32(machine) * 0x1000
-  Case {
-    ..load_through((live_tab + heap_shift) ^ (u32(1) << bit)),
-    machine: u64(machine),
-    heap_shift,
-  }
 }
 
 test "machines are counted, and not dumps" {
@@ -54,8 +45,8 @@ test "the same wrong bit in a fixup is widespread, though each machine has its o
 }
 
 test "the same wrong bit in different pointers is widespread, unless chance explains it" {
-  var cases = List.filled_by(3, machine => flipped_pointer(machine, 31))
-  for machine in 3..12 { cases.push(flipped_pointer(machine, 16 + machine)) }
+  var cases = List.filled_by(3, machine => flipped_pointer(u64(machine), 31))
+  for machine in 3..12 { cases.push(flipped_pointer(u64(machine), 16 + machine)) }
   expect widespread(cases) == [Widespread { symptom: :pointer_bit(at_load, 31), machines: 3 }]
 
   cases.push(flipped_pointer(12, 28))
@@ -63,7 +54,7 @@ test "the same wrong bit in different pointers is widespread, unless chance expl
 }
 
 test "a commoner bug at the same instruction doesn't make a shared bit look like chance" {
-  tagged = List.filled_by(10, machine => flipped_pointer(machine, 31))
+  tagged = List.filled_by(10, machine => flipped_pointer(u64(machine), 31))
   constant = on_machines(load_through(0x4100_0000), List.filled_by(31, i => u64(100 + i)))
   expect widespread(tagged + constant) == [
     Widespread { symptom: :pointer_bit(at_load, 31), machines: 10 },
@@ -72,10 +63,10 @@ test "a commoner bug at the same instruction doesn't make a shared bit look like
 }
 
 test "it takes four other common bits to make a shared one look like chance" {
-  var cases = List.filled_by(3, machine => flipped_pointer(machine, 31))
+  var cases = List.filled_by(3, machine => flipped_pointer(u64(machine), 31))
   for bit in 20..24 {
     expect widespread(cases) == [Widespread { symptom: :pointer_bit(at_load, 31), machines: 3 }]
-    for _ in 0..20 { cases.push(flipped_pointer(cases.size, bit)) }
+    for _ in 0..20 { cases.push(flipped_pointer(u64(cases.size), bit)) }
   }
 
   expect widespread(cases) == []
@@ -83,24 +74,13 @@ test "it takes four other common bits to make a shared one look like chance" {
 
 test "a pointer counts for each of its repairs over the batch, and they come last, lowest first" {
   // Each pointer is one bit from a Tab on either side.
-  dumps = List.filled_by(10, machine => {
+  cases = List.filled_by(10, machine => {
     shift = u32(machine) * 0x1000
-    tab = Object { address: live_tab + shift, size: 0x40, type_id: 0 }
-    heap =
-      Heap.of([tab, Object { ..tab, address: 0x7000_0000 + shift }]) else panic("they're in order")
-    Case {
-      ..load_through(0x5000_0000 + shift),
-      machine: u64(machine),
-      damage: [(100, 3)],
-    }.with_dump(
-      dump => evidence.gather(
-        Dump { ..dump, crash: Crash { ..dump.crash, heap } },
-        fixtures.program(),
-      )
-    )
+    tabs = [tab_at(live_tab + shift), tab_at(0x7000_0000 + shift)]
+    Case { ..load_on(u64(machine), at_load, 0x5000_0000 + shift, tabs), damage: [(100, 3)] }
   })
 
-  expect Fleet.of(dumps, 3).widespread_in(dumps[0]).map(each => each.symptom) == [
+  expect widespread(cases).map(each => each.symptom) == [
     :pointer_bit(at_load, 28),
     :pointer_bit(at_load, 29),
     :code_word(100, 0x1111_0002),
@@ -110,13 +90,13 @@ test "a pointer counts for each of its repairs over the batch, and they come las
 }
 
 test "pointers that don't look flipped aren't counted for the batch, and don't share its verdict" {
-  tagged = List.filled_by(10, machine => flipped_pointer(machine + 2, 30))
+  tagged = List.filled_by(10, machine => flipped_pointer(u64(machine + 2), 30))
   null = Case { ..load_through(0), machine: 99 }  // Bit 30 repairs it too.
   in_code = Case { ..load_through(0x5000_0000), base: 0x5000_0000, machine: 99 }
   expect widespread([null] + tagged) == []
   expect widespread(tagged[1..] + [null], many: 10) == []
   expect widespread(
-    List.filled_by(9, machine => flipped_pointer(machine, 28)) + [in_code],
+    List.filled_by(9, machine => flipped_pointer(u64(machine), 28)) + [in_code],
     many: 10,
   ) == []
 }
@@ -124,7 +104,10 @@ test "pointers that don't look flipped aren't counted for the batch, and don't s
 test "words at any offset come after the batch's bits, once each and lowest first" {
   cases = List.filled_by(10, machine => {
     at = u32(100 + machine * 12)
-    Case { ..flipped_pointer(machine, 31), damage: [(at, 1 << 31), (at + 4, 2), (at + 8, 1 << 31)] }
+    Case {
+      ..flipped_pointer(u64(machine), 31),
+      damage: [(at, 1 << 31), (at + 4, 2), (at + 8, 1 << 31)],
+    }
   })
 
   expect widespread(cases).map(each => each.symptom) == [

@@ -2,28 +2,34 @@
 import random
 import server/scenarios { CommandResult, run_command, write_file }
 import ./batches
-import ./dump { CodePage, Crash, Dump }
 import ./dump_file
 import ./fixtures {
-  Case, at_far_load, at_illegal, at_load, at_trap, live_tab, load_through, miswritten,
+  Case, astray_on, at_far_load, at_illegal, at_late_trap, at_load, at_overrun, at_trap,
+  flipped_pointer, font_at, freed, live_tab, load_on, load_through, many_loads, miswritten, tab_at,
+  trap_on,
 }
-import ./heap { Heap, Object }
+import ./heap { Object }
 import ./image { Image }
 import ./image_file
 import ./model { Outcome, Reading, Row }
 import ./triage_model { Upload }
 
-fn file_of(case: Case) -> List<u8> { case.with_dump(dump => dump_file.encode(dump)) }
+// Runs a scene on a machine that has the image in the file `app`.
+fn with_image(image: Image, scene: fn()) {
+  scenarios.run(main, autostart: false, () => {
+    write_file("app", image_file.encode(image))
+    scene()
+  })
+}
+
+fn write_dump(name: Str, case: Case) { write_file("{name}.dump", case.file()) }
 
 // Three machines crashed on the same pointer, which is one bit from a live object.
 fn with_three_dumps(scene: fn()) {
-  scenarios.run(main, autostart: false, files: [("in/notes.txt", "not a dump")], () => {
-    write_file("app", image_file.encode(fixtures.program()))
+  with_image(fixtures.program(), () => {
+    write_file("in/notes.txt", "not a dump")
     for machine in 1..=3 {
-      write_file("in/{machine}.dump", file_of(Case {
-        ..load_through(0x4100_0000),
-        machine: u64(machine),
-      }))
+      write_dump("in/{machine}", Case { ..load_through(0x4100_0000), machine: u64(machine) })
     }
 
     scene()
@@ -58,13 +64,11 @@ test "a bad pointer counts even if its instruction has changed, or its fault is 
     with scenarios {
   with_three_dumps(() => {
     third = Case { ..load_through(0x4100_0000), machine: 3 }
-    write_file(
-      "in/3.dump",
-      file_of(
-        each(
-          Case { ..third, damage: [(at_load, 1 << 20)] },
-          Case { ..third, fault: :bad_access(0x4100_0010), pages: [] },
-        )
+    write_dump(
+      "in/3",
+      each(
+        Case { ..third, damage: [(at_load, 1 << 20)] },
+        Case { ..third, fault: :bad_access(0x4100_0010), pages: [] },
       ),
     )
     output = run_command("scan app in").stdout
@@ -75,10 +79,10 @@ test "a bad pointer counts even if its instruction has changed, or its fault is 
 
 test "a refused dump isn't counted, and doesn't stop the others" with scenarios {
   with_three_dumps(() => {
-    var damaged = file_of(Case { ..load_through(0x4100_0000), machine: 2 })
+    var damaged = Case { ..load_through(0x4100_0000), machine: 2 }.file()
     damaged[1000] ^= 1
     write_file("in/2.dump", damaged)
-    write_file("in/4.dump", file_of(Case { pages: [2] }))
+    write_dump("in/4", Case { pages: [2] })
     run = run_command("scan --brief app gone in app")
     expect run.exit_code == 1
     expect run.stdout.lines() == [
@@ -99,7 +103,7 @@ test "a refused dump isn't counted, and doesn't stop the others" with scenarios 
 test "a miswritten dump is judged or refused, and the others are still judged" (at: u8, byte: u8)
     with scenarios {
   with_three_dumps(() => {
-    file = file_of(Case { ..load_through(0x4000_0041), machine: 4 })
+    file = Case { ..load_through(0x4000_0041), machine: 4 }.file()
     write_file("in/0.dump", miswritten(file, (edit bytes) => bytes[at] = byte))
     run = run_command("scan app in")
     was_judged = run.stdout.starts_with("in/0.dump: ")
@@ -114,7 +118,7 @@ test "a miswritten dump is judged or refused, and the others are still judged" (
 
 test "subfolders aren't searched, and a folder with no dumps isn't an error" with scenarios {
   with_three_dumps(() => {
-    write_file("outer/inner/1.dump", file_of(Case {}))
+    write_dump("outer/inner/1", Case {})
     expect run_command("scan app outer") == CommandResult { stdout: "0 dumps: {totals(0, 0)}\n" }
   })
 }
@@ -142,30 +146,15 @@ test "a sample can be scanned, and never overwrites anything" with scenarios {
   })
 }
 
-// A crash that has its own heap.
-data Scene { case: Case, objects: List<Object> }
-
-fn tab_at(address: u32, size: u32 = 64) -> Object { Object { address, size, type_id: 0 } }
-
-fn Scene.file(self) -> List<u8> {
-  heap = Heap.of(@objects) else panic("the objects are in order")
-  @case.with_dump(dump => dump_file.encode(Dump { ..dump, crash: Crash { ..dump.crash, heap } }))
-}
-
-// Scans the crashes as one batch, and returns the verdicts that are printed.
-fn verdicts_of(
-  scenes: [Scene],
-  image: Image = fixtures.program(),
-  options: Str = "",
-) -> List<Text> {
+// Scans crashes of one program as a batch, and returns the verdicts that are printed.
+fn verdicts_of(cases: [Case], options: Str = "") -> List<Text> {
   var verdicts = List<Text>()
-  scenarios.run(main, autostart: false, () => {
-    write_file("app", image_file.encode(image))
-    for at, scene in scenes { write_file("in/{at.zero_pad(3)}.dump", scene.file()) }
+  with_image(cases[0].image, () => {
+    for at, case in cases { write_dump("in/{at.zero_pad(3)}", case) }
 
     run = run_command("scan app in --brief {options}")
     expect run.exit_code == 0 and run.stderr == ""
-    for line in run.stdout.lines()[..scenes.size] {
+    for line in run.stdout.lines()[..cases.size] {
       verdicts.push(line.cut_text(": ").1 else panic("each line has a verdict"))
     }
   })
@@ -174,20 +163,21 @@ fn verdicts_of(
 }
 
 test "a pointer into the code is software, unless it's near an object too" with scenarios {
-  font = Object { address: 0x1000_2000, size: 64, type_id: 1 }
   crashes: List<(u32, List<Object>)> = [
     (0x1000_0000, [tab_at(0x5000_0000)]),  // the first word
     (0x1000_1f00, [tab_at(0x4000_0000)]),  // no repair
     (0x1000_2000, [tab_at(0x5000_2000)]),  // just past the end
-    (0x1000_1100, [font, tab_at(0x5000_1100)]),
+    (0x1000_1100, [font_at(0x1000_2000), tab_at(0x5000_1100)]),
   ]
 
-  scenes = crashes.map(((pointer, objects)) => Scene {
-    case: Case { ..load_through(pointer), base: 0x1000_0000, machine: pointer },
+  cases = crashes.map(((pointer, objects)) => Case {
+    ..load_through(pointer),
+    base: 0x1000_0000,
+    machine: pointer,
     objects,
   })
 
-  expect verdicts_of(scenes)
+  expect verdicts_of(cases)
     == ["probable software", "probable software", "probable hardware", "possible hardware"]
 }
 
@@ -210,40 +200,18 @@ test "a flip is probable hardware only if the program would have run without it"
     (far_load_through(0x6000_0000), [tab, tab_at(0x6100_0000, 1028)], "probable"),
   ]
 
-  scenes = List.filled_by(crashes.size, at => Scene {
-    case: Case { ..crashes[at].0, machine: u64(at) },
+  cases = List.filled_by(crashes.size, at => Case {
+    ..crashes[at].0,
+    machine: u64(at),
     objects: crashes[at].1,
   })
 
-  expect verdicts_of(scenes) == crashes.map(crash => "{crash.2} hardware")
+  expect verdicts_of(cases) == crashes.map(crash => "{crash.2} hardware")
 }
 
-// A program that starts with 16 copies of `load r1, [r2+8]`, where r2 is a Tab.
-fn many_loads() -> Image {
-  var image = fixtures.program()
-  for load in 0..16 {
-    image.pages[0].words[load] = 0x2012_0008
-    image.expected_types[u32(load * 4)] = 0
-  }
-
-  image
-}
-
-// Each machine has its own Tab, and crashes at one of those loads.
-fn wrong_bit(machine: Int, bit: Int, load: Int) -> Scene {
-  address = u32(0x4000_2000 + machine * 0x100)
-  case = Case {
-    ..load_through(address ^ (u32(1) << bit)),
-    at: u32(load % 16 * 4),
-    machine: u64(machine),
-    pages: [],
-  }
-
-  Scene { case, objects: [tab_at(address)] }
-}
-
-fn bit_all_over(machines: Int) -> List<Scene> {
-  List.filled_by(machines, at => wrong_bit(at + 1, 29, load: at + 1))
+// Each machine crashes at its own load.
+fn bit_all_over(machines: Int) -> List<Case> {
+  List.filled_by(machines, at => flipped_pointer(u64(at + 1), bit: 29, at: u32(at * 4 + 4)))
 }
 
 fn software_then_hardware(software: Size, hardware: Size) -> List<Text> {
@@ -251,38 +219,36 @@ fn software_then_hardware(software: Size, hardware: Size) -> List<Text> {
 }
 
 test "one wrong bit at any instruction is software on ten machines" with scenarios {
-  expect verdicts_of(bit_all_over(10) + [wrong_bit(12, 26, load: 0)], many_loads())
+  expect verdicts_of(bit_all_over(10) + [flipped_pointer(12, bit: 26)])
     == software_then_hardware(10, 1)
 }
 
 test "a machine that crashes again isn't a tenth" with scenarios {
-  again = wrong_bit(11, 29, load: 11)
-  expect verdicts_of(
-    bit_all_over(9) + [Scene { ..again, case: Case { ..again.case, machine: 1 } }],
-    many_loads(),
-  ) == software_then_hardware(0, 10)
+  again = Case { ..flipped_pointer(11, bit: 29, at: 44), machine: 1 }
+  expect verdicts_of(bit_all_over(9) + [again]) == software_then_hardware(0, 10)
 }
 
 test "--many applies to a bit all over the batch" with scenarios {
-  expect verdicts_of(bit_all_over(10), many_loads(), "--many 11") == software_then_hardware(0, 10)
+  expect verdicts_of(bit_all_over(10), "--many 11") == software_then_hardware(0, 10)
 }
 
 test "a bit all over the batch needs three times the ninth largest count" with scenarios {
   bits = [17, 18, 19, 20, 21, 22, 24, 25]
-  others = List.filled_by(32, at => wrong_bit(20 + at, bits[at / 4], load: at))
+  others =
+    List.filled_by(32, at => flipped_pointer(u64(20 + at), bits[at / 4], at: u32(at % 16 * 4)))
   (machines, expected) =
     each((12, software_then_hardware(12, 32)), (11, software_then_hardware(0, 43)))
-  expect verdicts_of(bit_all_over(machines) + others, many_loads()) == expected
+  expect verdicts_of(bit_all_over(machines) + others) == expected
 }
 
 test "up to eight bugs at one instruction don't hide each other" with scenarios {
   bugs = each(5, 8, 9)
-  scenes = List.filled_by(bugs * 10, at => wrong_bit(at + 1, 28 - at / 10, load: 0))
-  expect verdicts_of(scenes, many_loads())
+  cases = List.filled_by(bugs * 10, at => flipped_pointer(u64(at + 1), bit: 28 - at / 10))
+  expect verdicts_of(cases)
     == if bugs <= 8 {
-      software_then_hardware(scenes.size, 0)
+      software_then_hardware(cases.size, 0)
     } else {
-      software_then_hardware(0, scenes.size)
+      software_then_hardware(0, cases.size)
     }
 }
 
@@ -308,7 +274,6 @@ fn scan_like_the_model(seed: u64) -> List<Outcome> {
   outcomes = model.scan(batch.crashes.map(drawn => Reading.of(drawn.dump(), image)), batch.many)
 
   var brief = List<Text>(), full = List<Text>()
-  write_file("app", image_file.encode(image))
   for at, outcome in outcomes {
     name = "{seed}/{at.zero_pad(3)}.dump"
     write_file(name, dump_file.encode(batch.crashes[at].dump()))
@@ -329,13 +294,13 @@ fn scan_like_the_model(seed: u64) -> List<Outcome> {
 }
 
 test "a scan matches the plain model" (seed: u64) with scenarios {
-  scenarios.run(main, autostart: false, () => { _ = scan_like_the_model(seed) })
+  with_image(batches.program(), () => { _ = scan_like_the_model(seed) })
 }
 
 test "drawn batches reach every row of the table, each kind of shared value and the rules for chance"
     with scenarios {
   set_time_limit(120s)
-  scenarios.run(main, autostart: false, () => {
+  with_image(batches.program(), () => {
     var outcomes = List<Outcome>()
     for seed in 0..200 { outcomes.append(scan_like_the_model(u64(seed))) }
     for row in Row.all { expect outcomes.count(outcome => outcome.row == row) >= 10 }
@@ -365,51 +330,6 @@ test "drawn batches reach every row of the table, each kind of shared value and 
   })
 }
 
-// After its 16 loads, this program has a trap, and a load that overruns its Tab.
-const at_late_trap = 0x40
-const at_overrun = 0x44
-
-fn triaged_program() -> Image {
-  var image = many_loads()
-  image.pages[0].words[at_late_trap / 4] = 0x3f00_0007
-  image.pages[0].words[at_overrun / 4] = 0x2012_0040
-  image.expected_types[at_overrun] = 0
-  image
-}
-
-fn with_triaged_program(scene: fn()) {
-  scenarios.run(main, autostart: false, () => {
-    write_file("app", image_file.encode(triaged_program()))
-    scene()
-  })
-}
-
-// Writes a crash of that program, with its first page if that's damaged.
-fn write_crash(name: Str, case: Case, objects: [Object] = []) {
-  var code = List<u8>()
-  for word in triaged_program().pages[0].words { code.put_le32(word) }
-  for (offset, bits) in case.damage { code.store_le32(offset, code.load_le32(offset) ^ bits) }
-  heap = Heap.of(objects) else panic("the objects are in order")
-  pages: List<CodePage> = if case.damage.is_empty() {
-    []
-  } else {
-    [CodePage { number: 0, bytes: code }]
-  }
-
-  write_file("{name}.dump", dump_file.encode(Dump { crash: Crash { ..case.crash(), heap }, pages }))
-}
-
-fn load_on(machine: u64, at: u32, pointer: u32) -> Case {
-  Case { ..load_through(pointer), machine, at }
-}
-
-// Writes a crash whose pointer is one bit from a Tab.
-fn write_flip(name: Str, machine: u64, at: u32, tab: u32, bit: Int) {
-  write_crash(name, load_on(machine, at, tab ^ (u32(1) << bit)), [tab_at(tab)])
-}
-
-fn freed_at(address: u32) -> Object { Object { ..tab_at(address), is_live: false } }
-
 fn triage_lines(arguments: Str) -> List<Text> {
   run = run_command("triage app {arguments}")
   expect run.exit_code == 0 and run.stderr == "" and run.stdout.ends_with("\n")
@@ -417,23 +337,23 @@ fn triage_lines(arguments: Str) -> List<Text> {
 }
 
 test "triage ranks the bugs and then the machines, and --top cuts each list" with scenarios {
-  with_triaged_program(() => {
-    write_crash("d/trap-1", Case { at: at_late_trap, machine: 1 })
-    write_crash("d/trap-2", Case { at: at_late_trap, machine: 2 })
-    write_crash("d/trap-3", Case { at: at_late_trap, machine: 3, damage: [(at_late_trap, 0x10)] })
+  with_image(many_loads(), () => {
+    write_dump("d/trap-1", trap_on(1))
+    write_dump("d/trap-2", trap_on(2))
+    write_dump("d/trap-3", Case { ..trap_on(3), damage: [(at_late_trap, 0x10)] })
     for run in 1..=5 {
-      case = Case { ..load_on(4, 0, live_tab), base: u32(run * 4096) }
-      write_crash("d/loop-{run}", case, [freed_at(live_tab)])
+      case = load_on(4, 0, live_tab, [freed(tab_at(live_tab))])
+      write_dump("d/loop-{run}", Case { ..case, base: u32(run * 4096) })
     }
 
-    write_crash("d/mixed-1", load_on(5, 8, 0))
-    write_crash("d/mixed-2", load_on(6, 8, 0x4000_0100), [freed_at(0x4000_0100)])
-    write_crash("d/stray-1", Case { at: 0x2000, fault: :bad_access(0x0040_3000), machine: 7 })
-    write_crash("d/stray-2", Case { at: 0x3000, fault: :bad_access(0x0040_4000), machine: 8 })
-    write_flip("d/flip-1", 9, at: 8, tab: 0x4021_0000, bit: 26)
-    write_flip("d/flip-2", 10, at: 12, tab: 0x4022_0000, bit: 27)
-    write_flip("d/flip-3", 10, at: 16, tab: 0x4023_0000, bit: 28)
-    write_flip("d/flip-4", 1, at: 20, tab: 0x4024_0000, bit: 29)
+    write_dump("d/mixed-1", load_on(5, 8, 0))
+    write_dump("d/mixed-2", load_on(6, 8, 0x4000_0100, [freed(tab_at(0x4000_0100))]))
+    write_dump("d/stray-1", astray_on(7, at: 0x2000))
+    write_dump("d/stray-2", astray_on(8, at: 0x3000))
+    write_dump("d/flip-1", flipped_pointer(9, bit: 26, at: 8))
+    write_dump("d/flip-2", flipped_pointer(10, bit: 27, at: 12))
+    write_dump("d/flip-3", flipped_pointer(10, bit: 28, at: 16))
+    write_dump("d/flip-4", flipped_pointer(1, bit: 29, at: 20))
     expect triage_lines("d") == [
       "bug at offset 0x00000040: 3 machines, 3 crashes",
       "  verdicts   1 possible hardware, 2 probable software",
@@ -491,13 +411,13 @@ test "triage ranks the bugs and then the machines, and --top cuts each list" wit
 }
 
 test "a bit is the bug, except where its crashes also share an instruction" with scenarios {
-  with_triaged_program(() => {
+  with_image(many_loads(), () => {
     for id in 1..=10 {
       (name, at) = if id <= 7 { ("spread-{id}", id * 4) } else { ("together-{id - 7}", 0) }
-      write_flip("d/{name}", u64(id), u32(at), tab: u32(0x4020_0000 + id * 0x1_0000), bit: 29)
+      write_dump("d/{name}", flipped_pointer(u64(id), bit: 29, at: u32(at)))
     }
 
-    write_flip("d/bit26", 11, at: 4, tab: 0x402b_0000, bit: 26)
+    write_dump("d/bit26", flipped_pointer(11, bit: 26, at: 4))
     expect triage_lines("d") == [
       "bug in bit 29 of pointers: 7 machines, 7 crashes",
       "  verdicts   7 probable software",
@@ -518,14 +438,17 @@ test "a bit is the bug, except where its crashes also share an instruction" with
 }
 
 test "triage lists 20 machines by default" with scenarios {
-  with_triaged_program(() => {
-    for id in 1..=21 { write_flip("d/{id}", u64(id), at: 0, tab: live_tab, bit: 26) }
+  with_image(many_loads(), () => {
+    for id in 1..=21 {
+      write_dump("d/{id}", flipped_pointer(u64(id), bit: 26, at: 0, tab: live_tab))
+    }
+
     expect triage_lines("d --many 22")[20 * 3] == "and 1 more machine"
   })
 }
 
 test "triage of an empty folder prints only its totals" with scenarios {
-  with_triaged_program(() => {
+  with_image(many_loads(), () => {
     write_file("empty/notes.txt", "No crashes today.\n")
     expect triage_lines("empty") == ["0 crashes: 0 in 0 bugs, 0 set aside on 0 machines"]
   })
@@ -562,10 +485,10 @@ test "triage goes on past refused dumps, and lists them in one order" with scena
 }
 
 test "copies are one crash, under the name that's first" with scenarios {
-  with_triaged_program(() => {
-    write_crash("monday/b", Case { at: at_late_trap })
-    write_crash("tuesday/a", Case { at: at_late_trap })
-    write_crash("tuesday/again", Case { at: at_late_trap, r2: 1 })
+  with_image(many_loads(), () => {
+    write_dump("monday/b", trap_on(1))
+    write_dump("tuesday/a", trap_on(1))
+    write_dump("tuesday/again", Case { ..trap_on(1), r2: 1 })
     write_file("tuesday/cut.dump", "WDMP")
     run = run_command("triage app tuesday monday monday/b.dump --names 5")
     expect run.exit_code == 1 and run.stderr.contains("cut.dump")
@@ -587,7 +510,7 @@ test "copies are one crash, under the name that's first" with scenarios {
 test "dumps with the same size, checksum and evidence needn't be copies" with scenarios {
   with_three_dumps(() => {
     // This puts CRC-32's polynomial in r14 and r15.
-    first = file_of(Case { pages: [] })
+    first = Case { pages: [] }.file()
     var second = copy first
     second.store_le64(first.size - 56, 0x1_db71_0641)
     write_file("twins/1.dump", first)
@@ -596,29 +519,22 @@ test "dumps with the same size, checksum and evidence needn't be copies" with sc
   })
 }
 
-// Writes a crash of machine 5, whose pointer is one bit from a Tab and leads to another object.
-fn write_flip_onto(name: Str, at: u32, tab: u32, bit: Int, is_freed: Bool = false) {
-  address = tab ^ (u32(1) << bit)
-  other = if is_freed { freed_at(address) } else { Object { ..tab_at(address), type_id: 1 } }
-  write_crash(name, load_on(5, at, address), [tab_at(tab), other])
+// A crash of machine 5, whose pointer leads to `object`, and is one bit from a live Tab.
+fn flipped_onto(object: Object, bit: Int, at: u32) -> Case {
+  load_on(5, at, object.address, [tab_at(object.address ^ (u32(1) << bit)), object])
 }
 
 test "a stuck bit sets aside the local crashes that it explains" with scenarios {
-  with_triaged_program(() => {
-    write_flip("d/near-1", 5, at: 0, tab: 0x4021_0000, bit: 9)
-    write_flip("d/near-2", 5, at: 4, tab: 0x4022_0000, bit: 9)
-    write_flip("d/near-3", 5, at: 8, tab: 0x4023_0000, bit: 9)
-    write_flip("d/near-4", 5, at: 4, tab: 0x4024_0000, bit: 9)
-    write_flip_onto("d/onto-freed", at: 12, tab: 0x4025_0000, bit: 9, is_freed: true)
-    write_flip_onto("d/onto-timer", at: 12, tab: 0x4026_0000, bit: 9)
-    write_flip_onto("d/other-bit", at: 12, tab: 0x4027_0000, bit: 10)
-    write_crash(
-      "d/overruns-anyway",
-      Case { ..load_on(5, at_overrun, 0x4028_0200), fault: :bad_access(0x4028_0240) },
-      [tab_at(0x4028_0000), Object { ..tab_at(0x4028_0200), type_id: 1 }],
-    )
-    patched = Case { ..load_on(5, 16, 0x4029_0200), damage: [(256, 3)] }
-    write_crash("d/patched", patched, [tab_at(0x4029_0000)])
+  with_image(many_loads(), () => {
+    write_dump("d/near-1", flipped_pointer(5, bit: 9, at: 0))
+    write_dump("d/near-2", flipped_pointer(5, bit: 9, at: 4))
+    write_dump("d/near-3", flipped_pointer(5, bit: 9, at: 8, tab: 0x4023_0000))
+    write_dump("d/near-4", flipped_pointer(5, bit: 9, at: 4, tab: 0x4024_0000))
+    write_dump("d/onto-freed", flipped_onto(freed(tab_at(0x4025_0200)), bit: 9, at: 12))
+    write_dump("d/onto-font", flipped_onto(font_at(0x4026_0200), bit: 9, at: 12))
+    write_dump("d/other-bit", flipped_onto(font_at(0x4027_0400), bit: 10, at: 12))
+    write_dump("d/overruns-anyway", flipped_onto(font_at(0x4028_0200), bit: 9, at: at_overrun))
+    write_dump("d/patched", Case { ..flipped_pointer(5, bit: 9, at: 16), damage: [(256, 3)] })
     expect triage_lines("d") == [
       "bug at offset 0x0000000c: 1 machine, 1 crash",
       "  verdicts   1 probable software",
@@ -639,8 +555,8 @@ test "a stuck bit sets aside the local crashes that it explains" with scenarios 
     ]
 
     // These make near-3's pointer widespread, which leaves only two instructions.
-    write_crash("others/1", load_on(6, 8, 0x4023_0200))
-    write_crash("others/2", load_on(7, 8, 0x4023_0200))
+    write_dump("others/1", load_on(6, 8, 0x4023_0200))
+    write_dump("others/2", load_on(7, 8, 0x4023_0200))
     expect triage_lines("d others --top 3") == [
       "bug at offset 0x00000008: 3 machines, 3 crashes",
       "  verdicts   3 probable software",
@@ -649,7 +565,7 @@ test "a stuck bit sets aside the local crashes that it explains" with scenarios 
       "bug at offset 0x0000000c: 1 machine, 3 crashes",
       "  verdicts   3 probable software",
       "  cause      the program took one type of object for another (2 of 3)",
-      "  dump       d/onto-freed.dump",
+      "  dump       d/onto-font.dump",
       "bug at offset 0x00000004: 1 machine, 2 crashes",
       "  verdicts   2 possible hardware",
       "  cause      the program worked out an address wrongly, or overran an object (2 of 2)",
@@ -661,24 +577,21 @@ test "a stuck bit sets aside the local crashes that it explains" with scenarios 
 }
 
 test "a stuck bit doesn't explain a crash that only another repair would mend" with scenarios {
-  with_triaged_program(() => {
+  with_image(many_loads(), () => {
     for load in 0..3 {
-      write_flip("d/{load}", 5, u32(load * 4), tab: live_tab, bit: 9)
+      write_dump("d/{load}", flipped_pointer(5, bit: 9, at: u32(load * 4), tab: live_tab))
     }
 
-    write_crash(
-      "d/overrun",
-      Case { ..load_on(5, at_overrun, 0x4000_0200), fault: :bad_access(0x4000_0240) },
-      [tab_at(live_tab), tab_at(0x4000_0600, size: 128)],
-    )
+    tabs = [tab_at(live_tab), tab_at(0x4000_0600, size: 128)]
+    write_dump("d/overrun", load_on(5, at_overrun, 0x4000_0200, tabs))
     expect triage_lines("d").last() == "4 crashes: 1 in 1 bug, 3 set aside on 1 machine"
   })
 }
 
 test "a machine with a stuck bit isn't listed if it has no crash set aside" with scenarios {
-  with_triaged_program(() => {
+  with_image(many_loads(), () => {
     for load in 0..3 {
-      write_crash("d/{load}", load_on(5, u32(load * 4), 0x4000_0200), [tab_at(live_tab, size: 8)])
+      write_dump("d/{load}", load_on(5, u32(load * 4), 0x4000_0200, [tab_at(live_tab, size: 8)]))
     }
 
     lines = triage_lines("d")
@@ -690,15 +603,14 @@ test "a machine with a stuck bit isn't listed if it has no crash set aside" with
 fn stuck(machine: u64, bit: Int) -> Text { "--stuck {machine.hex(16)}:{bit}" }
 
 test "given bits set aside their own machine's crashes, however few" with scenarios {
-  with_triaged_program(() => {
-    write_flip("d/near", 5, at: 0, tab: 0x4021_0000, bit: 9)
-    write_flip_onto("d/onto-freed", at: 4, tab: 0x4022_0000, bit: 9, is_freed: true)
-    write_flip_onto("d/onto-timer", at: 4, tab: 0x4023_0000, bit: 9)
-    write_flip("d/other-bit", 5, at: 8, tab: 0x4024_0000, bit: 10)
-    patched = Case { ..load_on(5, 12, 0x4025_0200), damage: [(256, 3)] }
-    write_crash("d/patched", patched, [tab_at(0x4025_0000)])
-    write_crash("d/trap", Case { at: at_late_trap, machine: 5 })
-    write_flip("d/other-machine", 6, at: 0, tab: 0x4026_0000, bit: 9)
+  with_image(many_loads(), () => {
+    write_dump("d/near", flipped_pointer(5, bit: 9, at: 0))
+    write_dump("d/onto-freed", flipped_onto(freed(tab_at(0x4022_0200)), bit: 9, at: 4))
+    write_dump("d/onto-font", flipped_onto(font_at(0x4023_0200), bit: 9, at: 4))
+    write_dump("d/other-bit", flipped_pointer(5, bit: 10, at: 8))
+    write_dump("d/patched", Case { ..flipped_pointer(5, bit: 9, at: 12), damage: [(256, 3)] })
+    write_dump("d/trap", trap_on(5))
+    write_dump("d/other-machine", flipped_pointer(6, bit: 9, at: 0))
     real_bugs: List<Text> = [
       "bug at offset 0x0000000c: 1 machine, 1 crash",
       "  verdicts   1 probable software",
@@ -743,12 +655,12 @@ test "given bits set aside their own machine's crashes, however few" with scenar
 }
 
 test "a given bit is added to the one that's found" with scenarios {
-  with_triaged_program(() => {
+  with_image(many_loads(), () => {
     for load in 1..=3 {
-      write_flip("d/ten-{load}", 5, u32(load * 4), u32(0x4020_0000 + load * 0x1_0000), bit: 10)
+      write_dump("d/ten-{load}", flipped_pointer(5, bit: 10, at: u32(load * 4)))
     }
 
-    write_flip("d/zero", 5, at: 16, tab: 0x4024_0000, bit: 0)
+    write_dump("d/zero", flipped_pointer(5, bit: 0, at: 16))
     expect triage_lines("d {stuck(5, 0)}") == [
       "machine 0000000000000005: 4 crashes, bits 0, 10 stuck",
       "  verdicts   4 possible hardware",
@@ -769,9 +681,9 @@ test "a given bit is added to the one that's found" with scenarios {
 }
 
 test "a given bit that no crash has is listed, if its machine is" with scenarios {
-  with_triaged_program(() => {
-    write_flip("e/far", 0x7a, at: 0, tab: 0x4025_0000, bit: 26)
-    write_crash("e/null", load_on(6, 8, 0))
+  with_image(many_loads(), () => {
+    write_dump("e/far", flipped_pointer(0x7a, bit: 26, at: 0))
+    write_dump("e/null", load_on(6, 8, 0))
     expect triage_lines("e --stuck 000000000000007A:3 {stuck(6, 9)}") == [
       "bug at offset 0x00000008: 1 machine, 1 crash",
       "  verdicts   1 probable software",
@@ -786,9 +698,9 @@ test "a given bit that no crash has is listed, if its machine is" with scenarios
 }
 
 test "a given bit doesn't hide a widespread value" with scenarios {
-  with_triaged_program(() => {
+  with_image(many_loads(), () => {
     for id in 5..=7 {
-      write_flip("d/{id}", u64(id), u32(id * 4), tab: live_tab, bit: 9)
+      write_dump("d/{id}", flipped_pointer(u64(id), bit: 9, at: u32(id * 4), tab: live_tab))
     }
 
     expect triage_lines("d {stuck(5, 9)}") == triage_lines("d")
@@ -798,30 +710,34 @@ test "a given bit doesn't hide a widespread value" with scenarios {
 }
 
 test "a given bit isn't blamed while it's wrong all over the batch" with scenarios {
-  with_triaged_program(() => {
+  with_image(many_loads(), () => {
     for id in 1..=10 {
-      write_flip("d/{id}", u64(id), u32(id * 4), tab: u32(0x4020_0000 + id * 0x1_0000), bit: 9)
+      write_dump("d/{id}", flipped_pointer(u64(id), bit: 9, at: u32(id * 4)))
     }
 
     // This pointer doesn't look flipped, so it has no widespread value of its own.
-    write_flip_onto("d/onto-freed", at: 0, tab: live_tab, bit: 9, is_freed: true)
+    write_dump("d/onto-freed", flipped_onto(freed(tab_at(0x4000_0200)), bit: 9, at: 0))
     expect triage_lines("d {stuck(5, 9)}") == triage_lines("d")
     expect triage_lines("d {stuck(5, 9)} --many 11").last()
       == "11 crashes: 9 in 9 bugs, 2 set aside on 1 machine"
 
-    write_flip("d/other-bit", 5, at: 0, tab: live_tab, bit: 10)
+    write_dump("d/other-bit", flipped_pointer(5, bit: 10, at: 0, tab: live_tab))
     expect triage_lines("d {stuck(5, 9)} {stuck(5, 10)}")
       .has("machine 0000000000000005: 1 crash, bits 9, 10 stuck")
   })
 }
 
 test "a given bit needs its own repair to let the instruction run" with scenarios {
-  with_triaged_program(() => {
-    overrun = Case { ..load_on(5, at_overrun, 0x4000_0200), fault: :bad_access(0x4000_0240) }
-    write_crash("none", overrun, [tab_at(live_tab)])
+  with_image(many_loads(), () => {
+    overrun = flipped_pointer(5, bit: 9, at: at_overrun, tab: live_tab)
+    write_dump("none", overrun)
     expect triage_lines("none.dump {stuck(5, 9)}") == triage_lines("none.dump")
 
-    write_crash("other", overrun, [tab_at(live_tab), tab_at(0x4000_0600, size: 128)])
+    write_dump("other", Case {
+      ..overrun,
+      objects: [tab_at(live_tab), tab_at(0x4000_0600, size: 128)],
+    })
+
     expect triage_lines("other.dump {stuck(5, 9)}") == triage_lines("other.dump")
     expect triage_lines("other.dump {stuck(5, 10)}")[0]
       == "machine 0000000000000005: 1 crash, bit 10 stuck"
@@ -829,9 +745,9 @@ test "a given bit needs its own repair to let the instruction run" with scenario
 }
 
 test "a given bit doesn't hide a use after free that only another bit would mend" with scenarios {
-  with_triaged_program(() => {
-    objects = [tab_at(0x4000_0200), tab_at(0x4000_0400, size: 4), freed_at(0x4000_0600)]
-    write_crash("d/freed", load_on(5, 0, 0x4000_0600), objects)
+  with_image(many_loads(), () => {
+    objects = [tab_at(0x4000_0200), tab_at(0x4000_0400, size: 4), freed(tab_at(0x4000_0600))]
+    write_dump("d/freed", load_on(5, 0, 0x4000_0600, objects))
     expect triage_lines("d {stuck(5, 9)}") == [
       "bug at offset 0x00000000: 1 machine, 1 crash",
       "  verdicts   1 probable software",
@@ -856,17 +772,17 @@ test "only triage takes --stuck" with scenarios {
   })
 }
 
-// Writes a crash on one of the loads, which holds 0x24120008 in place of 0x20120008.
-fn write_bad_word(name: Str, machine: u64, at: u32) {
-  case = Case { at, fault: :illegal_instruction, r2: live_tab, machine, damage: [(at, 1 << 26)] }
-  write_crash(name, case, [tab_at(live_tab)])
+// A crash at one of the loads, which holds 0x24120008 in place of 0x20120008.
+fn bad_word(machine: u64, at: u32) -> Case {
+  good_load = load_on(machine, at, live_tab, [tab_at(live_tab)])
+  Case { ..good_load, fault: :illegal_instruction, damage: [(at, 1 << 26)] }
 }
 
 fn with_bad_words(scene: fn()) {
-  with_triaged_program(() => {
-    for id in 1..=9 { write_bad_word("nine/{id}", u64(id), u32(id * 4)) }
-    write_bad_word("tenth", 10, at: 40)
-    write_bad_word("first-again", 1, at: 44)
+  with_image(many_loads(), () => {
+    for id in 1..=9 { write_dump("nine/{id}", bad_word(u64(id), u32(id * 4))) }
+    write_dump("tenth", bad_word(10, at: 40))
+    write_dump("first-again", bad_word(1, at: 44))
     scene()
   })
 }
@@ -914,7 +830,7 @@ test "a bad word is the bug if it's on a quarter of the machines with flipped co
     for other in 0..=30 {
       name = if other < 30 { "others/{other.zero_pad(2)}" } else { "one-more" }
       flip = (u32(0x100 + other * 4), u32(1) << (other % 30))
-      write_crash(name, Case { at: at_late_trap, machine: u64(0x20 + other), damage: [flip] })
+      write_dump(name, Case { ..trap_on(u64(0x20 + other)), damage: [flip] })
     }
 
     expect triage_lines("nine tenth.dump first-again.dump others") == [
@@ -943,30 +859,23 @@ test "a bad word is the bug if it's on a quarter of the machines with flipped co
 }
 
 test "a hook isn't the cause of a fault that an unchanged instruction raised" with scenarios {
-  with_triaged_program(() => {
+  with_image(many_loads(), () => {
     hook = u32(0x1111_0001 ^ 0x3105_0000)  // This turns an add into `jump r5`.
     for id in 1..=3 {
-      write_crash("d/null-{id}", Case { ..load_on(u64(id), 0, 0), damage: [(0xe10, hook)] })
+      write_dump("d/null-{id}", Case { ..load_on(u64(id), 0, 0), damage: [(0xe10, hook)] })
     }
 
-    write_crash("d/null-4", load_on(4, 0, 0))
-    write_crash("d/on-the-hook", Case {
+    write_dump("d/null-4", load_on(4, 0, 0))
+    write_dump("d/on-the-hook", Case {
+      ..trap_on(5),
       at: 4,
-      machine: 5,
       damage: [(4, 0x2012_0008 ^ 0x3f00_0003)],
     })
 
-    write_crash("d/impossible", Case { at: 8, r2: live_tab, machine: 6, damage: [(0xe14, hook)] }, [
-      tab_at(live_tab),
-    ])
-    write_crash("d/trap", Case { at: at_late_trap, machine: 7, damage: [(0xe18, hook)] })
-    write_crash("d/astray", Case {
-      at: 0x4000,
-      fault: :bad_access(0x0040_5000),
-      machine: 8,
-      damage: [(0xe1c, hook)],
-    })
-
+    good_load = load_on(6, 8, live_tab, [tab_at(live_tab)])
+    write_dump("d/impossible", Case { ..good_load, fault: :trap, damage: [(0xe14, hook)] })
+    write_dump("d/trap", Case { ..trap_on(7), damage: [(0xe18, hook)] })
+    write_dump("d/astray", Case { ..astray_on(8, at: 0x4000), damage: [(0xe1c, hook)] })
     expect triage_lines("d") == [
       "bug at offset 0x00000000: 4 machines, 4 crashes",
       "  verdicts   4 probable software",
@@ -995,8 +904,8 @@ test "a hook isn't the cause of a fault that an unchanged instruction raised" wi
 }
 
 test "a pointer is near the object with the nearest byte, or the lower on a tie" with scenarios {
-  with_triaged_program(() => {
-    font = Object { address: 0x4000_0000, size: 0x41, type_id: 1, is_live: false }
+  with_image(many_loads(), () => {
+    font = freed(font_at(0x4000_0000, size: 0x41))
     cases: List<(u32, Text)> = [
       (0x4000_0ffc, "a live Tab at 0x40001000"),
       (0x4000_0f70, "a live Tab at 0x40001000"),
@@ -1005,7 +914,7 @@ test "a pointer is near the object with the nearest byte, or the lower on a tie"
     ]
 
     for (pointer, object) in cases {
-      write_crash("d/1", load_on(1, 0, pointer), [font, tab_at(0x4000_1000)])
+      write_dump("d/1", load_on(1, 0, pointer, [font, tab_at(0x4000_1000)]))
       expect run_command("scan app d").stdout.lines()[4]
         == "  pointer    r2 = 0x{pointer.hex(8)} is near {object} (expected: Tab)"
     }
@@ -1045,7 +954,6 @@ fn triage_like_the_model(seed: u64) -> (triage_model.Answer, triage_model.Answer
 
   var names = List.filled_by(crashes.size, at => "{seed}/{at}.dump")
   files = crashes.map(drawn => dump_file.encode(drawn.dump()))
-  write_file("app", image_file.encode(image))
   for at, name in names { write_file(name, files[at]) }
   scanned = run_command("scan app {names.join(" ")} --many {batch.many}").stdout
   reports = scanned.split_text("\n\n").list()
@@ -1074,13 +982,13 @@ fn triage_like_the_model(seed: u64) -> (triage_model.Answer, triage_model.Answer
 
 test "triage matches the plain model, whatever the order of the dumps" (seed: u64) with scenarios {
   set_time_limit(120s)
-  scenarios.run(main, autostart: false, () => { _ = triage_like_the_model(seed) })
+  with_image(batches.program(), () => { _ = triage_like_the_model(seed) })
 }
 
 test "drawn batches reach each kind of entry, and each side of the rules on stuck bits"
     with scenarios {
   set_time_limit(120s)
-  scenarios.run(main, autostart: false, () => {
+  with_image(batches.program(), () => {
     pairs = List.filled_by(120, seed => triage_like_the_model(u64(seed)))
     answers = pairs.map(pair => pair.0)
     for words in [

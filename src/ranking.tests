@@ -2,9 +2,9 @@ import random
 import ./bit_set { BitSet }
 import ./dump { MachineId }
 
-fn crash_in(place: Place, machine: u64) -> Placed {
+pub fn crash_in(place: Place, machine: u64) -> Placed {
   Placed {
-    name: "a.dump",
+    name: "{machine}.dump",
     machine: MachineId(machine),
     verdict: :inconclusive,
     cause: :corrupted_pointer,

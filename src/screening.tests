@@ -6,7 +6,7 @@ with Fs, Disk, FileInfo, FileControl = FakeDisk.new()
 
 test "a large damaged file is refused without being held in memory, however it starts" {
   image = fixtures.program()
-  good_dump = Case {}.with_dump(dump => dump_file.encode(dump))
+  good_dump = Case {}.file()
   var file: List<u8> = each([], good_dump, image_file.encode(image))
   file.grow_to(32 << 20, 0)
   Fs.files["padded"] = file

@@ -1,22 +1,15 @@
 import ./bit_set { BitSet }
 import ./dump { MachineId }
-import ./triage { Place }
-
-fn crash_in(place: Place, machine: Int) -> Placed {
-  Placed {
-    name: "{machine}.dump",
-    machine: MachineId(u64(machine)),
-    verdict: :inconclusive,
-    cause: :corrupted_pointer,
-    place,
-  }
-}
+import ./ranking { crash_in }
 
 test "every count has thousands commas" {
-  crashes = List.filled_by(1001, at => crash_in(:outside_code, at))
-    + List.filled_by(1002, at => crash_in(:at_offset(u32(at * 4)), at))
+  crashes = List.filled_by(1001, at => crash_in(:outside_code, u64(at)))
+    + List.filled_by(1002, at => crash_in(:at_offset(u32(at * 4)), u64(at)))
     + List.filled(1003, crash_in(:set_aside(MachineId(5), BitSet.of([0])), 5))
-    + List.filled_by(1004, at => crash_in(:set_aside(MachineId(u64(at + 6)), BitSet()), at + 6))
+    + List.filled_by(
+      1004,
+      at => crash_in(:set_aside(MachineId(u64(at + 6)), BitSet()), u64(at + 6)),
+    )
   expect text(ranking.rank(crashes), top: 1, names: 3, copies: 1007, refused: 1006).lines() == [
     "bug outside the code: 1,001 machines, 1,001 crashes",
     "  verdicts   1,001 inconclusive",
