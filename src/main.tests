@@ -1,12 +1,12 @@
-// These tests run the real main on a simulated machine.
+// The command line, and the helpers that run the real main on a simulated machine. The tests of
+// each rule use those, and have their own file in end_to_end/.
 import random
 import server/scenarios { CommandResult, run_command, write_file }
 import ./batches
 import ./dump_file
 import ./fixtures {
-  Case, astray_on, at_far_load, at_illegal, at_late_trap, at_load, at_overrun, at_trap,
-  flipped_pointer, font_at, freed, live_tab, load_on, load_through, many_loads, miswritten, tab_at,
-  trap_on,
+  Case, astray_on, at_late_trap, at_overrun, flipped_pointer, font_at, freed, live_tab, load_on,
+  load_through, many_loads, tab_at, trap_on,
 }
 import ./heap { Object }
 import ./image { Image }
@@ -15,17 +15,17 @@ import ./model { Outcome, Reading, Row }
 import ./triage_model { Upload }
 
 // Runs a scene on a machine that has the image in the file `app`.
-fn with_image(image: Image, scene: fn()) {
+pub fn with_image(image: Image, scene: fn()) {
   scenarios.run(main, autostart: false, () => {
     write_file("app", image_file.encode(image))
     scene()
   })
 }
 
-fn write_dump(name: Str, case: Case) { write_file("{name}.dump", case.file()) }
+pub fn write_dump(name: Str, case: Case) { write_file("{name}.dump", case.file()) }
 
 // Three machines crashed on the same pointer, which is one bit from a live object.
-fn with_three_dumps(scene: fn()) {
+pub fn with_three_dumps(scene: fn()) {
   with_image(fixtures.program(), () => {
     write_file("in/notes.txt", "not a dump")
     for machine in 1..=3 {
@@ -36,92 +36,33 @@ fn with_three_dumps(scene: fn()) {
   })
 }
 
-fn totals(hardware: Int, software: Int) -> Text {
+// Scans crashes of one program as a batch, and returns the verdicts that are printed.
+pub fn verdicts_of(cases: [Case], options: Str = "") -> List<Text> {
+  var verdicts = List<Text>()
+  with_image(cases[0].image, () => {
+    for at, case in cases { write_dump("in/{at.zero_pad(3)}", case) }
+
+    run = run_command("scan app in --brief {options}")
+    expect run.exit_code == 0 and run.stderr == ""
+    for line in run.stdout.lines()[..cases.size] {
+      verdicts.push(line.cut_text(": ").1 else panic("each line has a verdict"))
+    }
+  })
+
+  verdicts
+}
+
+pub fn triage_lines(arguments: Str) -> List<Text> {
+  run = run_command("triage app {arguments}")
+  expect run.exit_code == 0 and run.stderr == "" and run.stdout.ends_with("\n")
+  run.stdout.lines().map(line => "{line}")
+}
+
+pub fn totals(hardware: Int, software: Int) -> Text {
   "{hardware} probable hardware, 0 possible hardware, 0 inconclusive, {software} probable software"
 }
 
-test "one dump gets a full report" with scenarios {
-  with_three_dumps(() => {
-    run = run_command("scan app in/1.dump")
-    expect run.exit_code == 0 and run.stderr == ""
-    expect run.stdout.starts_with("in/1.dump: probable hardware\n  machine    0000000000000001\n")
-    expect run.stdout.ends_with("a bug overwrote the pointer\n\n1 dump: {totals(1, 0)}\n")
-  })
-}
-
-test "the same bad value on many machines is software" with scenarios {
-  with_three_dumps(() => {
-    lines = [1, 2, 3].map(machine => "in/{machine}.dump: probable software\n").join("")
-    expect run_command("scan app in --brief")
-      == CommandResult { stdout: "{lines}3 dumps: {totals(0, 3)}\n" }
-    expect run_command("scan app in --many 4").stdout.ends_with("{totals(3, 0)}\n")
-    expect run_command("scan app in/1.dump in/2.dump in/1.dump").stdout
-      .ends_with("{totals(3, 0)}\n")
-  })
-}
-
-test "a bad pointer counts even if its instruction has changed, or its fault is impossible"
-    with scenarios {
-  with_three_dumps(() => {
-    third = Case { ..load_through(0x4100_0000), machine: 3 }
-    write_dump(
-      "in/3",
-      each(
-        Case { ..third, damage: [(at_load, 1 << 20)] },
-        Case { ..third, fault: :bad_access(0x4100_0010), pages: [] },
-      ),
-    )
-    output = run_command("scan app in").stdout
-    expect output.ends_with("{totals(0, 3)}\n")
-    expect output.count("r2 = 0x41000000 is far from any object") == 3
-  })
-}
-
-test "a refused dump isn't counted, and doesn't stop the others" with scenarios {
-  with_three_dumps(() => {
-    var damaged = Case { ..load_through(0x4100_0000), machine: 2 }.file()
-    damaged[1000] ^= 1
-    write_file("in/2.dump", damaged)
-    write_dump("in/4", Case { pages: [2] })
-    run = run_command("scan --brief app gone in app")
-    expect run.exit_code == 1
-    expect run.stdout.lines() == [
-      "in/1.dump: probable hardware",
-      "in/3.dump: probable hardware",
-      "2 dumps: {totals(2, 0)}; 4 more refused",
-    ]
-    expect run.stderr.lines() == [
-      "flipscreen: gone: no such file or folder",
-      "flipscreen: in/2.dump: its checksum is wrong, so it was damaged or cut short after it was written",
-      "flipscreen: in/4.dump: it has a code page that the image doesn't",
-      "flipscreen: app: it's the wrong kind of file",
-    ]
-  })
-}
-
-// Damage from before the checksum was added gets past it, and reaches the evidence and the report.
-test "a miswritten dump is judged or refused, and the others are still judged" (at: u8, byte: u8)
-    with scenarios {
-  with_three_dumps(() => {
-    file = Case { ..load_through(0x4000_0041), machine: 4 }.file()
-    write_file("in/0.dump", miswritten(file, (edit bytes) => bytes[at] = byte))
-    run = run_command("scan app in")
-    was_judged = run.stdout.starts_with("in/0.dump: ")
-    expect run.exit_code == if was_judged { 0 } else { 1 }
-    expect run.stderr.starts_with("flipscreen: in/0.dump: ") == not was_judged
-    expect run.stdout.count("  likeliest  ") == 3 + Int(was_judged)
-    for machine in 1..=3 {
-      expect run.stdout.contains("in/{machine}.dump: probable software\n")
-    }
-  })
-}
-
-test "subfolders aren't searched, and a folder with no dumps isn't an error" with scenarios {
-  with_three_dumps(() => {
-    write_dump("outer/inner/1", Case {})
-    expect run_command("scan app outer") == CommandResult { stdout: "0 dumps: {totals(0, 0)}\n" }
-  })
-}
+pub fn stuck(machine: u64, bit: Int) -> Text { "--stuck {machine.hex(16)}:{bit}" }
 
 test "a bad image or command line exits with 2" with scenarios {
   with_three_dumps(() => {
@@ -144,112 +85,6 @@ test "a sample can be scanned, and never overwrites anything" with scenarios {
     expect run_command("sample --out in").exit_code == 2
     expect scenarios.read_file_bytes("in/app.image") is none
   })
-}
-
-// Scans crashes of one program as a batch, and returns the verdicts that are printed.
-fn verdicts_of(cases: [Case], options: Str = "") -> List<Text> {
-  var verdicts = List<Text>()
-  with_image(cases[0].image, () => {
-    for at, case in cases { write_dump("in/{at.zero_pad(3)}", case) }
-
-    run = run_command("scan app in --brief {options}")
-    expect run.exit_code == 0 and run.stderr == ""
-    for line in run.stdout.lines()[..cases.size] {
-      verdicts.push(line.cut_text(": ").1 else panic("each line has a verdict"))
-    }
-  })
-
-  verdicts
-}
-
-test "a pointer into the code is software, unless it's near an object too" with scenarios {
-  crashes: List<(u32, List<Object>)> = [
-    (0x1000_0000, [tab_at(0x5000_0000)]),  // the first word
-    (0x1000_1f00, [tab_at(0x4000_0000)]),  // no repair
-    (0x1000_2000, [tab_at(0x5000_2000)]),  // just past the end
-    (0x1000_1100, [font_at(0x1000_2000), tab_at(0x5000_1100)]),
-  ]
-
-  cases = crashes.map(((pointer, objects)) => Case {
-    ..load_through(pointer),
-    base: 0x1000_0000,
-    machine: pointer,
-    objects,
-  })
-
-  expect verdicts_of(cases)
-    == ["probable software", "probable software", "probable hardware", "possible hardware"]
-}
-
-// The load reaches the word at 1,024 bytes past the pointer.
-fn far_load_through(pointer: u32) -> Case {
-  Case { at: at_far_load, fault: :bad_access(pointer + 1024), r2: pointer, pages: [] }
-}
-
-test "a flip is probable hardware only if the program would have run without it" with scenarios {
-  tab = tab_at(live_tab)
-  illegal = Case { at: at_illegal, fault: :illegal_instruction }
-  good_load = Case { at: at_load, fault: :illegal_instruction, r2: live_tab }
-  crashes: List<(Case, List<Object>, Text)> = [
-    (Case { damage: [(at_trap, 1 << 4)] }, [tab], "possible"),
-    (Case { ..load_through(0), damage: [(at_load, 1 << 21)] }, [tab], "possible"),
-    (Case { ..illegal, damage: [(at_illegal, 1)] }, [tab], "possible"),
-    (Case { ..good_load, damage: [(at_load, 1 << 26)] }, [tab], "probable"),
-    (far_load_through(0x4400_0000), [tab_at(live_tab, 1024)], "possible"),
-    (far_load_through(0x4800_0000), [tab_at(live_tab, 1028)], "probable"),
-    (far_load_through(0x6000_0000), [tab, tab_at(0x6100_0000, 1028)], "probable"),
-  ]
-
-  cases = List.filled_by(crashes.size, at => Case {
-    ..crashes[at].0,
-    machine: u64(at),
-    objects: crashes[at].1,
-  })
-
-  expect verdicts_of(cases) == crashes.map(crash => "{crash.2} hardware")
-}
-
-// Each machine crashes at its own load.
-fn bit_all_over(machines: Int) -> List<Case> {
-  List.filled_by(machines, at => flipped_pointer(u64(at + 1), bit: 29, at: u32(at * 4 + 4)))
-}
-
-fn software_then_hardware(software: Size, hardware: Size) -> List<Text> {
-  List.filled(software, "probable software") + List.filled(hardware, "probable hardware")
-}
-
-test "one wrong bit at any instruction is software on ten machines" with scenarios {
-  expect verdicts_of(bit_all_over(10) + [flipped_pointer(12, bit: 26)])
-    == software_then_hardware(10, 1)
-}
-
-test "a machine that crashes again isn't a tenth" with scenarios {
-  again = Case { ..flipped_pointer(11, bit: 29, at: 44), machine: 1 }
-  expect verdicts_of(bit_all_over(9) + [again]) == software_then_hardware(0, 10)
-}
-
-test "--many applies to a bit all over the batch" with scenarios {
-  expect verdicts_of(bit_all_over(10), "--many 11") == software_then_hardware(0, 10)
-}
-
-test "a bit all over the batch needs three times the ninth largest count" with scenarios {
-  bits = [17, 18, 19, 20, 21, 22, 24, 25]
-  others =
-    List.filled_by(32, at => flipped_pointer(u64(20 + at), bits[at / 4], at: u32(at % 16 * 4)))
-  (machines, expected) =
-    each((12, software_then_hardware(12, 32)), (11, software_then_hardware(0, 43)))
-  expect verdicts_of(bit_all_over(machines) + others) == expected
-}
-
-test "up to eight bugs at one instruction don't hide each other" with scenarios {
-  bugs = each(5, 8, 9)
-  cases = List.filled_by(bugs * 10, at => flipped_pointer(u64(at + 1), bit: 28 - at / 10))
-  expect verdicts_of(cases)
-    == if bugs <= 8 {
-      software_then_hardware(cases.size, 0)
-    } else {
-      software_then_hardware(0, cases.size)
-    }
 }
 
 // Keeps the lines of a scan that the model knows, and drops their remarks.
@@ -330,12 +165,6 @@ test "drawn batches reach every row of the table, each kind of shared value and 
   })
 }
 
-fn triage_lines(arguments: Str) -> List<Text> {
-  run = run_command("triage app {arguments}")
-  expect run.exit_code == 0 and run.stderr == "" and run.stdout.ends_with("\n")
-  run.stdout.lines().map(line => "{line}")
-}
-
 test "triage ranks the bugs and then the machines, and --top cuts each list" with scenarios {
   with_image(many_loads(), () => {
     write_dump("d/trap-1", trap_on(1))
@@ -410,33 +239,6 @@ test "triage ranks the bugs and then the machines, and --top cuts each list" wit
   })
 }
 
-test "a bit is the bug, except where its crashes also share an instruction" with scenarios {
-  with_image(many_loads(), () => {
-    for id in 1..=10 {
-      (name, at) = if id <= 7 { ("spread-{id}", id * 4) } else { ("together-{id - 7}", 0) }
-      write_dump("d/{name}", flipped_pointer(u64(id), bit: 29, at: u32(at)))
-    }
-
-    write_dump("d/bit26", flipped_pointer(11, bit: 26, at: 4))
-    expect triage_lines("d") == [
-      "bug in bit 29 of pointers: 7 machines, 7 crashes",
-      "  verdicts   7 probable software",
-      "  cause      a bug overwrote the pointer (7 of 7)",
-      "  dump       d/spread-1.dump",
-      "bug at offset 0x00000000: 3 machines, 3 crashes",
-      "  verdicts   3 probable software",
-      "  cause      a bug overwrote the pointer (3 of 3)",
-      "  dump       d/together-1.dump",
-      "machine 000000000000000b: 1 crash",
-      "  verdicts   1 probable hardware",
-      "  dump       d/bit26.dump",
-      "11 crashes: 10 in 2 bugs, 1 set aside on 1 machine",
-    ]
-    expect triage_lines("d --many 11").last()
-      == "11 crashes: 0 in 0 bugs, 11 set aside on 11 machines"
-  })
-}
-
 test "triage lists 20 machines by default" with scenarios {
   with_image(many_loads(), () => {
     for id in 1..=21 {
@@ -444,13 +246,6 @@ test "triage lists 20 machines by default" with scenarios {
     }
 
     expect triage_lines("d --many 22")[20 * 3] == "and 1 more machine"
-  })
-}
-
-test "triage of an empty folder prints only its totals" with scenarios {
-  with_image(many_loads(), () => {
-    write_file("empty/notes.txt", "No crashes today.\n")
-    expect triage_lines("empty") == ["0 crashes: 0 in 0 bugs, 0 set aside on 0 machines"]
   })
 }
 
@@ -469,53 +264,6 @@ test "triage exits with 2 for a bad image or command line" with scenarios {
       run = run_command("triage {arguments}")
       expect run.exit_code == 2 and run.stdout == "" and run.stderr.contains(complaint)
     }
-  })
-}
-
-test "triage goes on past refused dumps, and lists them in one order" with scenarios {
-  with_three_dumps(() => {
-    run = run_command("triage app {each("gone in app", "app in gone")}")
-    expect run.exit_code == 1
-    expect run.stdout.ends_with("3 in 1 bug, 0 set aside on 0 machines; 2 more refused\n")
-    expect run.stderr.lines() == [
-      "flipscreen: app: it's the wrong kind of file",
-      "flipscreen: gone: no such file or folder",
-    ]
-  })
-}
-
-test "copies are one crash, under the name that's first" with scenarios {
-  with_image(many_loads(), () => {
-    write_dump("monday/b", trap_on(1))
-    write_dump("tuesday/a", trap_on(1))
-    write_dump("tuesday/again", Case { ..trap_on(1), r2: 1 })
-    write_file("tuesday/cut.dump", "WDMP")
-    run = run_command("triage app tuesday monday monday/b.dump --names 5")
-    expect run.exit_code == 1 and run.stderr.contains("cut.dump")
-    expect run.stdout.lines() == [
-      "bug at offset 0x00000040: 1 machine, 2 crashes",
-      "  verdicts   2 probable software",
-      "  cause      the program failed one of its own checks (2 of 2)",
-      "  dump       monday/b.dump",
-      "  dump       tuesday/again.dump",
-      "2 crashes: 2 in 1 bug, 0 set aside on 0 machines; 2 copies; 1 more refused",
-    ]
-    expect triage_lines("tuesday/a.dump monday/").last()
-      == "1 crash: 1 in 1 bug, 0 set aside on 0 machines; 1 copy"
-    expect run_command("triage app tuesday/cut.dump tuesday/cut.dump").stdout
-      == "0 crashes: 0 in 0 bugs, 0 set aside on 0 machines; 2 more refused\n"
-  })
-}
-
-test "dumps with the same size, checksum and evidence needn't be copies" with scenarios {
-  with_three_dumps(() => {
-    // This puts CRC-32's polynomial in r14 and r15.
-    first = Case { pages: [] }.file()
-    var second = copy first
-    second.store_le64(first.size - 56, 0x1_db71_0641)
-    write_file("twins/1.dump", first)
-    write_file("twins/2.dump", second)
-    expect triage_lines("twins").last() == "2 crashes: 2 in 1 bug, 0 set aside on 0 machines"
   })
 }
 
@@ -599,8 +347,6 @@ test "a machine with a stuck bit isn't listed if it has no crash set aside" with
     expect not lines.any(line => line.starts_with("machine"))
   })
 }
-
-fn stuck(machine: u64, bit: Int) -> Text { "--stuck {machine.hex(16)}:{bit}" }
 
 test "given bits set aside their own machine's crashes, however few" with scenarios {
   with_image(many_loads(), () => {
@@ -772,92 +518,6 @@ test "only triage takes --stuck" with scenarios {
   })
 }
 
-// A crash at one of the loads, which holds 0x24120008 in place of 0x20120008.
-fn bad_word(machine: u64, at: u32) -> Case {
-  good_load = load_on(machine, at, live_tab, [tab_at(live_tab)])
-  Case { ..good_load, fault: :illegal_instruction, damage: [(at, 1 << 26)] }
-}
-
-fn with_bad_words(scene: fn()) {
-  with_image(many_loads(), () => {
-    for id in 1..=9 { write_dump("nine/{id}", bad_word(u64(id), u32(id * 4))) }
-    write_dump("tenth", bad_word(10, at: 40))
-    write_dump("first-again", bad_word(1, at: 44))
-    scene()
-  })
-}
-
-test "one bad word at any offset is software on ten machines" with scenarios {
-  with_bad_words(() => {
-    run = run_command("scan app nine tenth.dump")
-    expect run.exit_code == 0 and run.stdout.ends_with("\n10 dumps: {totals(0, 10)}\n")
-    expect run.stdout.count("10 machines have 0x24120008 in the code, at any offset") == 10
-    expect run.stdout.lines()[..12] == [
-      "nine/1.dump: probable software",
-      "  machine    0000000000000001",
-      "  fault      illegal instruction, at pc 0x00401004",
-      "  decoded    illegal, at offset 0x00000004",
-      "  code       1 word changed in 1 page, allowing for fixups",
-      "  changed    offset 0x00000004 holds 0x24120008 (illegal)",
-      "  repair     flip bit 26 to get 0x20120008 (load r1, [r2+8])",
-      "  widespread 10 machines have 0x24120008 in the code, at any offset",
-      "  likeliest  software: chips fail independently, so many machines failing alike share a bug",
-      "  competing  hardware: a bit flipped in the faulting instruction",
-      "  competing  software: a patch or a stray write made small changes to the code",
-      "",
-    ]
-  })
-}
-
-test "a bad word at any offset needs ten different machines, and --many" with scenarios {
-  with_bad_words(() => {
-    expect triage_lines("nine first-again.dump --top 1") == [
-      "machine 0000000000000001: 2 crashes",
-      "  verdicts   2 probable hardware",
-      "  dump       first-again.dump",
-      "and 8 more machines",
-      "10 crashes: 0 in 0 bugs, 10 set aside on 9 machines",
-    ]
-    expect triage_lines("nine tenth.dump --many 11").last()
-      == "10 crashes: 0 in 0 bugs, 10 set aside on 10 machines"
-    expect triage_lines("nine tenth.dump --many 10").last()
-      == "10 crashes: 10 in 1 bug, 0 set aside on 0 machines"
-  })
-}
-
-test "a bad word is the bug if it's on a quarter of the machines with flipped code" with scenarios {
-  with_bad_words(() => {
-    for other in 0..=30 {
-      name = if other < 30 { "others/{other.zero_pad(2)}" } else { "one-more" }
-      flip = (u32(0x100 + other * 4), u32(1) << (other % 30))
-      write_dump(name, Case { ..trap_on(u64(0x20 + other)), damage: [flip] })
-    }
-
-    expect triage_lines("nine tenth.dump first-again.dump others") == [
-      "bug at offset 0x00000040: 30 machines, 30 crashes",
-      "  verdicts   30 possible hardware",
-      "  cause      the program failed one of its own checks (30 of 30)",
-      "  dump       others/00.dump",
-      "bug in code that holds 0x24120008: 10 machines, 11 crashes",
-      "  verdicts   11 probable software",
-      "  cause      a patch or a stray write made small changes to the code (11 of 11)",
-      "  dump       first-again.dump",
-      "41 crashes: 41 in 2 bugs, 0 set aside on 0 machines",
-    ]
-    expect triage_lines("nine tenth.dump others one-more.dump --top 1") == [
-      "bug at offset 0x00000040: 31 machines, 31 crashes",
-      "  verdicts   31 possible hardware",
-      "  cause      the program failed one of its own checks (31 of 31)",
-      "  dump       one-more.dump",
-      "machine 0000000000000001: 1 crash",
-      "  verdicts   1 probable hardware",
-      "  dump       nine/1.dump",
-      "and 9 more machines",
-      "41 crashes: 31 in 1 bug, 10 set aside on 10 machines",
-    ]
-  })
-}
-
 test "a hook isn't the cause of a fault that an unchanged instruction raised" with scenarios {
   with_image(many_loads(), () => {
     hook = u32(0x1111_0001 ^ 0x3105_0000)  // This turns an add into `jump r5`.
@@ -900,24 +560,6 @@ test "a hook isn't the cause of a fault that an unchanged instruction raised" wi
       "8 crashes: 8 in 5 bugs, 0 set aside on 0 machines",
     ]
     expect run_command("scan app d/trap.dump").stdout.contains("likeliest  software: a hook")
-  })
-}
-
-test "a pointer is near the object with the nearest byte, or the lower on a tie" with scenarios {
-  with_image(many_loads(), () => {
-    font = freed(font_at(0x4000_0000, size: 0x41))
-    cases: List<(u32, Text)> = [
-      (0x4000_0ffc, "a live Tab at 0x40001000"),
-      (0x4000_0f70, "a live Tab at 0x40001000"),
-      (0x4000_0821, "a live Tab at 0x40001000"),
-      (0x4000_0820, "a freed Font at 0x40000000"),
-    ]
-
-    for (pointer, object) in cases {
-      write_dump("d/1", load_on(1, 0, pointer, [font, tab_at(0x4000_1000)]))
-      expect run_command("scan app d").stdout.lines()[4]
-        == "  pointer    r2 = 0x{pointer.hex(8)} is near {object} (expected: Tab)"
-    }
   })
 }
 
