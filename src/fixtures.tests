@@ -91,7 +91,8 @@ pub fn Case.file(self) -> List<u8> { @with_dump(dump => dump_file.encode(dump)) 
 
 // The second program is for crashes at many instructions. It starts with 16 copies of `at_load`'s.
 pub const at_late_trap = 0x40
-pub const at_overrun = 0x44  // load r1, [r2+64], where r2 is a Tab
+pub const at_overrun = 0x44     // load r1, [r2+64], where r2 is a Tab
+pub const at_late_fixup = 0x54  // low r3, between a high r3 and a whole address
 
 pub fn many_loads() -> Image {
   var image = program()
@@ -103,6 +104,16 @@ pub fn many_loads() -> Image {
   image.pages[0].words[at_late_trap / 4] = 0x3f00_0007
   image.pages[0].words[at_overrun / 4] = 0x2012_0040
   image.expected_types[at_overrun] = 0
+
+  slot = u16(at_late_fixup / 4)
+  image.pages[0].words[slot - 1] = 0x1230_0000
+  image.pages[0].words[slot] = 0x1330_0000
+  image.pages[0].fixups = [
+    Fixup { slot: slot - 1, kind: :high, target: 0x10 },
+    Fixup { slot, kind: :low, target: 0x10 },
+    Fixup { slot: slot + 1, kind: :whole, target: 0x10 },
+  ]
+
   image
 }
 
@@ -127,6 +138,12 @@ pub fn astray_on(machine: u64, at: u32) -> Case {
 pub fn flipped_pointer(machine: u64, bit: Int, at: u32 = at_load, tab: u32? = none) -> Case {
   address = tab else u32(0x4000_2000 + machine * 0x100)
   load_on(machine, at, address ^ (u32(1) << bit), [tab_at(address)])
+}
+
+// A crash at one of the loads, which holds 0x24120008 in place of 0x20120008.
+pub fn bad_word(machine: u64, at: u32) -> Case {
+  good_load = load_on(machine, at, live_tab, [tab_at(live_tab)])
+  Case { ..good_load, fault: :illegal_instruction, damage: [(at, 1 << 26)] }
 }
 
 // Edits a file and then mends its checksum, as if a faulty writer had made it.

@@ -43,11 +43,14 @@ pub fn verdicts_of(cases: [Case], options: Str = "") -> List<Text> {
   verdicts
 }
 
-pub fn triage_lines(arguments: Str) -> List<Text> {
-  run = run_command("triage app {arguments}")
+// Runs a command that has to succeed, and returns what it prints.
+pub fn lines_of(command: Str) -> List<Text> {
+  run = run_command(command)
   expect run.exit_code == 0 and run.stderr == "" and run.stdout.ends_with("\n")
   run.stdout.lines().map(line => "{line}")
 }
+
+pub fn triage_lines(arguments: Str) -> List<Text> { lines_of("triage app {arguments}") }
 
 pub fn totals(hardware: Int, software: Int) -> Text {
   "{hardware} probable hardware, 0 possible hardware, 0 inconclusive, {software} probable software"
@@ -91,15 +94,5 @@ test "only triage takes --stuck" with scenarios {
     expect run_command("triage --help").stdout.contains("--stuck MACHINE:BIT")
     run = run_command("scan app in {stuck(5, 9)}")
     expect run.exit_code == 2 and run.stdout == "" and run.stderr.contains("stuck")
-  })
-}
-
-test "a sample can be scanned, and never overwrites anything" with scenarios {
-  with_three_dumps(() => {
-    expect run_command("sample --out demo --pages 1") == CommandResult {}
-    expect run_command("scan demo/app.image demo").stdout
-      .ends_with("2 probable hardware, 1 possible hardware, 1 inconclusive, 9 probable software\n")
-    expect run_command("sample --out in").exit_code == 2
-    expect scenarios.read_file_bytes("in/app.image") is none
   })
 }

@@ -1,6 +1,9 @@
 // Which files make up a batch, and what happens to those that are damaged or repeated.
 import server/scenarios { CommandResult, run_command, write_file }
-import ../fixtures { Case, load_through, many_loads, miswritten, trap_on }
+import ../fixtures {
+  Case, flipped_pointer, live_tab, load_through, many_loads, miswritten, trap_on,
+}
+import ../image { Image }
 import ../main { totals, triage_lines, with_image, with_three_dumps, write_dump }
 
 test "subfolders aren't searched, and a folder with no dumps isn't an error" with scenarios {
@@ -35,6 +38,23 @@ test "a refused dump isn't counted, and doesn't stop the others" with scenarios 
       "flipscreen: in/2.dump: its checksum is wrong, so it was damaged or cut short after it was written",
       "flipscreen: in/4.dump: it has a code page that the image doesn't",
       "flipscreen: app: it's the wrong kind of file",
+    ]
+  })
+}
+
+test "a dump of another build, or in a subfolder, isn't a third machine" with scenarios {
+  with_image(many_loads(), () => {
+    case = flipped_pointer(1, bit: 26, tab: live_tab)
+    write_dump("d/1", case)
+    write_dump("d/2", Case { ..case, machine: 2 })
+    write_dump("d/3", Case { ..case, machine: 3, image: Image { ..case.image, build: 8 } })
+    write_dump("d/old/4", Case { ..case, machine: 4 })
+    run = run_command("scan app d --brief")
+    expect run.exit_code == 1 and run.stderr == "flipscreen: d/3.dump: it's from another build\n"
+    expect run.stdout.lines() == [
+      "d/1.dump: probable hardware",
+      "d/2.dump: probable hardware",
+      "2 dumps: {totals(2, 0)}; 1 more refused",
     ]
   })
 }

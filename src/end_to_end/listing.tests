@@ -1,8 +1,8 @@
 // The bugs and machines that `triage` lists, and the cause that it gives each bug.
 import server/scenarios { run_command }
 import ../fixtures {
-  Case, astray_on, at_late_trap, flipped_pointer, freed, live_tab, load_on, many_loads, tab_at,
-  trap_on,
+  Case, astray_on, at_late_trap, bad_word, flipped_pointer, freed, live_tab, load_on, many_loads,
+  tab_at, trap_on,
 }
 import ../main { triage_lines, with_image, write_dump }
 
@@ -77,6 +77,45 @@ test "triage ranks the bugs and then the machines, and --top cuts each list" wit
     expect triage_lines("d --top 4") == triage_lines("d")
     expect triage_lines("d --top {Int.max_value()} --names {Int.max_value()}")
       == triage_lines("d --names 5")
+  })
+}
+
+test "ties go to offsets, bits, words and then outside, and a bit with a word is at its offset"
+    with scenarios {
+  with_image(many_loads(), () => {
+    for id in 1..=9 {
+      at = u32(id * 4)
+      write_dump("d/bit-{id}", flipped_pointer(u64(0x10 + id), bit: 29, at: at))
+      write_dump("d/word-{id}", bad_word(u64(0x20 + id), at))
+      write_dump("d/trap-{id}", trap_on(u64(0x30 + id)))
+      write_dump("d/astray-{id}", astray_on(u64(0x40 + id), 0x4000 + at))
+    }
+
+    // This is the tenth machine for both the bit and the word.
+    write_dump("d/both", Case { ..flipped_pointer(1, bit: 29), damage: [(60, 1 << 26)] })
+    expect triage_lines("d") == [
+      "bug at offset 0x00000040: 9 machines, 9 crashes",
+      "  verdicts   9 probable software",
+      "  cause      the program failed one of its own checks (9 of 9)",
+      "  dump       d/trap-1.dump",
+      "bug in bit 29 of pointers: 9 machines, 9 crashes",
+      "  verdicts   9 probable software",
+      "  cause      a bug overwrote the pointer (9 of 9)",
+      "  dump       d/bit-1.dump",
+      "bug in code that holds 0x24120008: 9 machines, 9 crashes",
+      "  verdicts   9 probable software",
+      "  cause      a patch or a stray write made small changes to the code (9 of 9)",
+      "  dump       d/word-1.dump",
+      "bug outside the code: 9 machines, 9 crashes",
+      "  verdicts   9 inconclusive",
+      "  cause      a bug overwrote the pointer (9 of 9)",
+      "  dump       d/astray-1.dump",
+      "bug at offset 0x00000000: 1 machine, 1 crash",
+      "  verdicts   1 probable software",
+      "  cause      a bug overwrote the pointer (1 of 1)",
+      "  dump       d/both.dump",
+      "37 crashes: 37 in 5 bugs, 0 set aside on 0 machines",
+    ]
   })
 }
 

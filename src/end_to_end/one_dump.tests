@@ -1,11 +1,11 @@
 // What `scan` makes of a dump by itself.
 import server/scenarios { run_command }
 import ../fixtures {
-  Case, at_far_load, at_illegal, at_load, at_trap, font_at, freed, live_tab, load_on, load_through,
-  many_loads, tab_at,
+  Case, astray_on, at_far_load, at_illegal, at_late_fixup, at_load, at_trap, font_at, freed,
+  live_tab, load_on, load_through, many_loads, tab_at, trap_on,
 }
 import ../heap { Object }
-import ../main { totals, verdicts_of, with_image, with_three_dumps, write_dump }
+import ../main { lines_of, totals, verdicts_of, with_image, with_three_dumps, write_dump }
 
 test "one dump gets a full report" with scenarios {
   with_three_dumps(() => {
@@ -79,4 +79,91 @@ test "a flip is probable hardware only if the program would have run without it"
   })
 
   expect verdicts_of(cases) == crashes.map(crash => "{crash.2} hardware")
+}
+
+test "a fixup isn't a change, but a flip inside one is" with scenarios {
+  with_image(many_loads(), () => {
+    write_dump("d/healthy", trap_on(1))
+    write_dump("d/low", Case { ..trap_on(2), base: 0x2020_3000, damage: [(at_late_fixup, 4)] })
+    expect lines_of("scan app d") == [
+      "d/healthy.dump: probable software",
+      "  machine    0000000000000001",
+      "  fault      trap, at pc 0x00401040",
+      "  decoded    trap 7, at offset 0x00000040",
+      "  code       0 words changed in 1 page, allowing for fixups",
+      "  likeliest  software: the program failed one of its own checks",
+      "  competing  hardware: memory failed in a way that this dump can't show",
+      "",
+      "d/low.dump: possible hardware",
+      "  machine    0000000000000002",
+      "  fault      trap, at pc 0x20203040",
+      "  decoded    trap 7, at offset 0x00000040",
+      "  code       1 word changed in 1 page, allowing for fixups",
+      "  changed    offset 0x00000054 holds 0x13303014 (low r3, 0x3014)",
+      "  repair     flip bit 2 to get 0x13303010 (low r3, 0x3010)",
+      "  likeliest  hardware: a bit flipped elsewhere in the code, and may have led to the crash",
+      "  competing  software: the program failed one of its own checks",
+      "  competing  software: a patch or a stray write made small changes to the code",
+      "",
+      "2 dumps: 0 probable hardware, 1 possible hardware, 0 inconclusive, 1 probable software",
+    ]
+  })
+}
+
+test "a report lists eight changed words and the faulting one" with scenarios {
+  with_image(many_loads(), () => {
+    damage = List.filled_by(12, load => (u32(load * 4), u32(0x2012_0008 ^ 0x3f00_0003)))
+    good_load = load_on(1, 40, live_tab, [tab_at(live_tab)])
+    write_dump("d/patched", Case { ..good_load, fault: :trap, damage })
+    expect lines_of("scan app d") == [
+      "d/patched.dump: probable software",
+      "  machine    0000000000000001",
+      "  fault      trap, at pc 0x00401028",
+      "  decoded    trap 3, at offset 0x00000028",
+      "  code       12 words changed in 1 page, allowing for fixups",
+      "  changed    offset 0x00000000 holds 0x3f000003 (trap 3), not 0x20120008 (load r1, [r2+8])",
+      "  changed    offset 0x00000004 holds 0x3f000003 (trap 3), not 0x20120008 (load r1, [r2+8])",
+      "  changed    offset 0x00000008 holds 0x3f000003 (trap 3), not 0x20120008 (load r1, [r2+8])",
+      "  changed    offset 0x0000000c holds 0x3f000003 (trap 3), not 0x20120008 (load r1, [r2+8])",
+      "  changed    offset 0x00000010 holds 0x3f000003 (trap 3), not 0x20120008 (load r1, [r2+8])",
+      "  changed    offset 0x00000014 holds 0x3f000003 (trap 3), not 0x20120008 (load r1, [r2+8])",
+      "  changed    offset 0x00000018 holds 0x3f000003 (trap 3), not 0x20120008 (load r1, [r2+8])",
+      "  changed    offset 0x0000001c holds 0x3f000003 (trap 3), not 0x20120008 (load r1, [r2+8])",
+      "  changed    offset 0x00000028 holds 0x3f000003 (trap 3), not 0x20120008 (load r1, [r2+8])",
+      "  changed    and 3 more",
+      "  likeliest  software: a hook, a debugger or a stray write overwrote the code",
+      "  competing  hardware: several bits of a word failed together",
+      "",
+      "1 dump: 0 probable hardware, 0 possible hardware, 0 inconclusive, 1 probable software",
+    ]
+  })
+}
+
+test "an impossible fault is possible hardware, in the code or outside it" with scenarios {
+  with_image(many_loads(), () => {
+    write_dump("d/in", Case { ..load_on(1, 0, live_tab, [tab_at(live_tab)]), fault: :trap })
+    write_dump("d/out", Case { ..astray_on(2, at: 0x4000), fault: :trap, pages: [] })
+    expect lines_of("scan app d") == [
+      "d/in.dump: possible hardware",
+      "  machine    0000000000000001",
+      "  fault      trap, at pc 0x00401000",
+      "  decoded    load r1, [r2+8], at offset 0x00000000",
+      "  conflict   that instruction can't raise that fault with these registers",
+      "  code       0 words changed in 1 page, allowing for fixups",
+      "  likeliest  hardware: a bit flipped in the processor, or somewhere that the dump doesn't show",
+      "  competing  software: the dump misses a patch to the code, or records the fault wrongly",
+      "",
+      "d/out.dump: possible hardware",
+      "  machine    0000000000000002",
+      "  fault      trap, at pc 0x00405000",
+      "  decoded    nothing, since the pc isn't at a word of the image",
+      "  conflict   such a pc can only raise a bad access to itself",
+      "  code       no pages were dumped",
+      "  likeliest  hardware: a bit flipped in the processor, or somewhere that the dump doesn't show",
+      "  competing  software: a bug overwrote the pointer",
+      "  competing  software: the dump misses a patch to the code, or records the fault wrongly",
+      "",
+      "2 dumps: 0 probable hardware, 2 possible hardware, 0 inconclusive, 0 probable software",
+    ]
+  })
 }

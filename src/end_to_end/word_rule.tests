@@ -1,13 +1,7 @@
 // One bad word in the code, at any offset.
 import server/scenarios { run_command }
-import ../fixtures { Case, live_tab, load_on, many_loads, tab_at, trap_on }
+import ../fixtures { Case, bad_word, many_loads, trap_on }
 import ../main { totals, triage_lines, with_image, write_dump }
-
-// A crash at one of the loads, which holds 0x24120008 in place of 0x20120008.
-fn bad_word(machine: u64, at: u32) -> Case {
-  good_load = load_on(machine, at, live_tab, [tab_at(live_tab)])
-  Case { ..good_load, fault: :illegal_instruction, damage: [(at, 1 << 26)] }
-}
 
 fn with_bad_words(scene: fn()) {
   with_image(many_loads(), () => {
@@ -37,6 +31,29 @@ test "one bad word at any offset is software on ten machines" with scenarios {
       "  competing  software: a patch or a stray write made small changes to the code",
       "",
     ]
+  })
+}
+
+test "a word isn't listed for any offset where it's already widespread at its own" with scenarios {
+  with_image(many_loads(), () => {
+    for id in 0..10 {
+      write_dump("d/{id}", bad_word(u64(id), at: u32(max(id - 2, 0) * 4)))
+    }
+
+    output = run_command("scan app d").stdout
+    expect output.ends_with("\n10 dumps: {totals(0, 10)}\n")
+    for id, report in output.split_text("\n\n").list()[..10] {
+      expected: List<Str> = if id < 3 {
+        [
+          "  widespread 3 machines have 0x24120008 at offset 0x00000000",
+          "  widespread 3 machines have bit 26 wrong at offset 0x00000000",
+        ]
+      } else {
+        ["  widespread 10 machines have 0x24120008 in the code, at any offset"]
+      }
+
+      expect report.lines().filter(line => line.starts_with("  widespread")) == expected
+    }
   })
 }
 
