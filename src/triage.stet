@@ -5,10 +5,10 @@ import ./evidence { Access, Evidence }
 import ./fleet { Fleet, Symptom, Threshold, Widespread }
 import ./given_bits { GivenBit }
 import ./repair { Bit, all_bits }
-import ./screening { has_widespread_value, verdict_among }
 import ./stuck_bits { Flip }
 import ./triage_rules
 import ./verdict { Cause, Judgment, Verdict }
+import ./verdict_rules { verdict_among }
 
 pub type Place =
   | at_offset(offset: u32)

@@ -8,10 +8,10 @@ import ./fleet { Symptom }
 import ./given_bits { GivenBit }
 import ./image { Image }
 import ./repair { Bit, all_bits }
-import ./screening { has_widespread_value, verdict_among }
 import ./stuck_bits { Flip }
 import ./triage { Place }
 import ./verdict
+import ./verdict_rules { has_widespread_value, verdict_among }
 
 pub spec fn is_local(dumps: [Evidence], dump: Evidence, many: Int) -> Bool {
   not has_widespread_value(dumps, dump, many) and not verdict.has_patched_code(dump)
@@ -123,10 +123,10 @@ pub proof fn a_bug_is_never_set_aside(
   claim if place is :set_aside(_, _) {
     not has_widespread_value(dumps, found, many)
       and found.site is some(site)
-      and screening.has_flip_that_mattered(site, dump.crash, image)
+      and verdict_rules.has_flip_that_mattered(site, dump.crash, image)
   }
 
-  screening.only_a_flip_that_mattered_is_set_aside(dump, image, found, dumps, many)
+  verdict_rules.only_a_flip_that_mattered_is_probable_hardware(dump, image, found, dumps, many)
 }
 
 // Unless it's probable hardware, a crash is set aside only if undoing one of its machine's stuck

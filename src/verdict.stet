@@ -58,8 +58,8 @@ pub fn judge(evidence: Evidence, is_widespread: Bool) -> Judgment {
   claim result.verdict() == verdict_by_table(evidence, is_widespread)
   claim if is_widespread { result.verdict() == :probable_software }
 
-  // No crash is set aside without a one-bit repair for the very thing that faulted, which would
-  // have let the shipped instruction run.
+  // No crash is probable hardware without a one-bit repair for the very thing that faulted, which
+  // would have let the shipped instruction run.
   claim if result.verdict() == :probable_hardware {
     has_repair_at_fault(evidence) and runs_without_flip(evidence)
   }
