@@ -9,10 +9,11 @@ import io
 import random
 import ./fleet { Threshold }
 import ./given_bits { GivenBit }
+import ./image { Image }
 import ./image_file
 import ./ranking
 import ./sample
-import ./screening { Batch, Refusal }
+import ./screening { Batch, Intake, Refusal }
 import ./triage
 import ./triage_report { Limit }
 
@@ -53,37 +54,43 @@ TriageOptions is cli.Cli {
 
 SampleOptions is cli.Cli { out as "--out FOLDER" }
 
-fn scan(image_path: Path, dump_paths: [Path], options: ScanOptions) -> u8 {
+fn scan(image_path: cli.File, dumps: Dumps, options: ScanOptions) -> u8 {
   claim never uses files except [files.read]
 
-  image = screening.read_image(image_path) catch refusal {
-    print_refusal(refusal)
-    return 2
-  }
-
-  batch = Batch.read(dump_paths, image)
-  for refusal in batch.refusals { print_refusal(refusal) }
-  batch.print(image, options.many, options.brief)
-  if batch.refusals.is_empty() { 0 } else { 1 }
+  screen(
+    image_path,
+    dumps,
+    :as_named,
+    (batch, image) => batch.print(image, options.many, options.brief),
+  )
 }
 
-fn run_triage(image_path: Path, dump_paths: [Path], options: TriageOptions) -> u8 {
+fn run_triage(image_path: cli.File, dumps: Dumps, options: TriageOptions) -> u8 {
   claim never uses files except [files.read]
 
-  image = screening.read_image(image_path) catch refusal {
+  screen(image_path, dumps, :as_a_set, (batch, _) => {
+    entries = ranking.rank(triage.place_all(batch.names, batch.dumps, options.many, options.stuck))
+    Console.print(
+      triage_report.text(entries, options.top, options.names, batch.copies, batch.refusals.size)
+    )
+  })
+}
+
+// Reads the files, lists those that are refused, and has the rest reported. Returns the exit code.
+fn screen(
+  image_path: cli.File,
+  dumps: Dumps,
+  intake: Intake,
+  print_report: fn(Batch, Image),
+) -> u8 {
+  image = screening.read_image(image_path.path()) catch refusal {
     print_refusal(refusal)
     return 2
   }
 
-  batch = Batch.read(dump_paths, image, drops_copies: true)
-  for refusal in batch.refusals.sorted_by(each => (each.name[..], each.reason[..])) {
-    print_refusal(refusal)
-  }
-
-  entries = ranking.rank(triage.place_all(batch.names, batch.dumps, options.many, options.stuck))
-  Console.print(
-    triage_report.text(entries, options.top, options.names, batch.copies, batch.refusals.size)
-  )
+  batch = Batch.read(dumps.map(dump => dump.path()), image, intake)
+  for refusal in batch.refusals { print_refusal(refusal) }
+  print_report(batch, image)
   if batch.refusals.is_empty() { 0 } else { 1 }
 }
 
@@ -108,9 +115,8 @@ fn write_sample(folder: Path, options: SampleOptions) {
 fn carry_out_command() -> u8 {
   command = cli.read<Command>("flipscreen") catch e { return cli.report(e) }
   match command {
-    :scan(image, dumps, options) => scan(image.path(), dumps.map(dump => dump.path()), options)
-    :triage(image, dumps, options) =>
-      run_triage(image.path(), dumps.map(dump => dump.path()), options)
+    :scan(image, dumps, options) => scan(image, dumps, options)
+    :triage(image, dumps, options) => run_triage(image, dumps, options)
     :sample(options) => {
       write_sample(options.out.path(), options) catch e { return io.report(2, "flipscreen: {e}") }
       0

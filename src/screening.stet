@@ -32,17 +32,23 @@ pub fn read_image(path: Path) -> Image fails Refusal {
   image_file.decode(file) catch damage { fail refusal(path, damage.message) }
 }
 
-// Each path is a dump, or a folder whose .dump files are to be read. With `drops_copies`, dumps
-// that have the same bytes are kept once, under the name that's first in byte order.
-pub fn Batch.read(paths: [Path], image: Image, drops_copies: Bool = false) -> Batch {
+// How a batch takes its files.
+pub type Intake =
+  | as_named  // each one, in the order of the paths
+  | as_a_set  // without copies, and so that the order of the paths makes no difference
+
+// Each path is a dump, or a folder whose .dump files are to be read.
+pub fn Batch.read(paths: [Path], image: Image, intake: Intake) -> Batch {
+  is_a_set = intake == :as_a_set
   var batch = Batch {}, files = List<Path>()
   for path in paths {
     files.append(dump_files(path)) catch e { batch.refusals.push(refusal(path, "{e.reason}")) }
   }
 
-  if drops_copies { files.sort_by(file => name_of(file)) }
+  // Of the dumps with the same bytes, the first is kept, and that has to be the first by name.
+  if is_a_set { files.sort_by(file => name_of(file)) }
   var seen = Set<Digest>()
-  for at, outcome in cores.map(files, file => examine(file, image, drops_copies)) {
+  for at, outcome in cores.map(files, file => examine(file, image, needs_digest: is_a_set)) {
     match outcome {
       :examined(_, some(digest)) if seen.has(digest) => batch.copies += 1
       :examined(found, digest) => {
@@ -52,6 +58,10 @@ pub fn Batch.read(paths: [Path], image: Image, drops_copies: Bool = false) -> Ba
       }
       :refused(reason) => batch.refusals.push(refusal(files[at], reason))
     }
+  }
+
+  if is_a_set {
+    batch.refusals.sort_by(each => (each.name[..], each.reason[..]))
   }
 
   batch
