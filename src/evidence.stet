@@ -8,7 +8,7 @@ import ./image { Image, TypeId }
 import ./instruction { Operand }
 import ./machine { Register, address_space, page_bytes, word_bytes }
 import ./pointer_check { Pointer }
-import ./repair { Bit }
+import ./repair { Bit, Repair }
 
 pub type Evidence {
   pub readonly machine: MachineId,
@@ -64,6 +64,16 @@ pub fn Evidence.is_impossible(self) -> Bool {
 // Whether the faulting instruction is unchanged, and can raise the fault that was recorded.
 pub fn Evidence.faulted_as_shipped(self) -> Bool {
   @site?.trigger is some(:bad_access | :trap | :shipped_illegal)
+}
+
+// A pointer that looks flipped: the offset of the instruction that used it, and its repairs.
+pub data FlippedPointer { offset: u32, repairs: [Repair] }
+
+pub fn Evidence.flipped_pointer(self) -> FlippedPointer? {
+  site = try @site
+  pointer = try site.access?.pointer
+  if not pointer.looks_flipped() { return none }
+  FlippedPointer { offset: site.offset, repairs: pointer.repairs }
 }
 
 // Why a dump can't be examined against an image.

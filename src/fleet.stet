@@ -235,7 +235,9 @@ pub fn Fleet.of(dumps: [Evidence], many: Threshold) -> Fleet {
 
     dump = dumps[index]
     symptoms.add_all(symptoms_of(dump), dump.machine)
-    if flipped_pointer_offset(dump) is some(offset) { flipped_pointers.add(offset, dump.machine) }
+    if dump.flipped_pointer() is some(flipped) {
+      flipped_pointers.add(flipped.offset, dump.machine)
+    }
   }
 
   // The order left no dump out, so the machines that were counted are all of them.
@@ -354,13 +356,6 @@ fn Fleet.meets_quarter_rule(self, offset: u32, machines: Int) -> Bool {
       >= all_bits.sum(bit => min(@symptoms.count(:pointer_bit(offset, bit)), machines))
 }
 
-fn flipped_pointer_offset(dump: Evidence) -> u32? {
-  claim every offset: u32 { (result == offset) == has_flipped_pointer(dump, offset) }
-
-  site = try dump.site
-  if site.access?.pointer is some(pointer) and pointer.looks_flipped() { site.offset } else { none }
-}
-
 fn symptoms_of(dump: Evidence) -> List<Symptom> {
   claim every symptom: Symptom { result.has(symptom) == shows(dump, symptom) }
 
@@ -388,8 +383,8 @@ fn batch_bits_of(dump: Evidence) -> List<Symptom> {
     result.has(symptom) == (shows(dump, symptom) and symptom is :batch_bit(_))
   }
 
-  pointer = dump.site?.access?.pointer else return []
-  if pointer.looks_flipped() { pointer.repairs.map(repair => :batch_bit(repair.bit)) } else { [] }
+  flipped = dump.flipped_pointer() else return []
+  flipped.repairs.map(repair => :batch_bit(repair.bit))
 }
 
 // Returns each value once, lowest first.
@@ -417,9 +412,10 @@ fn symptoms_of_fault(dump: Evidence) -> List<Symptom> {
   var symptoms = List<Symptom>()
   if site.access?.pointer is some(pointer) and pointer.target is not :valid(_) {
     symptoms.push(:pointer(pointer.value))
-    if pointer.looks_flipped() {
-      for repair in pointer.repairs { symptoms.push(:pointer_bit(site.offset, repair.bit)) }
-    }
+  }
+
+  if dump.flipped_pointer() is some(flipped) {
+    for repair in flipped.repairs { symptoms.push(:pointer_bit(flipped.offset, repair.bit)) }
   }
 
   if site.trigger == :impossible { symptoms.push(:impossible_fault(site.offset)) }

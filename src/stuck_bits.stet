@@ -14,10 +14,8 @@ pub data Flip { machine: MachineId, offset: u32, bit: Bit }
 pub fn flips_in(dump: Evidence) -> List<Flip> {
   claim every flip: Flip { result.has(flip) == has_flip(dump, flip) }
 
-  site = dump.site else return []
-  pointer = site.access?.pointer else return []
-  if not pointer.looks_flipped() { return [] }
-  pointer.repairs.map(each => Flip { machine: dump.machine, offset: site.offset, bit: each.bit })
+  flipped = dump.flipped_pointer() else return []
+  flipped.repairs.map(each => Flip { machine: dump.machine, offset: flipped.offset, bit: each.bit })
 }
 
 pub spec fn has_flip(dump: Evidence, flip: Flip) -> Bool {
