@@ -9,6 +9,10 @@ import ./repair { Bit, all_bits }
 // How many machines count as many.
 pub type Threshold = Int where it >= 2
 
+// The quarter rule, for one wrong bit in one instruction's pointer. At least one in this many of
+// the flips there has to be of that bit.
+const pointer_bit_share = 4
+
 // It takes this many machines, at least, for a bit or a word to be widespread wherever it's found.
 const min_batch_machines = 10
 
@@ -17,6 +21,10 @@ const min_batch_machines = 10
 // bugs.
 const background_rank = 9
 const background_factor = 3
+
+// The word rule, for one bad word at any offset. At least one in this many of the machines with a
+// flip in their code has to have that word.
+const batch_word_share = 4
 
 // Addresses differ from machine to machine, so one bug can leave a different value on each. The
 // cases with a bit catch that.
@@ -341,8 +349,8 @@ pub fn Fleet.is_widespread(self, symptom: Symptom) -> Bool {
   if machines < @many { return false }
   match symptom {
     :pointer_bit(offset, _) => @meets_quarter_rule(offset, machines)
-    :batch_bit(_) => machines >= min_batch_machines and machines >= background_factor * @background
-    :batch_word(_) => machines >= min_batch_machines and machines * 4 >= @flipped_code
+    :batch_bit(_) => @meets_batch_rule(machines)
+    :batch_word(_) => @meets_word_rule(machines)
     :pointer(_) | :code_word(_, _) | :code_bit(_, _) | :impossible_fault(_) => true
   }
 }
@@ -351,9 +359,17 @@ fn Fleet.meets_quarter_rule(self, offset: u32, machines: Int) -> Bool {
   // A pointer has only 32 bits, so at a busy instruction real flips will repeat a bit by chance.
   // The bit has to account for a quarter of the flips there. A commoner bit may be another bug,
   // which says nothing about chance, so it's enough if it does once those are cut down to its size.
-  machines * 4 >= @flipped_pointers.count(offset)
-    or machines * 4
+  machines * pointer_bit_share >= @flipped_pointers.count(offset)
+    or machines * pointer_bit_share
       >= all_bits.sum(bit => min(@symptoms.count(:pointer_bit(offset, bit)), machines))
+}
+
+fn Fleet.meets_batch_rule(self, machines: Int) -> Bool {
+  machines >= min_batch_machines and machines >= background_factor * @background
+}
+
+fn Fleet.meets_word_rule(self, machines: Int) -> Bool {
+  machines >= min_batch_machines and machines * batch_word_share >= @flipped_code
 }
 
 fn symptoms_of(dump: Evidence) -> List<Symptom> {

@@ -23,9 +23,9 @@ fn check_causes(seed: u64, pages: PageCount) {
     evidence.gather(dump_file.decode(file), image)
   })
 
-  machines = Fleet.of(dumps, 3)
+  fleet = Fleet.of(dumps, 3)
   for at, dump in dumps {
-    is_widespread = not machines.widespread_in(dump).is_empty()
+    is_widespread = not fleet.widespread_in(dump).is_empty()
     expect verdict.judge(dump, is_widespread).likeliest == cause_of(cycle[at], is_alone: false)
     expect verdict.judge(dump, false).likeliest == cause_of(cycle[at], is_alone: true)
   }

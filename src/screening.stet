@@ -121,10 +121,10 @@ pub fn Batch.print(self, image: Image, many: Threshold, is_brief: Bool) {
       and given == verdict_among(@dumps, dump, many)
   }
 
-  machines = Fleet.of(@dumps, many)
+  fleet = Fleet.of(@dumps, many)
   var verdicts = List<Verdict>()
   for at, dump in @dumps {
-    widespread = machines.widespread_in(dump)
+    widespread = fleet.widespread_in(dump)
     judgment = verdict.judge(dump, not widespread.is_empty())
     verdicts.push(judgment.verdict())
     print_verdict(@names[at], judgment.verdict())

@@ -40,8 +40,8 @@ pub fn place_all(
     triage_rules.is_the_place(placed.place, dumps, dumps[at], many, given)
   }
 
-  machines = Fleet.of(dumps, many)
-  findings = dumps.map(dump => Finding.of(dump, machines))
+  fleet = Fleet.of(dumps, many)
+  findings = dumps.map(dump => Finding.of(dump, fleet))
   flips = local_flips(dumps, findings)
   found = stuck_bits.find(flips)
   given_on = given_bits.by_machine(given)
@@ -65,7 +65,7 @@ pub fn place_all(
       findings[at],
       found.get(dumps[at].machine),
       given_on.get(dumps[at].machine) else BitSet(),
-      machines,
+      fleet,
       all_given,
     ),
   })
@@ -74,10 +74,10 @@ pub fn place_all(
 // What a scan would say of a dump. It's local unless it has a widespread value or patched code.
 data Finding { verdict: Verdict, cause: Cause, is_local: Bool, batch_bit: Bit?, batch_word: u32? }
 
-fn Finding.of(dump: Evidence, machines: Fleet) -> Finding {
-  claim is_the_finding(result, machines.dumps, dump, machines.many)
+fn Finding.of(dump: Evidence, fleet: Fleet) -> Finding {
+  claim is_the_finding(result, fleet.dumps, dump, fleet.many)
 
-  widespread = machines.widespread_in(dump)
+  widespread = fleet.widespread_in(dump)
   judgment = verdict.judge(dump, not widespread.is_empty())
   Finding {
     verdict: judgment.verdict(),
@@ -167,20 +167,20 @@ fn place_of(
   finding: Finding,
   found: Bit?,
   given: BitSet,
-  batch: Fleet,
+  fleet: Fleet,
   all_given: ProofOnly<List<GivenBit>>,
 ) -> Place {
-  proved require is_the_finding(finding, batch.dumps, dump, batch.many)
+  proved require is_the_finding(finding, fleet.dumps, dump, fleet.many)
   proved require every bit: Bit {
-    (found == bit) == triage_rules.is_stuck(batch.dumps, batch.many, dump.machine, bit)
+    (found == bit) == triage_rules.is_stuck(fleet.dumps, fleet.many, dump.machine, bit)
       and given.has(bit) == all_given.has(GivenBit { machine: dump.machine, bit })
   }
 
-  claim triage_rules.is_the_place(result, batch.dumps, dump, batch.many, all_given)
+  claim triage_rules.is_the_place(result, fleet.dumps, dump, fleet.many, all_given)
 
   is_explained = dump.site?.access is some(access)
     and ((found is some(bit) and access.mending_bits.has(bit))
-      or fits_given_bit(access, given, batch))
+      or fits_given_bit(access, given, fleet))
   if finding.verdict == :probable_hardware or (finding.is_local and is_explained) {
     var stuck = given
     if found is some(bit) { stuck.add(bit) }
@@ -195,10 +195,10 @@ fn place_of(
 
 // Even a given bit can't hide a crash that would have happened anyway, or be blamed when it's wrong
 // all over the batch. A pointer that doesn't look flipped can have such a bit and still be local.
-fn fits_given_bit(access: Access, given: BitSet, batch: Fleet) -> Bool {
+fn fits_given_bit(access: Access, given: BitSet, fleet: Fleet) -> Bool {
   all_bits.any(
     bit => given.has(bit)
       and access.mending_bits.has(bit)
-      and not batch.is_widespread(:batch_bit(bit))
+      and not fleet.is_widespread(:batch_bit(bit))
   )
 }
