@@ -71,8 +71,9 @@ pub fn place_all(
   })
 }
 
-// What a scan would say of a dump. It's local unless it has a widespread value or patched code.
-data Finding { verdict: Verdict, cause: Cause, is_local: Bool, batch_bit: Bit?, batch_word: u32? }
+// What a scan would say of a dump, and the bug that it's in unless it's set aside. It's local
+// unless it has a widespread value or patched code.
+data Finding { verdict: Verdict, cause: Cause, is_local: Bool, bug: Place }
 
 fn Finding.of(dump: Evidence, fleet: Fleet) -> Finding {
   claim is_the_finding(result, fleet.dumps, dump, fleet.many)
@@ -83,20 +84,14 @@ fn Finding.of(dump: Evidence, fleet: Fleet) -> Finding {
     verdict: judgment.verdict(),
     cause: software_cause(judgment, dump),
     is_local: widespread.is_empty() and judgment.likeliest != :patched_code,
-    batch_bit: lowest_batch_bit(widespread),
-    batch_word: lowest_batch_word(widespread),
+    bug: bug_of(dump, widespread),
   }
 }
 
 spec fn is_the_finding(finding: Finding, dumps: [Evidence], dump: Evidence, many: Int) -> Bool {
   finding.verdict == verdict_among(dumps, dump, many)
     and finding.is_local == triage_rules.is_local(dumps, dump, many)
-    and every bit: Bit {
-      (finding.batch_bit == bit) == triage_rules.is_in_bit(dumps, dump, many, bit)
-    }
-    and every value: u32 {
-      (finding.batch_word == value) == triage_rules.is_in_word(dumps, dump, many, value)
-    }
+    and triage_rules.is_the_bug(finding.bug, dumps, dump, many)
 }
 
 fn software_cause(judgment: Judgment, dump: Evidence) -> Cause {
@@ -108,41 +103,34 @@ fn software_cause(judgment: Judgment, dump: Evidence) -> Cause {
     else panic("every fault has a software explanation of its own")
 }
 
-// Returns none unless there are widespread values, and they all come from the batch rule.
-fn lowest_batch_bit(widespread: [Widespread]) -> Bit? {
-  claim every bit: Bit {
-    (result == bit)
-      == (widespread.any(each => each.symptom == :batch_bit(bit))
-        and every each in widespread { each.symptom is :batch_bit(other) and other >= bit })
-  }
-
-  var lowest: Bit? = none
-  for done, each in widespread {
-    invariant match lowest {
-      none => done == 0
-      some(least) => widespread[..done].any(seen => seen.symptom == :batch_bit(least))
-        and every seen in widespread[..done] {
-          seen.symptom is :batch_bit(other) and other >= least
-        }
-    }
-
-    :batch_bit(bit) = each.symptom else return none
-    lowest = min(bit, lowest else bit)
-  }
-
-  lowest
+fn bug_of(dump: Evidence, widespread: [Widespread]) -> Place {
+  if lowest_if_all(widespread, batch_bit) is some(bit) { return :in_bit(bit) }
+  if lowest_if_all(widespread, batch_word) is some(value) { return :in_word(value) }
+  site = dump.site else return :outside_code
+  :at_offset(site.offset)
 }
 
-// Likewise for the word rule.
-fn lowest_batch_word(widespread: [Widespread]) -> u32? {
-  claim every value: u32 {
+fn batch_bit(symptom: Symptom) -> Bit? {
+  if symptom is :batch_bit(bit) { bit } else { none }
+}
+
+fn batch_word(symptom: Symptom) -> u32? {
+  if symptom is :batch_word(word) { word } else { none }
+}
+
+// Returns none unless there are widespread values, and `value_of` has an answer for them all.
+fn lowest_if_all<T: Ordered + Equal + Plain>(
+  widespread: [Widespread],
+  value_of: fn(Symptom) -> T?,
+) -> T? {
+  claim every value: T {
     (result == value)
-      == (widespread.any(each => each.symptom == :batch_word(value))
-        and every each in widespread { each.symptom is :batch_word(other) and other >= value })
+      == (widespread.any(each => value_of(each.symptom) == value)
+        and every each in widespread { value_of(each.symptom) is some(other) and other >= value })
   }
 
-  if widespread.any(each => each.symptom is not :batch_word(_)) { return none }
-  widespread.filter_map(each => if each.symptom is :batch_word(value) { value } else { none }).min()
+  if widespread.any(each => value_of(each.symptom) is none) { return none }
+  widespread.filter_map(each => value_of(each.symptom)).min()
 }
 
 fn local_flips(dumps: [Evidence], findings: [Finding]) -> List<Flip> {
@@ -187,10 +175,7 @@ fn place_of(
     return :set_aside(dump.machine, stuck)
   }
 
-  if finding.batch_bit is some(bit) { return :in_bit(bit) }
-  if finding.batch_word is some(value) { return :in_word(value) }
-  site = dump.site else return :outside_code
-  :at_offset(site.offset)
+  finding.bug
 }
 
 // Even a given bit can't hide a crash that would have happened anyway, or be blamed when it's wrong

@@ -6,6 +6,10 @@ fn placed(cases: [Case]) -> List<Placed> {
 
 fn places(cases: [Case]) -> List<Place> { placed(cases).map(crash => crash.place) }
 
+fn bug_with(symptoms: [Symptom]) -> Place {
+  bug_of(Case {}.evidence(), symptoms.map(symptom => Widespread { symptom, machines: 10 }))
+}
+
 fn on_three_machines(case: Case) -> List<Case> {
   List.filled_by(3, at => Case { ..case, machine: u64(at) })
 }
@@ -32,10 +36,17 @@ test "the cause is the first software explanation, after any widespread value" {
   expect placed(on_three_machines(Case { damage: [(at_trap, 1)] }))[0].cause == :stray_write
 }
 
-test "a bug is in the lowest of its bits, if the batch rule gave all its widespread values" {
-  high = Widespread { symptom: :batch_bit(29), machines: 10 }
-  low = Widespread { symptom: :batch_bit(4), machines: 10 }
-  other = Widespread { symptom: :code_bit(0, 4), machines: 3 }
-  expect lowest_batch_bit([high, low]) == 4 and lowest_batch_bit([low, high]) == 4
-  expect lowest_batch_bit([]) is none and lowest_batch_bit([high, other]) is none
+test "a bug is in its lowest bit or word, if that one rule gave all its widespread values" {
+  rules: List<(Symptom, Symptom, Place)> = [
+    (:batch_bit(29), :batch_bit(4), :in_bit(4)),
+    (:batch_word(29), :batch_word(4), :in_word(4)),
+  ]
+
+  for (high, low, bug) in rules {
+    expect bug_with([high, low]) == bug and bug_with([low, high]) == bug
+    expect bug_with([high, :code_bit(0, 4)]) == :at_offset(at_trap)
+  }
+
+  expect bug_with([]) == :at_offset(at_trap)
+  expect bug_with([:batch_bit(4), :batch_word(4)]) == :at_offset(at_trap)
 }

@@ -62,7 +62,7 @@ pub spec fn is_set_aside(dumps: [Evidence], dump: Evidence, many: Int, given: [G
 }
 
 // Whether all the dump's widespread values come from the batch rule, and this is their lowest bit.
-pub spec fn is_in_bit(dumps: [Evidence], dump: Evidence, many: Int, bit: Bit) -> Bool {
+spec fn is_in_bit(dumps: [Evidence], dump: Evidence, many: Int, bit: Bit) -> Bool {
   fleet.shows(dump, :batch_bit(bit))
     and fleet.is_shared(:batch_bit(bit), dumps, many)
     and every symptom: Symptom {
@@ -73,7 +73,7 @@ pub spec fn is_in_bit(dumps: [Evidence], dump: Evidence, many: Int, bit: Bit) ->
 }
 
 // Whether they all come from the word rule, and this is the lowest.
-pub spec fn is_in_word(dumps: [Evidence], dump: Evidence, many: Int, value: u32) -> Bool {
+spec fn is_in_word(dumps: [Evidence], dump: Evidence, many: Int, value: u32) -> Bool {
   fleet.shows(dump, :batch_word(value))
     and fleet.is_shared(:batch_word(value), dumps, many)
     and every symptom: Symptom {
@@ -83,6 +83,19 @@ pub spec fn is_in_word(dumps: [Evidence], dump: Evidence, many: Int, value: u32)
     }
 }
 
+// Whether this is the bug that the crash is in, unless it's set aside.
+pub spec fn is_the_bug(place: Place, dumps: [Evidence], dump: Evidence, many: Int) -> Bool {
+  is_in_a_bit = any bit: Bit { is_in_bit(dumps, dump, many, bit) }
+  is_in_a_word = any value: u32 { is_in_word(dumps, dump, many, value) }
+  match place {
+    :in_bit(bit) => is_in_bit(dumps, dump, many, bit)
+    :in_word(value) => is_in_word(dumps, dump, many, value)
+    :outside_code => not is_in_a_bit and not is_in_a_word and dump.site is none
+    :at_offset(offset) => not is_in_a_bit and not is_in_a_word and dump.site?.offset == offset
+    :set_aside(_, _) => false
+  }
+}
+
 pub spec fn is_the_place(
   place: Place,
   dumps: [Evidence],
@@ -90,18 +103,9 @@ pub spec fn is_the_place(
   many: Int,
   given: [GivenBit],
 ) -> Bool {
-  if is_set_aside(dumps, dump, many, given) != (place is :set_aside(_, _)) { return false }
-  is_in_a_bit = any bit: Bit { is_in_bit(dumps, dump, many, bit) }
-  is_in_a_word = any value: u32 { is_in_word(dumps, dump, many, value) }
-  match place {
-    :set_aside(machine, stuck) => machine == dump.machine and every bit: Bit {
-      stuck.has(bit)
-        == (is_stuck(dumps, many, machine, bit) or given.has(GivenBit { machine, bit }))
-    }
-    :in_bit(bit) => is_in_bit(dumps, dump, many, bit)
-    :in_word(value) => is_in_word(dumps, dump, many, value)
-    :outside_code => not is_in_a_bit and not is_in_a_word and dump.site is none
-    :at_offset(offset) => not is_in_a_bit and not is_in_a_word and dump.site?.offset == offset
+  if not is_set_aside(dumps, dump, many, given) { return is_the_bug(place, dumps, dump, many) }
+  place is :set_aside(machine, stuck) and machine == dump.machine and every bit: Bit {
+    stuck.has(bit) == (is_stuck(dumps, many, machine, bit) or given.has(GivenBit { machine, bit }))
   }
 }
 
