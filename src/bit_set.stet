@@ -34,6 +34,12 @@ pub fn BitSet.is_empty(self) -> Bool {
   @mask == 0
 }
 
+pub fn BitSet.overlaps(self, other: BitSet) -> Bool {
+  claim result == any bit: Bit { @has(bit) and other.has(bit) }
+
+  not BitSet { mask: @mask & other.mask }.is_empty()
+}
+
 pub fn BitSet.rising(self) -> List<Bit> { all_bits.filter(bit => @has(bit)) }
 
 pub proof fn same_bits(a: BitSet, b: BitSet) {
@@ -46,4 +52,8 @@ test "a set has just the bits that were added" (bits: List<Bit>) {
   expect set.is_empty() == bits.is_empty()
   for bit in all_bits { expect set.has(bit) == bits.has(bit) }
   expect set.rising() == Set.of(bits).keys().sorted()
+}
+
+test "two sets overlap if they have a bit in common" (a: List<Bit>, b: List<Bit>) {
+  expect BitSet.of(a).overlaps(BitSet.of(b)) == a.any(bit => b.has(bit))
 }

@@ -1,5 +1,4 @@
 // The stuck bits that the user already knows, and gives with --stuck.
-import ./bit_set { BitSet }
 import ./dump { MachineId }
 import ./repair { Bit }
 
@@ -22,16 +21,4 @@ pub GivenBit is FromText {
       bit: try Bit.of(try number.parse_digits(10)),
     }
   }
-}
-
-pub fn by_machine(given: [GivenBit]) -> Map<MachineId, BitSet> {
-  claim every machine: MachineId {
-    every bit: Bit {
-      (result.get(machine) is some(bits) and bits.has(bit)) == given.has(GivenBit { machine, bit })
-    }
-  }
-
-  var sets = Map<MachineId, BitSet>()
-  for each in given { sets.get_or_insert(each.machine, BitSet()).add(each.bit) }
-  sets
 }

@@ -1,4 +1,4 @@
-fn given(machine: u64, bit: Bit) -> GivenBit { GivenBit { machine: MachineId(machine), bit } }
+pub fn given(machine: u64, bit: Bit) -> GivenBit { GivenBit { machine: MachineId(machine), bit } }
 
 test "a given bit is read in either case" (machine: u64, bit: Bit) {
   text = "{machine.hex(16)}:{bit}"
@@ -25,9 +25,4 @@ test "a bit is a decimal number from 0 to 31" {
   ] {
     expect GivenBit.read("0000000000000005{ending}") is none
   }
-}
-
-test "each machine has its own bits, once each" {
-  sets = by_machine([given(5, 10), given(6, 9), given(5, 0), given(5, 10)])
-  expect sets.map((machine, bits) => (u64(machine), bits.rising())) == [(5, [0, 10]), (6, [9])]
 }

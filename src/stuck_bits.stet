@@ -1,12 +1,52 @@
-// Finds the bit that keeps going wrong on one machine. A bug tends to stay at its own instructions,
-// while a failing chip spoils whichever pointer is stored in it.
+// Works out each machine's stuck bits: those that the user gives, and the one that's found in its
+// crashes. A bug tends to stay at its own instructions, while a failing chip spoils whichever
+// pointer is stored in it.
+import ./bit_set { BitSet }
 import ./different
 import ./dump { MachineId }
 import ./evidence { Evidence }
-import ./fleet
+import ./fleet { Fleet }
+import ./given_bits { GivenBit }
 import ./repair { Bit, all_bits }
 
 const min_instructions = 3
+
+// One machine's stuck bits. Its heading lists them all, but only those to blame set crashes aside.
+pub data StuckBits { all: BitSet = BitSet(), to_blame: BitSet = BitSet() }
+
+fn StuckBits.add(edit self, bit: Bit, is_to_blame: Bool) {
+  @all.add(bit)
+  if is_to_blame { @to_blame.add(bit) }
+}
+
+// The flips have to be those of the local crashes.
+pub fn by_machine(flips: [Flip], given: [GivenBit], fleet: Fleet) -> Map<MachineId, StuckBits> {
+  claim every machine: MachineId {
+    every bit: Bit {
+      own = result.get(machine) else StuckBits {}
+      is_found = is_found_stuck(flips, machine, bit)
+      is_given = given.has(GivenBit { machine, bit })
+      own.all.has(bit) == (is_found or is_given)
+        and own.to_blame.has(bit)
+          == (is_found or (is_given and not fleet.is_widespread(:batch_bit(bit))))
+    }
+  }
+
+  var stuck = Map<MachineId, StuckBits>()
+  for machine, bit in find(flips) {
+    stuck.get_or_insert(machine, StuckBits {}).add(bit, is_to_blame: true)
+  }
+
+  // This is the one difference between the two kinds. A bit that meets the batch rule is a bug's.
+  // It's never found, since no crash that counts for it is local, but it can be given. It would
+  // then take that bug's crashes whose pointers don't look flipped, since those are local.
+  for each in given {
+    is_to_blame = not fleet.is_widespread(:batch_bit(each.bit))
+    stuck.get_or_insert(each.machine, StuckBits {}).add(each.bit, is_to_blame)
+  }
+
+  stuck
+}
 
 // A pointer that looks flipped at one bit, and the instruction that used it.
 pub data Flip { machine: MachineId, offset: u32, bit: Bit }
@@ -34,7 +74,7 @@ pub spec fn instructions_with(flips: [Flip], machine: MachineId, bit: Bit) -> Sp
   )
 }
 
-pub spec fn is_stuck(flips: [Flip], machine: MachineId, bit: Bit) -> Bool {
+pub spec fn is_found_stuck(flips: [Flip], machine: MachineId, bit: Bit) -> Bool {
   count = instructions_with(flips, machine, bit).size()
   count >= 3 and every other: Bit {
     rival = instructions_with(flips, machine, other).size()
@@ -45,7 +85,9 @@ pub spec fn is_stuck(flips: [Flip], machine: MachineId, bit: Bit) -> Bool {
 pub proof fn only_the_set_matters(a: [Flip], b: [Flip]) {
   require every flip: Flip { a.has(flip) == b.has(flip) }
   claim every machine: MachineId {
-    every bit: Bit { is_stuck(a, machine, bit) == is_stuck(b, machine, bit) }
+    every bit: Bit {
+      is_found_stuck(a, machine, bit) == is_found_stuck(b, machine, bit)
+    }
   }
 
   prove every machine: MachineId {
@@ -57,11 +99,11 @@ pub proof fn only_the_set_matters(a: [Flip], b: [Flip]) {
   }
 }
 
-// Returns the stuck bit of each machine that has one.
-pub fn find(flips: [Flip]) -> Map<MachineId, Bit> {
+// Returns the bit that's found stuck, for each machine that has one.
+fn find(flips: [Flip]) -> Map<MachineId, Bit> {
   claim every machine: MachineId {
     every bit: Bit {
-      (result.get(machine) == bit) == is_stuck(flips, machine, bit)
+      (result.get(machine) == bit) == is_found_stuck(flips, machine, bit)
     }
   }
 
@@ -71,7 +113,7 @@ pub fn find(flips: [Flip]) -> Map<MachineId, Bit> {
     invariant every each: MachineId {
       every bit: Bit {
         (stuck.get(each) == bit)
-          == (groups.has(each) and not _rest.has(each) and is_stuck(flips, each, bit))
+          == (groups.has(each) and not _rest.has(each) and is_found_stuck(flips, each, bit))
       }
     }
 
@@ -86,7 +128,7 @@ fn stuck_bit(own: [Flip], machine: MachineId, flips: ProofOnly<List<Flip>>) -> B
     own.has(flip) == (flips.has(flip) and flip.machine == machine)
   }
 
-  claim every bit: Bit { (result == bit) == is_stuck(flips, machine, bit) }
+  claim every bit: Bit { (result == bit) == is_found_stuck(flips, machine, bit) }
 
   var stuck: Bit? = none, to_beat = min_instructions - 1
   for done, bit in all_bits {

@@ -1,11 +1,11 @@
 // Decides where each crash of a batch is counted: in a bug, or set aside under its machine.
 import ./bit_set { BitSet }
 import ./dump { MachineId }
-import ./evidence { Access, Evidence }
+import ./evidence { Evidence }
 import ./fleet { Fleet, Symptom, Threshold, Widespread }
 import ./given_bits { GivenBit }
-import ./repair { Bit, all_bits }
-import ./stuck_bits { Flip }
+import ./repair { Bit }
+import ./stuck_bits { Flip, StuckBits }
 import ./triage_rules
 import ./verdict { Cause, Judgment, Verdict }
 import ./verdict_rules { verdict_among }
@@ -43,31 +43,23 @@ pub fn place_all(
   fleet = Fleet.of(dumps, many)
   findings = dumps.map(dump => Finding.of(dump, fleet))
   flips = local_flips(dumps, findings)
-  found = stuck_bits.find(flips)
-  given_on = given_bits.by_machine(given)
+  stuck = stuck_bits.by_machine(flips, given, fleet)
 
   prove every machine: MachineId {
     every bit: Bit {
-      stuck_bits.is_stuck(flips, machine, bit) == triage_rules.is_stuck(dumps, many, machine, bit)
+      stuck_bits.is_found_stuck(flips, machine, bit)
+        == triage_rules.is_found_stuck(dumps, many, machine, bit)
     }
   } by {
     stuck_bits.only_the_set_matters(flips, triage_rules.local_flips(dumps, many))
   }
 
-  all_given: ProofOnly<List<GivenBit>> = proof_only(given)
   List.filled_by(dumps.size, at => Placed {
     name: names[at],
     machine: dumps[at].machine,
     verdict: findings[at].verdict,
     cause: findings[at].cause,
-    place: place_of(
-      dumps[at],
-      findings[at],
-      found.get(dumps[at].machine),
-      given_on.get(dumps[at].machine) else BitSet(),
-      fleet,
-      all_given,
-    ),
+    place: place_of(dumps[at], findings[at], stuck.get(dumps[at].machine) else StuckBits {}),
   })
 }
 
@@ -149,41 +141,12 @@ fn local_flips(dumps: [Evidence], findings: [Finding]) -> List<Flip> {
   flips
 }
 
-// `found` and `given` are the stuck bits of the dump's own machine.
-fn place_of(
-  dump: Evidence,
-  finding: Finding,
-  found: Bit?,
-  given: BitSet,
-  fleet: Fleet,
-  all_given: ProofOnly<List<GivenBit>>,
-) -> Place {
-  proved require is_the_finding(finding, fleet.dumps, dump, fleet.many)
-  proved require every bit: Bit {
-    (found == bit) == triage_rules.is_stuck(fleet.dumps, fleet.many, dump.machine, bit)
-      and given.has(bit) == all_given.has(GivenBit { machine: dump.machine, bit })
-  }
-
-  claim triage_rules.is_the_place(result, fleet.dumps, dump, fleet.many, all_given)
-
-  is_explained = dump.site?.access is some(access)
-    and ((found is some(bit) and access.mending_bits.has(bit))
-      or fits_given_bit(access, given, fleet))
+// `stuck` has the bits of the dump's own machine.
+fn place_of(dump: Evidence, finding: Finding, stuck: StuckBits) -> Place {
+  is_explained = dump.site?.access is some(access) and access.mending_bits.overlaps(stuck.to_blame)
   if finding.verdict == :probable_hardware or (finding.is_local and is_explained) {
-    var stuck = given
-    if found is some(bit) { stuck.add(bit) }
-    return :set_aside(dump.machine, stuck)
+    :set_aside(dump.machine, stuck.all)
+  } else {
+    finding.bug
   }
-
-  finding.bug
-}
-
-// Even a given bit can't hide a crash that would have happened anyway, or be blamed when it's wrong
-// all over the batch. A pointer that doesn't look flipped can have such a bit and still be local.
-fn fits_given_bit(access: Access, given: BitSet, fleet: Fleet) -> Bool {
-  all_bits.any(
-    bit => given.has(bit)
-      and access.mending_bits.has(bit)
-      and not fleet.is_widespread(:batch_bit(bit))
-  )
 }

@@ -14,7 +14,7 @@ fn on_three_machines(case: Case) -> List<Case> {
   List.filled_by(3, at => Case { ..case, machine: u64(at) })
 }
 
-test "only probable hardware is set aside" {
+test "on a machine with no stuck bit, only probable hardware is set aside" {
   expect places([load_through(0x4100_0000), Case { damage: [(at_trap, 1)] }, load_through(0)])
     == [:set_aside(MachineId(1), BitSet()), :at_offset(at_trap), :at_offset(at_load)]
 }

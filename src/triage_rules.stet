@@ -38,27 +38,29 @@ spec fn flips_of(dump: Evidence) -> [Flip] {
     .map(bit => Flip { machine: dump.machine, offset: site.offset, bit })
 }
 
-// Whether the bit is found stuck, from the dumps alone.
-pub spec fn is_stuck(dumps: [Evidence], many: Int, machine: MachineId, bit: Bit) -> Bool {
-  stuck_bits.is_stuck(local_flips(dumps, many), machine, bit)
+pub spec fn is_found_stuck(dumps: [Evidence], many: Int, machine: MachineId, bit: Bit) -> Bool {
+  stuck_bits.is_found_stuck(local_flips(dumps, many), machine, bit)
 }
 
-spec fn fits_given_bit(dumps: [Evidence], dump: Evidence, many: Int, given: [GivenBit]) -> Bool {
-  access = dump.site?.access else return false
-  any bit: Bit {
-    given.has(GivenBit { machine: dump.machine, bit })
-      and access.mending_bits.has(bit)
-      and not fleet.is_shared(:batch_bit(bit), dumps, many)
-  }
+// Whether a machine's bit can set its crashes aside.
+spec fn is_to_blame(
+  dumps: [Evidence],
+  many: Int,
+  given: [GivenBit],
+  machine: MachineId,
+  bit: Bit,
+) -> Bool {
+  is_found_stuck(dumps, many, machine, bit)
+    or (given.has(GivenBit { machine, bit }) and not fleet.is_shared(:batch_bit(bit), dumps, many))
 }
 
 pub spec fn is_set_aside(dumps: [Evidence], dump: Evidence, many: Int, given: [GivenBit]) -> Bool {
-  is_mended = dump.site?.access is some(access) and any bit: Bit {
-    is_stuck(dumps, many, dump.machine, bit) and access.mending_bits.has(bit)
+  is_explained = dump.site?.access is some(access) and any bit: Bit {
+    is_to_blame(dumps, many, given, dump.machine, bit) and access.mending_bits.has(bit)
   }
 
   verdict_among(dumps, dump, many) == :probable_hardware
-    or (is_local(dumps, dump, many) and (is_mended or fits_given_bit(dumps, dump, many, given)))
+    or (is_local(dumps, dump, many) and is_explained)
 }
 
 // Whether all the dump's widespread values come from the batch rule, and this is their lowest bit.
@@ -105,7 +107,8 @@ pub spec fn is_the_place(
 ) -> Bool {
   if not is_set_aside(dumps, dump, many, given) { return is_the_bug(place, dumps, dump, many) }
   place is :set_aside(machine, stuck) and machine == dump.machine and every bit: Bit {
-    stuck.has(bit) == (is_stuck(dumps, many, machine, bit) or given.has(GivenBit { machine, bit }))
+    stuck.has(bit)
+      == (is_found_stuck(dumps, many, machine, bit) or given.has(GivenBit { machine, bit }))
   }
 }
 
@@ -163,14 +166,14 @@ spec fn runs_with_bit_undone(bit: Bit, offset: u32, crash: Crash, image: Image) 
 }
 
 // A bit that the batch rule blames on software isn't found stuck, on any machine.
-pub proof fn a_bit_all_over_the_batch_is_never_stuck(
+pub proof fn a_bit_all_over_the_batch_is_never_found_stuck(
   dumps: [Evidence],
   many: Int,
   machine: MachineId,
   bit: Bit,
 ) {
   require fleet.is_shared(:batch_bit(bit), dumps, many)
-  claim not is_stuck(dumps, many, machine, bit)
+  claim not is_found_stuck(dumps, many, machine, bit)
 }
 
 // Nor does giving such a bit, for any machine, set a crash aside.
