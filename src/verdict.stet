@@ -5,7 +5,7 @@ must not panic
 import ./code_check { Change }
 import ./dump { Fault }
 import ./evidence { Evidence, Trigger }
-import ./pointer_check { Pointer }
+import ./pointer_check { Target }
 
 pub table Verdict   | label: Str {
   probable_hardware | "probable hardware"
@@ -95,7 +95,7 @@ pub fn judge(evidence: Evidence, is_widespread: Bool) -> Judgment {
     or any cause in result.competing { cause.names_the_bug(evidence) }
 
   facts = Facts.of(evidence, is_widespread)
-  causes = Cause.all.filter(cause => cause.fits(facts))
+  causes = Cause.all.filter(cause => facts.fit(cause))
   Judgment { likeliest: causes[0], competing: copy causes[1..] }
 }
 
@@ -103,75 +103,89 @@ pub fn judge(evidence: Evidence, is_widespread: Bool) -> Judgment {
 data Facts {
   is_widespread: Bool,
   is_impossible: Bool,
-  flipped_words: Size,    // Words of code with one wrong bit.
-  rewritten_words: Size,  // Those with more.
   trigger: Trigger?,
   shipped_fault: Fault?,
-  pointer: Pointer?,
-  runs_if_repaired: Bool,
+  flipped_words: Size,    // Words of code with one wrong bit.
+  rewritten_words: Size,  // Those with more.
+  looks_patched: Bool,
+  faulted_on_flip: Bool,  // The faulting instruction has one wrong bit.
+  target: Target?,        // Where the bad pointer leads, if there is one.
+  has_repair: Bool,
+  looks_flipped: Bool,
+  has_wild_flip: Bool,   // The pointer looks flipped, and is far from any object.
+  crashes_anyway: Bool,  // A flip would be the likeliest cause, but undoing it leaves a fault.
 }
 
 fn Facts.of(evidence: Evidence, is_widespread: Bool) -> Facts {
   claim result.flipped_words == evidence.changes.count(change => has_one_wrong_bit(change))
   claim result.flipped_words + result.rewritten_words == evidence.changes.size
 
-  changes = evidence.changes
+  // A patch can leave a word one bit off by chance, and a failing chip can spoil two bits of a
+  // word, so go by which kind there's more of.
+  flipped_words = evidence.changes.count(change => change.is_flip())
+  rewritten_words = evidence.changes.count(change => not change.is_flip())
+  looks_patched = rewritten_words > 0 and rewritten_words >= flipped_words
+
+  trigger = evidence.site?.trigger
+  faulted_on_flip = trigger is some(:changed(change)) and change.is_flip()
+
+  target = evidence.site?.access?.pointer.target
+  has_repair = evidence.site?.access is some(access) and not access.pointer.repairs.is_empty()
+  looks_flipped = evidence.flipped_pointer() is not none
+  has_wild_flip = looks_flipped and target == :wild
+
+  // Either flip is to blame if undoing it lets the instruction run. If neither does, that's only
+  // worth saying when no widespread value or patch outranks them.
+  shipped_fault = evidence.site?.shipped_fault
+  is_flip_to_blame = (faulted_on_flip and shipped_fault is none)
+    or (has_wild_flip and evidence.site?.access?.runs_if_repaired() == true)
+  crashes_anyway =
+    (faulted_on_flip or has_wild_flip) and not (is_flip_to_blame or is_widespread or looks_patched)
+
   Facts {
     is_widespread,
     is_impossible: evidence.is_impossible(),
-    flipped_words: changes.count(change => change.is_flip()),
-    rewritten_words: changes.count(change => not change.is_flip()),
-    trigger: evidence.site?.trigger,
-    shipped_fault: evidence.site?.shipped_fault,
-    pointer: evidence.site?.access?.pointer,
-    runs_if_repaired: evidence.site?.access?.runs_if_repaired() else false,
+    trigger,
+    shipped_fault,
+    flipped_words,
+    rewritten_words,
+    looks_patched,
+    faulted_on_flip,
+    target,
+    has_repair,
+    looks_flipped,
+    has_wild_flip,
+    crashes_anyway,
   }
 }
 
-fn Cause.fits(self, facts: Facts) -> Bool {
-  trigger = facts.trigger
-  pointer = facts.pointer
-  target = pointer?.target
-  has_repair = pointer is some(bad) and not bad.repairs.is_empty()
-  looks_flipped = pointer?.looks_flipped() else false
-  has_changed_code = facts.flipped_words + facts.rewritten_words > 0
-  faulted_on_flip = trigger is some(:changed(change)) and change.is_flip()
+fn Facts.has_changed_code(self) -> Bool { @flipped_words > 0 or @rewritten_words > 0 }
 
-  // A patch can leave a word one bit off by chance, and a failing chip can spoil two bits of a
-  // word, so go by which kind there's more of.
-  looks_patched = facts.rewritten_words > 0 and facts.rewritten_words >= facts.flipped_words
-
-  // The flip would be the likeliest cause, except that undoing it leaves the instruction faulting.
-  has_wild_flip = looks_flipped and target == :wild
-  is_flip_to_blame =
-    (faulted_on_flip and facts.shipped_fault is none) or (has_wild_flip and facts.runs_if_repaired)
-  crashes_anyway = (faulted_on_flip or has_wild_flip)
-    and not (is_flip_to_blame or facts.is_widespread or looks_patched)
-
-  match self {
-    :widespread_value => facts.is_widespread
-    :patched_code => looks_patched
-    :flipped_pointer => has_wild_flip and not crashes_anyway
-    :flipped_instruction => faulted_on_flip and not crashes_anyway
-    :needless_code_flip => faulted_on_flip and crashes_anyway
-    :needless_pointer_flip => has_wild_flip and crashes_anyway
-    :flipped_other_code => facts.flipped_words > Int(faulted_on_flip)
-    :flipped_within_heap => looks_flipped and target != :wild
-    :passing_glitch | :misleading_dump => facts.is_impossible
-    :null_pointer => target == :null
-    :poisoned_pointer => target == :poison
-    :use_after_free => target is some(:freed(_))
-    :type_confusion => target is some(:wrong_type(_) | :code)
+fn Facts.fit(self, cause: Cause) -> Bool {
+  match cause {
+    :widespread_value => @is_widespread
+    :patched_code => @looks_patched
+    :flipped_pointer => @has_wild_flip and not @crashes_anyway
+    :flipped_instruction => @faulted_on_flip and not @crashes_anyway
+    :needless_code_flip => @faulted_on_flip and @crashes_anyway
+    :needless_pointer_flip => @has_wild_flip and @crashes_anyway
+    :flipped_other_code => @flipped_words > Int(@faulted_on_flip)
+    :flipped_within_heap => @looks_flipped and not @has_wild_flip
+    :passing_glitch | :misleading_dump => @is_impossible
+    :null_pointer => @target == :null
+    :poisoned_pointer => @target == :poison
+    :use_after_free => @target is some(:freed(_))
+    :type_confusion => @target is some(:wrong_type(_) | :code)
     :bad_arithmetic =>
-      target is some(:valid(_) | :inside(_) | :near(_)) or (crashes_anyway and has_wild_flip)
-    :failed_check => trigger == :trap or (crashes_anyway and facts.shipped_fault == :trap)
-    :ran_data => trigger == :shipped_illegal
-      or (crashes_anyway and facts.shipped_fault == :illegal_instruction)
-    :corrupted_pointer => target == :wild or trigger is none
-    :stray_write => has_changed_code and not looks_patched
-    :disguised_flip => has_repair and not looks_flipped
-    :burst_of_errors => facts.rewritten_words > 0
-    :unseen_fault => not has_repair and not has_changed_code and not facts.is_impossible
+      @target is some(:valid(_) | :inside(_) | :near(_)) or (@crashes_anyway and @has_wild_flip)
+    :failed_check => @trigger == :trap or (@crashes_anyway and @shipped_fault == :trap)
+    :ran_data =>
+      @trigger == :shipped_illegal or (@crashes_anyway and @shipped_fault == :illegal_instruction)
+    :corrupted_pointer => @target == :wild or @trigger is none
+    :stray_write => @has_changed_code() and not @looks_patched
+    :disguised_flip => @has_repair and not @looks_flipped
+    :burst_of_errors => @rewritten_words > 0
+    :unseen_fault => not @has_repair and not @has_changed_code() and not @is_impossible
   }
 }
 
