@@ -243,6 +243,7 @@ pub fn Fleet.of(dumps: [Evidence], many: Threshold) -> Fleet {
 
     dump = dumps[index]
     symptoms.add_all(symptoms_of(dump), dump.machine)
+    proof flipped_pointer_is_found(dump)
     if dump.flipped_pointer() is some(flipped) {
       flipped_pointers.add(flipped.offset, dump.machine)
     }
@@ -275,6 +276,12 @@ pub fn Fleet.of(dumps: [Evidence], many: Threshold) -> Fleet {
 
   flipped_code = count_flipped_code(dumps)
   Fleet { many, dumps: proof_only(dumps), symptoms, flipped_pointers, flipped_code, background }
+}
+
+proof fn flipped_pointer_is_found(dump: Evidence) {
+  claim every offset: u32 {
+    (dump.flipped_pointer()?.offset == offset) == has_flipped_pointer(dump, offset)
+  }
 }
 
 fn count_flipped_code(dumps: [Evidence]) -> Int {

@@ -5,7 +5,7 @@ import ./bit_set { BitSet }
 import ./different
 import ./dump { MachineId }
 import ./evidence { Evidence }
-import ./fleet { Fleet }
+import ./fleet { Fleet, is_shared }
 import ./given_bits { GivenBit }
 import ./repair { Bit, all_bits }
 
@@ -21,31 +21,50 @@ fn StuckBits.add(edit self, bit: Bit, is_to_blame: Bool) {
 
 // The flips have to be those of the local crashes.
 pub fn by_machine(flips: [Flip], given: [GivenBit], fleet: Fleet) -> Map<MachineId, StuckBits> {
-  claim every machine: MachineId {
-    every bit: Bit {
-      own = result.get(machine) else StuckBits {}
-      is_found = is_found_stuck(flips, machine, bit)
-      is_given = given.has(GivenBit { machine, bit })
-      own.all.has(bit) == (is_found or is_given)
-        and own.to_blame.has(bit)
-          == (is_found or (is_given and not fleet.is_widespread(:batch_bit(bit))))
-    }
-  }
+  claim every machine: MachineId { are_its_bits(result, machine, flips, given, fleet) }
 
   var stuck = Map<MachineId, StuckBits>()
-  for machine, bit in find(flips) {
+  found = find(flips)
+  for machine, bit in found {
+    invariant every each: MachineId {
+      if _rest.has(each) {
+        not stuck.has(each)
+      } else {
+        are_its_bits(stuck, each, flips, [], fleet)
+      }
+    }
+
     stuck.get_or_insert(machine, StuckBits {}).add(bit, is_to_blame: true)
   }
 
   // This is the one difference between the two kinds. A bit that meets the batch rule is a bug's.
   // It's never found, since no crash that counts for it is local, but it can be given. It would
   // then take that bug's crashes whose pointers don't look flipped, since those are local.
-  for each in given {
+  for done, each in given {
+    invariant every machine: MachineId { are_its_bits(stuck, machine, flips, given[..done], fleet) }
+
     is_to_blame = not fleet.is_widespread(:batch_bit(each.bit))
     stuck.get_or_insert(each.machine, StuckBits {}).add(each.bit, is_to_blame)
   }
 
   stuck
+}
+
+spec fn are_its_bits(
+  stuck: Map<MachineId, StuckBits>,
+  machine: MachineId,
+  flips: [Flip],
+  given: [GivenBit],
+  fleet: Fleet,
+) -> Bool {
+  own = stuck.get(machine) else StuckBits {}
+  every bit: Bit {
+    is_found = is_found_stuck(flips, machine, bit)
+    is_given = given.has(GivenBit { machine, bit })
+    own.all.has(bit) == (is_found or is_given)
+      and own.to_blame.has(bit)
+        == (is_found or (is_given and not is_shared(:batch_bit(bit), fleet.dumps, fleet.many)))
+  }
 }
 
 // A pointer that looks flipped at one bit, and the instruction that used it.

@@ -54,12 +54,22 @@ pub fn place_all(
     stuck_bits.only_the_set_matters(flips, triage_rules.local_flips(dumps, many))
   }
 
-  List.filled_by(dumps.size, at => Placed {
-    name: names[at],
-    machine: dumps[at].machine,
-    verdict: findings[at].verdict,
-    cause: findings[at].cause,
-    place: place_of(dumps[at], findings[at], stuck.get(dumps[at].machine) else StuckBits {}),
+  prove every machine: MachineId {
+    are_the_stuck_bits(stuck.get(machine) else StuckBits {}, machine, dumps, many, given)
+  }
+
+  List.filled_by(dumps.size, at => {
+    dump = dumps[at]
+    finding = findings[at]
+    own = stuck.get(dump.machine) else StuckBits {}
+    proof place_follows_the_rules(dump, finding, own, dumps, many, given)
+    Placed {
+      name: names[at],
+      machine: dump.machine,
+      verdict: finding.verdict,
+      cause: finding.cause,
+      place: place_of(dump, finding, own),
+    }
   })
 }
 
@@ -72,6 +82,16 @@ fn Finding.of(dump: Evidence, fleet: Fleet) -> Finding {
 
   widespread = fleet.widespread_in(dump)
   judgment = verdict.judge(dump, not widespread.is_empty())
+  prove every bit: Bit {
+    (lowest_if_all(widespread, batch_bit) == bit)
+      == triage_rules.is_in_bit(fleet.dumps, dump, fleet.many, bit)
+  }
+
+  prove every value: u32 {
+    (lowest_if_all(widespread, batch_word) == value)
+      == triage_rules.is_in_word(fleet.dumps, dump, fleet.many, value)
+  }
+
   Finding {
     verdict: judgment.verdict(),
     cause: software_cause(judgment, dump),
@@ -149,4 +169,32 @@ fn place_of(dump: Evidence, finding: Finding, stuck: StuckBits) -> Place {
   } else {
     finding.bug
   }
+}
+
+spec fn are_the_stuck_bits(
+  stuck: StuckBits,
+  machine: MachineId,
+  dumps: [Evidence],
+  many: Int,
+  given: [GivenBit],
+) -> Bool {
+  every bit: Bit {
+    stuck.all.has(bit)
+        == (triage_rules.is_found_stuck(dumps, many, machine, bit)
+          or given.has(GivenBit { machine, bit }))
+      and stuck.to_blame.has(bit) == triage_rules.is_to_blame(dumps, many, given, machine, bit)
+  }
+}
+
+proof fn place_follows_the_rules(
+  dump: Evidence,
+  finding: Finding,
+  stuck: StuckBits,
+  dumps: [Evidence],
+  many: Int,
+  given: [GivenBit],
+) {
+  require is_the_finding(finding, dumps, dump, many)
+  require are_the_stuck_bits(stuck, dump.machine, dumps, many, given)
+  claim triage_rules.is_the_place(place_of(dump, finding, stuck), dumps, dump, many, given)
 }

@@ -43,7 +43,7 @@ pub spec fn is_found_stuck(dumps: [Evidence], many: Int, machine: MachineId, bit
 }
 
 // Whether a machine's bit can set its crashes aside.
-spec fn is_to_blame(
+pub spec fn is_to_blame(
   dumps: [Evidence],
   many: Int,
   given: [GivenBit],
@@ -64,7 +64,7 @@ pub spec fn is_set_aside(dumps: [Evidence], dump: Evidence, many: Int, given: [G
 }
 
 // Whether all the dump's widespread values come from the batch rule, and this is their lowest bit.
-spec fn is_in_bit(dumps: [Evidence], dump: Evidence, many: Int, bit: Bit) -> Bool {
+pub spec fn is_in_bit(dumps: [Evidence], dump: Evidence, many: Int, bit: Bit) -> Bool {
   fleet.shows(dump, :batch_bit(bit))
     and fleet.is_shared(:batch_bit(bit), dumps, many)
     and every symptom: Symptom {
@@ -75,7 +75,7 @@ spec fn is_in_bit(dumps: [Evidence], dump: Evidence, many: Int, bit: Bit) -> Boo
 }
 
 // Whether they all come from the word rule, and this is the lowest.
-spec fn is_in_word(dumps: [Evidence], dump: Evidence, many: Int, value: u32) -> Bool {
+pub spec fn is_in_word(dumps: [Evidence], dump: Evidence, many: Int, value: u32) -> Bool {
   fleet.shows(dump, :batch_word(value))
     and fleet.is_shared(:batch_word(value), dumps, many)
     and every symptom: Symptom {

@@ -119,6 +119,9 @@ data Facts {
 fn Facts.of(evidence: Evidence, is_widespread: Bool) -> Facts {
   claim result.flipped_words == evidence.changes.count(change => has_one_wrong_bit(change))
   claim result.flipped_words + result.rewritten_words == evidence.changes.size
+  claim result.looks_patched == has_patched_code(evidence)
+  claim result.faulted_on_flip == has_flipped_instruction(evidence)
+  claim result.has_repair == has_pointer_repair(evidence)
 
   // A patch can leave a word one bit off by chance, and a failing chip can spoil two bits of a
   // word, so go by which kind there's more of.
