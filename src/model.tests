@@ -19,25 +19,20 @@ pub table Row         | verdict: Str {
 
 // `lines` are the report's lines on repairs, changed words and widespread values, without their
 // remarks in parentheses, and then `crashes_anyway` if the report has to say that.
-pub data Outcome {
-  row: Row,
-  lines: List<Text>,
-  shared: List<Text>,  // The lines on widespread values, however many there are.
-  was_put_down_to_chance: Bool,
-  was_shared_though_rare: Bool,
-  has_repair_from_code: Bool,
-  was_lost_in_background: Bool,
-  had_line_left_out: Bool,
-  word_turns: List<WordTurn>,
-}
+pub data Outcome { row: Row, lines: List<Text>, widespread: List<BadValue> }
 
-// The turns that the word rule can take for a value that's on enough machines.
-pub type WordTurn = listed | left_out | under_a_quarter | did_not_count
+pub type BadValue =
+  | pointer(value: Int)
+  | pointer_bit(offset: Int, bit: Int)
+  | impossible_fault(offset: Int)
+  | word(offset: Int, value: Int)
+  | word_bit(offset: Int, bit: Int)
+  | bit_anywhere(bit: Int)
+  | word_anywhere(value: Int)
 
 type Place = good | mistyped | middle | freed | null | poison | near | code | far
 type Stop = strayed | strayed_impossibly | changed | used | trapped | ran_data | impossible
 data Word { offset: Int, dumped: Int, healthy: Int }
-data BadValue { text: Text, offset: Int? = none, is_pointer_bit: Bool = false }
 
 // What one dump shows by itself.
 pub type Reading {
@@ -201,29 +196,44 @@ fn Reading.flipped_words(self) -> List<Int> {
   @changed.filter(word => word.wrong_bit() is not none).map(word => word.dumped)
 }
 
+// Returns them in the order of a report.
 fn Reading.bad_values(self) -> List<BadValue> {
   var values = List<BadValue>()
-  if @stop is :strayed | :strayed_impossibly or (@place is some(place) and place != :good) {
-    values.push(BadValue { text: "the bad pointer {hex(@pointer)}" })
+  if @has_strayed() or (@place is some(place) and place != :good) {
+    values.push(:pointer(@pointer))
   }
 
-  for bit in @flipped_bits() {
-    text = "bit {bit} wrong in this instruction's pointer"
-    values.push(BadValue { text, offset: @offset, is_pointer_bit: true })
-  }
-
-  if @stop == :impossible {
-    values.push(BadValue { text: "an impossible fault at this instruction", offset: @offset })
-  }
-
+  for bit in @flipped_bits() { values.push(:pointer_bit(@offset, bit)) }
+  if @stop == :impossible { values.push(:impossible_fault(@offset)) }
   for word in @changed {
-    values.push(BadValue { text: "{hex(word.dumped)} at offset {hex(word.offset)}" })
-    if word.wrong_bit() is some(bit) {
-      values.push(BadValue { text: "bit {bit} wrong at offset {hex(word.offset)}" })
-    }
+    values.push(:word(word.offset, word.dumped))
+    if word.wrong_bit() is some(bit) { values.push(:word_bit(word.offset, bit)) }
   }
 
+  for bit in @flipped_bits() { values.push(:bit_anywhere(bit)) }
+  for word in @flipped_words().sorted() { values.push_unique(:word_anywhere(word)) }
   values
+}
+
+fn BadValue.describe(self) -> Text {
+  match self {
+    :pointer(value) => "the bad pointer {hex(value)}"
+    :pointer_bit(_, bit) => "bit {bit} wrong in this instruction's pointer"
+    :impossible_fault(_) => "an impossible fault at this instruction"
+    :word(offset, value) => "{hex(value)} at offset {hex(offset)}"
+    :word_bit(offset, bit) => "bit {bit} wrong at offset {hex(offset)}"
+    :bit_anywhere(bit) => "bit {bit} wrong in a pointer, at any instruction"
+    :word_anywhere(value) => "{hex(value)} in the code, at any offset"
+  }
+}
+
+// Whether a report leaves this value out, given the dump's widespread ones.
+fn BadValue.repeats(self, widespread: [BadValue]) -> Bool {
+  match self {
+    :bit_anywhere(bit) => widespread.any(each => each is :pointer_bit(_, other) and other == bit)
+    :word_anywhere(value) => widespread.any(each => each is :word(_, other) and other == value)
+    else => false
+  }
 }
 
 fn Reading.row(self, is_shared: Bool) -> Row {
@@ -282,99 +292,117 @@ fn Reading.lines(self) -> List<Text> {
   lines
 }
 
-// No dump may have more than 8 changed words, since a report would leave some out.
-pub fn scan(readings: [Reading], many: Int) -> List<Outcome> {
-  sightings = readings.flat_map(each => each.bad_values().map(value => (each.machine, value)))
-  bit_counts = List.filled_by(
-    32,
-    bit => Set.of(
-      readings.filter(each => each.flipped_bits().has(bit)).map(each => each.machine)
-    ).size,
-  )
-  ninth_largest = bit_counts.sorted().reversed()[8]
-  flipped_words = readings.flat_map(each => each.flipped_words().map(word => (each.machine, word)))
-  with_flipped_code = Set.of(flipped_words.map(each => each.0)).size
-  readings.map(reading => {
-    var shared = List<Text>(), was_put_down_to_chance = false, was_shared_though_rare = false
+// Each bad value in a batch, with the different machines that have it.
+pub type Census { many: Int, machines_with: Map<BadValue, Set<u64>> }
+
+pub fn Census.of(readings: [Reading], many: Int) -> Census {
+  var machines_with = Map<BadValue, Set<u64>>()
+  for reading in readings {
     for value in reading.bad_values() {
-      machines = machines_where(sightings, other => other == value)
-      flips_here =
-        machines_where(sightings, other => other.is_pointer_bit and other.offset == value.offset)
-      if machines < many { continue }
-      is_rare = value.is_pointer_bit and machines < flips_here.ceil_div(4)
-      if is_rare and machines < capped_flips(sightings, value.offset, machines).ceil_div(4) {
-        was_put_down_to_chance = true
-      } else {
-        if is_rare { was_shared_though_rare = true }
-        shared.push("widespread {machines} machines have {value.text}")
-      }
-    }
-
-    var was_lost_in_background = false, had_line_left_out = false
-    for bit in reading.flipped_bits() {
-      machines = bit_counts[bit]
-      if machines < 10 or machines < many { continue }
-      if machines < 3 * ninth_largest {
-        was_lost_in_background = true
-      } else if shared.any(
-        line => line.ends_with(" bit {bit} wrong in this instruction's pointer")
-      ) {
-        had_line_left_out = true
-      } else {
-        shared.push(
-          "widespread {machines} machines have bit {bit} wrong in a pointer, at any instruction"
-        )
-      }
-    }
-
-    var word_turns = List<WordTurn>()
-    for word in Set.of(reading.changed.map(each => each.dumped)).keys().sorted() {
-      machines = Set.of(flipped_words.filter(each => each.1 == word)).size
-      if machines < 10 or machines < many { continue }
-      if not reading.flipped_words().has(word) {
-        word_turns.push(:did_not_count)
-      } else if machines < with_flipped_code.ceil_div(4) {
-        word_turns.push(:under_a_quarter)
-      } else if shared.any(line => line.contains(" have {hex(word)} at offset ")) {
-        word_turns.push(:left_out)
-      } else {
-        word_turns.push(:listed)
-        shared.push("widespread {machines} machines have {hex(word)} in the code, at any offset")
-      }
-    }
-
-    var lines = reading.lines() + shared.first_items(8)
-    if shared.size > 8 { lines.push("widespread and {shared.size - 8} more") }
-    row = reading.row(not shared.is_empty())
-    if row == :needless_flip { lines.push(crashes_anyway) }
-    Outcome {
-      row,
-      lines,
-      shared,
-      was_put_down_to_chance,
-      was_shared_though_rare,
-      has_repair_from_code: reading.place == :code and not reading.repair_bits.is_empty(),
-      was_lost_in_background,
-      had_line_left_out,
-      word_turns,
-    }
-  })
-}
-
-// Counts each wrong bit at an instruction for its first `cap` machines.
-fn capped_flips(sightings: [(u64, BadValue)], offset: Int?, cap: Int) -> Int {
-  var kept = List<(u64, BadValue)>()
-  for (machine, value) in sightings {
-    if value.is_pointer_bit
-        and value.offset == offset
-        and kept.count(each => each.1 == value) < cap {
-      kept.push_unique((machine, value))
+      machines_with.get_or_insert(value, Set()).add(reading.machine)
     }
   }
 
-  kept.size
+  Census { many, machines_with }
 }
 
-fn machines_where(sightings: [(u64, BadValue)], matches: fn(BadValue) -> Bool) -> Int {
-  Set.of(sightings.filter(each => matches(each.1)).map(each => each.0)).size
+fn Census.count(self, value: BadValue) -> Int { @machines_with.get(value)?.size else 0 }
+
+// Counts the different machines that have any such value.
+fn Census.count_where(self, matches: fn(BadValue) -> Bool) -> Int {
+  var all = Set<u64>()
+  for value, machines in @machines_with {
+    if matches(value) { all.add_all(machines) }
+  }
+
+  all.size
+}
+
+pub fn Census.is_widespread(self, value: BadValue) -> Bool {
+  machines = @count(value)
+  machines >= @many and match value {
+    :pointer_bit(offset, _) =>
+      @is_quarter_of_machines(machines, offset) or @is_quarter_of_bits(machines, offset)
+    :bit_anywhere(_) => machines >= 10 and machines >= 3 * @ninth_largest()
+    :word_anywhere(_) =>
+      machines >= 10 and machines >= @count_where(each => each is :word_anywhere(_)).ceil_div(4)
+    else => true
+  }
+}
+
+fn Census.is_quarter_of_machines(self, machines: Int, offset: Int) -> Bool {
+  machines >= @count_where(each => each is :pointer_bit(at, _) and at == offset).ceil_div(4)
+}
+
+// No bit at the instruction is counted for more machines than this one has.
+fn Census.is_quarter_of_bits(self, machines: Int, offset: Int) -> Bool {
+  counts = List.filled_by(32, bit => min(@count(:pointer_bit(offset, bit)), machines))
+  machines >= counts.sum().ceil_div(4)
+}
+
+fn Census.ninth_largest(self) -> Int {
+  List.filled_by(32, bit => @count(:bit_anywhere(bit))).sorted().reversed()[8]
+}
+
+fn Census.widespread_in(self, reading: Reading) -> List<BadValue> {
+  reading.bad_values().filter(value => @is_widespread(value))
+}
+
+// The dump can't have more than 8 changed words, since its report would leave some out.
+pub fn Census.scan(self, reading: Reading) -> Outcome {
+  widespread = @widespread_in(reading)
+  listed = widespread.filter(value => not value.repeats(widespread))
+  var lines = reading.lines()
+  for value in listed.first_items(8) {
+    lines.push("widespread {@count(value)} machines have {value.describe()}")
+  }
+
+  if listed.size > 8 { lines.push("widespread and {listed.size - 8} more") }
+  row = reading.row(not widespread.is_empty())
+  if row == :needless_flip { lines.push(crashes_anyway) }
+  Outcome { row, lines, widespread }
+}
+
+// The rest decides nothing. It names the turns that the rules took, so that a test can tell that
+// each was tried.
+pub type Turn =
+  | repair_from_code
+  | bit_put_down_to_chance
+  | bit_shared_though_rare
+  | bit_lost_in_background
+  | bit_left_out
+  | word_listed
+  | word_left_out
+  | word_under_a_quarter
+  | word_did_not_count
+
+pub fn Census.turns(self, reading: Reading) -> List<Turn> {
+  widespread = @widespread_in(reading)
+  var turns = reading.bad_values().filter_map(value => @turn_of(value, widespread))
+  if reading.place == :code and not reading.repair_bits.is_empty() { turns.push(:repair_from_code) }
+  for word in reading.changed {
+    is_on_enough = @count(:word_anywhere(word.dumped)) >= max(10, @many)
+    if is_on_enough and not reading.flipped_words().has(word.dumped) {
+      turns.push(:word_did_not_count)
+    }
+  }
+
+  turns
+}
+
+// Only a value that's on enough machines gets as far as a rule for chance.
+fn Census.turn_of(self, value: BadValue, widespread: [BadValue]) -> Turn? {
+  machines = @count(value)
+  if machines < @many { return none }
+  match value {
+    :pointer_bit(_, _) if not widespread.has(value) => :bit_put_down_to_chance
+    :pointer_bit(offset, _) if not @is_quarter_of_machines(machines, offset) =>
+      :bit_shared_though_rare
+    :bit_anywhere(_) | :word_anywhere(_) if machines < 10 => none
+    :bit_anywhere(_) if not widespread.has(value) => :bit_lost_in_background
+    :bit_anywhere(_) if value.repeats(widespread) => :bit_left_out
+    :word_anywhere(_) if not widespread.has(value) => :word_under_a_quarter
+    :word_anywhere(_) => if value.repeats(widespread) { :word_left_out } else { :word_listed }
+    else => none
+  }
 }

@@ -1,6 +1,6 @@
 // A slow, plain triage, written from NOTES.md on top of the plain scan. Like that, it calls none of
 // the program's functions.
-import ./model { Outcome, Reading }
+import ./model { Census, Outcome, Reading }
 
 // `explanation` is the first software one in the dump's report, skipping a widespread value's.
 pub data Upload { name: Text, file: List<u8>, reading: Reading, explanation: Text }
@@ -47,23 +47,13 @@ fn stuck_bits(machine: u64, crashes: [Crash]) -> List<Int> {
     .filter(bit => offsets[bit].size >= 3 and offsets.all(other => other.size <= offsets[bit].size))
 }
 
-// Whether the batch rule holds for a bit.
-fn is_all_over(bit: Int, crashes: [Crash], many: Int) -> Bool {
-  counts = List.filled_by(32, each => {
-    alike = crashes.filter(crash => crash.upload.reading.flipped_bits().has(each))
-    Set.of(alike.map(crash => crash.machine())).size
-  })
-
-  counts[bit] >= 10 and counts[bit] >= many and counts[bit] >= 3 * counts.sorted().reversed()[8]
-}
-
 // What a given bit makes of a crash whose pointer has a repair there.
-fn turn_for_given(bit: Int, crash: Crash, crashes: [Crash], many: Int) -> Turn {
+fn turn_for_given(bit: Int, crash: Crash, census: Census) -> Turn {
   reading = crash.upload.reading
   if crash.outcome.row == :patched_code { return :given_was_patched }
   if crash.outcome.row == :shared_value { return :given_was_widespread }
   if reading.bits_that_run.is_empty() { return :given_would_not_run }
-  if is_all_over(bit, crashes, many) { return :given_was_all_over }
+  if census.is_widespread(:bit_anywhere(bit)) { return :given_was_all_over }
   if not reading.bits_that_run.has(bit) { return :given_needed_another_repair }
   if reading.flipped_bits().is_empty() {
     :given_did_not_look_flipped
@@ -78,7 +68,7 @@ data Title { text: Text, tie: Text, ending: Text = "" }
 fn title_of(
   crash: Crash,
   crashes: [Crash],
-  many: Int,
+  census: Census,
   given: [(u64, Int)],
   edit turns: List<Turn>,
 ) -> Title {
@@ -102,7 +92,7 @@ fn title_of(
     is_given = given.has((crash.machine(), bit))
     if is_given or stuck.first() == bit { listed.push("{bit}") }
     if not is_given or not reading.repair_bits.has(bit) { continue }
-    turn = turn_for_given(bit, crash, crashes, many)
+    turn = turn_for_given(bit, crash, census)
     turns.push(turn)
     if turn is :given_looked_flipped | :given_did_not_look_flipped { is_set_aside = true }
   }
@@ -112,20 +102,15 @@ fn title_of(
   id = crash.machine().hex(16)
   if is_set_aside { return Title { text: "machine {id}", tie: id, ending } }
 
-  shared = crash.outcome.shared
-  if shared.all(line => line.ends_with("at any instruction")) {
-    for bit in 0..32 {
-      if shared.any(line => line.contains(" bit {bit} ")) {
-        return Title { text: "bug in bit {bit} of pointers", tie: "b{bit.zero_pad(2)}" }
-      }
-    }
+  widespread = crash.outcome.widespread
+  bits = widespread.filter_map(each => if each is :bit_anywhere(bit) { bit } else { none })
+  if bits.size == widespread.size and bits.min() is some(bit) {
+    return Title { text: "bug in bit {bit} of pointers", tie: "b{bit.zero_pad(2)}" }
   }
 
-  if shared.all(line => line.ends_with("at any offset")) {
-    words = shared.filter_map(line => line.words().first_where(word => word.starts_with("0x")))
-    if words.min() is some(word) {
-      return Title { text: "bug in code that holds {word}", tie: "c{word}" }
-    }
+  words = widespread.filter_map(each => if each is :word_anywhere(word) { word } else { none })
+  if words.size == widespread.size and words.min() is some(word) {
+    return Title { text: "bug in code that holds 0x{word.hex(8)}", tie: "c{word.hex(8)}" }
   }
 
   if reading.has_strayed() { return Title { text: "bug outside the code", tie: "d" } }
@@ -190,12 +175,12 @@ pub fn triage(
   kept = uploads.filter(
     upload => not uploads.any(other => other.file == upload.file and other.name < upload.name)
   )
-  outcomes = model.scan(kept.map(upload => upload.reading), many)
-  crashes = List.filled_by(kept.size, at => Crash { upload: kept[at], outcome: outcomes[at] })
+  census = Census.of(kept.map(upload => upload.reading), many)
+  crashes = kept.map(upload => Crash { upload, outcome: census.scan(upload.reading) })
 
   var groups = List<Group>(), turns = List<Turn>()
   for crash in crashes {
-    title = title_of(crash, crashes, many, given, edit turns)
+    title = title_of(crash, crashes, census, given, edit turns)
     if crash.cause() != crash.upload.explanation { turns.push(:hook_was_elsewhere) }
     match groups.find_where(group => group.title == title) {
       some(at) => groups[at].crashes.push(crash)

@@ -3,7 +3,7 @@ import server/scenarios { CommandResult, run_command, write_file }
 import ../batches
 import ../dump_file
 import ../main { with_image }
-import ../model { Outcome, Reading, Row }
+import ../model { Census, Outcome, Reading, Row, Turn }
 
 // Keeps the lines of a scan that the model knows, and drops their remarks.
 fn modeled_lines(output: Str) -> List<Text> {
@@ -20,11 +20,13 @@ fn modeled_lines(output: Str) -> List<Text> {
   kept
 }
 
-// Scans a drawn batch from its files, and returns what the model made of it.
-fn scan_like_the_model(seed: u64) -> List<Outcome> {
+// Scans a drawn batch from its files, and returns the model's outcome and turns for each dump.
+fn scan_like_the_model(seed: u64) -> List<(Outcome, List<Turn>)> {
   image = batches.program()
   batch = batches.draw(seed)
-  outcomes = model.scan(batch.crashes.map(drawn => Reading.of(drawn.dump(), image)), batch.many)
+  readings = batch.crashes.map(drawn => Reading.of(drawn.dump(), image))
+  census = Census.of(readings, batch.many)
+  outcomes = readings.map(reading => census.scan(reading))
 
   var brief = List<Text>(), full = List<Text>()
   for at, outcome in outcomes {
@@ -43,7 +45,7 @@ fn scan_like_the_model(seed: u64) -> List<Outcome> {
     == CommandResult { stdout: "{brief.join("\n")}\n{summary}\n" }
   expect modeled_lines(run_command("scan app {seed} --many {batch.many}").stdout)
     == full + [summary]
-  outcomes
+  List.filled_by(readings.size, at => (outcomes[at], census.turns(readings[at])))
 }
 
 test "a scan matches the plain model" (seed: u64) with scenarios {
@@ -54,20 +56,15 @@ test "drawn batches reach every row of the table, each kind of shared value and 
     with scenarios {
   set_time_limit(120s)
   with_image(batches.program(), () => {
-    var outcomes = List<Outcome>()
-    for seed in 0..200 { outcomes.append(scan_like_the_model(u64(seed))) }
-    for row in Row.all { expect outcomes.count(outcome => outcome.row == row) >= 10 }
-    expect outcomes.count(outcome => outcome.was_put_down_to_chance) >= 10
-    expect outcomes.count(outcome => outcome.was_shared_though_rare) >= 10
-    expect outcomes.count(outcome => outcome.has_repair_from_code) >= 10
-    expect outcomes.count(outcome => outcome.was_lost_in_background) >= 10
-    expect outcomes.count(outcome => outcome.had_line_left_out) >= 10
-    for turn in model.WordTurn.all {
-      expect outcomes.count(outcome => outcome.word_turns.has(turn)) >= 10
+    dumps = List.filled_by(200, seed => u64(seed)).flat_map(seed => scan_like_the_model(seed))
+    for row in Row.all {
+      expect dumps.count(((outcome, _)) => outcome.row == row) >= 10
     }
 
+    for turn in Turn.all { expect dumps.count(((_, turns)) => turns.has(turn)) >= 10 }
+
     shared =
-      outcomes.flat_map(outcome => outcome.lines).filter(line => line.starts_with("widespread"))
+      dumps.flat_map(((outcome, _)) => outcome.lines).filter(line => line.starts_with("widespread"))
     for kind in [
       "bad pointer",
       "instruction's pointer",
