@@ -15,7 +15,6 @@
 These are the ones that neither SPEC.md nor README.md gives.
 
 ### Files
-- A run is for one build. A dump from another build is refused.
 - Subfolders aren't searched. A folder with no .dump files gives 0 dumps, and isn't an error.
 - A link that leads out of its folder is refused, unless the command line names the link itself.
 - An object that runs past the end of memory is accepted, and doesn't wrap around to address 0.
@@ -25,7 +24,6 @@ These are the ones that neither SPEC.md nor README.md gives.
 - A pointer that's in no object is null if it's within a page of 0 on either side. Failing that it's poisoned if it's the poison word, then near an object if it's within a page of one, live or freed, and then in the program's code if it's within the loaded image. Any other is far from any object.
 - A pointer in the program's code is judged and counted as a mistyped one, and its repairs are listed.
 - A pointer is miscalculated if it's near an object, in the middle of a live one, or good but used to reach a word that can't be accessed.
-- A pointer looks flipped if one bit repairs it, and it's far from any object, near one or in the middle of a live one.
 - A stray program counter counts as a bad pointer, but gets no repairs.
 - To tell whether a flip mattered, only the faulting instruction is tried again, with its fixup and the dump's registers and heap. A jump or a call that would have gone astray raises no fault itself, since that comes at the next program counter.
 
@@ -45,10 +43,10 @@ These are the ones that neither SPEC.md nor README.md gives.
 - Of the accepted dumps with the same bytes, the one whose name is first in byte order is kept. The rest are copies, and so is a file that's named a second time. A refused dump is never a copy.
 - Names are compared as they're printed, with their folders, and with U+FFFD for a control character. Refusals are listed in that order too.
 - If several of a machine's bits could be found stuck, the one at the most instructions is, or the lowest of those that tie. An instruction is known by its offset.
-- The BIT of `--stuck` is decimal digits, with leading zeros allowed. A pair that's written in any other way than README.md's is a bad command line. The same pair twice counts once, and a given machine needn't have any dumps.
+- The BIT of `--stuck` is decimal digits, with leading zeros allowed. Any other way of writing a pair than README.md gives is a bad command line. The same pair twice counts once, and a given machine needn't have any dumps.
 - A crash that isn't set aside is in the first of these bugs that fits: `in bit N of pointers`, by its lowest such bit, if it has widespread values and all come from the batch rule; `in code that holds X`, by its lowest such value, if it has some and all come from the word rule; `outside the code`, if its pc isn't at a word of the image; and `at offset X`, by its faulting instruction.
 - Bugs go by most different machines, and then most crashes. Ties go to offsets, rising, then bits, rising, then values in the code, rising, then outside the code.
-- Machines go by most crashes set aside, and then lowest id. One with no crash set aside isn't listed, even if a bit of it is found stuck. A heading lists each stuck bit once, rising.
+- Machines go by most crashes set aside, and then lowest id. A heading lists each stuck bit once, rising.
 - `verdicts` counts those that occur, in the order of `scan`'s totals.
 - A bug's `cause` takes the first software explanation in each crash's report, skipping the one for a widespread value, and a hook as README.md says. A crash outside the code has no faulting instruction, so its hook isn't skipped. The commonest is shown, or on a tie the first in byte order.
 - `dump` lines name an entry's first `--names` crashes, in byte order. A list that `--top` cuts says how many more there are, and the totals count everything. Either option below 1 is a bad command line.

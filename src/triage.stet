@@ -28,7 +28,7 @@ pub fn place_all(
 ) -> List<Placed> {
   require names.size == dumps.size
 
-  // Each dump is placed once, by NOTES.md's rules, and keeps the verdict that a scan would give it.
+  // Each dump is placed once, by the rules, and keeps the verdict that a scan would give it.
   claim result.size == dumps.size
   claim every at, placed in result {
     placed.name == names[at]

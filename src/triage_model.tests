@@ -1,5 +1,5 @@
-// A slow, plain triage, written from NOTES.md on top of the plain scan. Like that, it calls none of
-// the program's functions.
+// A slow, plain triage, written from README.md and NOTES.md on top of the plain scan. Like that, it
+// calls none of the program's functions.
 import ./model { Census, Outcome, Reading }
 
 // `explanation` is the first software one in the dump's report, skipping a widespread value's.

@@ -1,5 +1,5 @@
-// NOTES.md's rules on where a crash is counted, for the claims of triage.stet, and what follows
-// from them.
+// README.md's and NOTES.md's rules on where a crash is counted, for the claims of triage.stet, and
+// what follows from them.
 import ./bit_set
 import ./different
 import ./dump { Crash, Dump, MachineId }

@@ -70,5 +70,9 @@ test "the default sample keeps its bytes and its triage" with scenarios {
       "  dump       demo/02-flipped_instruction.dump",
       "13 crashes: 11 in 6 bugs, 2 set aside on 2 machines",
     ]
+
+    // This is README.md's example of a given bit.
+    expect lines_of("triage demo/app.image demo --stuck 853b559647364cea:26")
+      .has("machine 853b559647364cea: 1 crash, bit 26 stuck")
   })
 }
