@@ -30,7 +30,6 @@ pub fn BitSet.has(self, bit: Bit) -> Bool { ((@mask >> bit) & 1) == 1 }
 pub fn BitSet.is_empty(self) -> Bool {
   claim result == every bit: Bit { not @has(bit) }
 
-  prove if @mask != 0 { @has(u8(@mask.trailing_zeros())) }
   @mask == 0
 }
 

@@ -245,6 +245,8 @@ pub proof fn order_and_copies_change_nothing(
   stuck_bits.only_the_set_matters(local_flips(a, many), local_flips(b, many))
 
   prove is_set_aside(a, dump, many, given) == is_set_aside(b, dump, many, given)
+
+  // Nor does the choice of a bug differ, by the batch rule or by the word rule.
   prove every bit: Bit {
     is_in_bit(a, dump, many, bit) == is_in_bit(b, dump, many, bit)
   }
