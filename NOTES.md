@@ -44,7 +44,7 @@ These are the ones that neither SPEC.md nor README.md gives.
 - Names are compared as they're printed, with their folders, and with U+FFFD for a control character. Refusals are listed in that order too.
 - If several of a machine's bits could be found stuck, the one at the most instructions is, or the lowest of those that tie. An instruction is known by its offset.
 - The BIT of `--stuck` is decimal digits, with leading zeros allowed. Any other way of writing a pair than README.md gives is a bad command line. The same pair twice counts once, and a given machine needn't have any dumps.
-- A crash that isn't set aside is in the first of these bugs that fits: `in bit N of pointers`, by its lowest such bit, if it has widespread values and all come from the batch rule; `in code that holds X`, by its lowest such value, if it has some and all come from the word rule; `outside the code`, if its pc isn't at a word of the image; and `at offset X`, by its faulting instruction.
+- A bug's heading says `in bit N of pointers`, `in code that holds X`, `at offset X` or `outside the code`, which means that the pc isn't at a word of the image. A crash with several of the batch rule's bits, or several of the word rule's values, is in the bug of the lowest. One with both a bit and a value is in the bug of neither.
 - Bugs go by most different machines, and then most crashes. Ties go to offsets, rising, then bits, rising, then values in the code, rising, then outside the code.
 - Machines go by most crashes set aside, and then lowest id. A heading lists each stuck bit once, rising.
 - `verdicts` counts those that occur, in the order of `scan`'s totals.
